@@ -1,0 +1,75 @@
+// The small piece that a figure is made of: some sticks, and the ends of them that sprout.
+//
+// A piece has its root at the origin, and faces along the x axis. A copy is laid with its root on
+// an end, facing the way that the end points.
+import ./lattice { Lattice, Point, Pose, origin }
+
+// A stick joins two neighboring points.
+pub data Stick { from: Point, to: Point }
+
+pub fn Stick.has(self, point: Point) -> Bool { @from == point or @to == point }
+
+pub fn Stick.is_same(self, other: Stick) -> Bool { @has(other.from) and @has(other.to) }
+
+// `points` has every point that the piece touches, and `ends` has the ends that sprout.
+pub type Piece {
+  pub readonly lattice: Lattice,
+  pub readonly sticks: List<Stick>,
+  pub readonly points: List<Point>,
+  pub readonly ends: List<Pose>,
+}
+  // A copy touches the end that it grew from, so no end can sprout twice.
+  claim @points.has(origin)
+
+// Sticks that aren't joined to the root are left out. Each loose end sprouts unless it's `capped`.
+pub fn Piece.new(lattice: Lattice, sticks: [Stick], capped: [Point] = []) -> Piece {
+  points = points_joined_to_root(sticks)
+  joined = sticks.filter(stick => points.has(stick.from))
+  ends = loose_ends(lattice, joined, points).filter(end => not capped.has(end.at))
+  Piece { lattice, sticks: joined, points, ends }
+}
+
+fn points_joined_to_root(sticks: [Stick]) -> List<Point> {
+  claim result.has(origin)
+
+  var points: List<Point> = [origin], next = 0
+  while points.get(next) is some(point) {
+    for stick in sticks.filter(stick => stick.has(point)) {
+      if not points.has(stick.from) { points.push(stick.from) }
+      if not points.has(stick.to) { points.push(stick.to) }
+    }
+
+    next += 1
+  }
+
+  points
+}
+
+// A point is a loose end if just one stick reaches it, and it points away along that stick.
+fn loose_ends(lattice: Lattice, sticks: [Stick], points: [Point]) -> List<Pose> {
+  points.filter_map(at => {
+    [stick] = sticks.filter(stick => stick.has(at)) else return none
+    Pose { at, turn: try lattice.direction(if stick.to == at { stick.from } else { stick.to }, at) }
+  })
+}
+
+// The ends that could be marked to sprout, whether or not they are.
+pub fn Piece.loose_ends(self) -> List<Pose> { loose_ends(@lattice, @sticks, @points) }
+
+pub fn Piece.sprouts_at(self, point: Point) -> Bool { @ends.any(end => end.at == point) }
+
+// Makes a piece from walks that each begin at the root, with a digit for the direction of each
+// step. So "1 3" on the square lattice is one step to the right and one to the left.
+pub fn Piece.of_walks(lattice: Lattice, walks: Str, capped: [Point] = []) -> Piece {
+  var sticks = List<Stick>()
+  for walk in walks.words() {
+    var from = origin
+    for digit in walk.bytes {
+      stick = Stick { from, to: lattice.step(from, Int(digit - '0')) }
+      if not sticks.any(other => other.is_same(stick)) { sticks.push(stick) }
+      from = stick.to
+    }
+  }
+
+  Piece(lattice, sticks, capped)
+}
