@@ -18,8 +18,9 @@ pub type Piece {
   pub readonly points: List<Point>,
   pub readonly ends: List<Pose>,
 }
-  // A copy touches the end that it grew from, so no end can sprout twice.
+  // A copy touches the end that it grew from, and all of its own ends.
   claim @points.has(origin)
+  claim every end in @ends { @points.has(end.at) }
 
 // Sticks that aren't joined to the root are left out. Each loose end sprouts unless it's `capped`.
 pub fn Piece.new(lattice: Lattice, sticks: [Stick], capped: [Point] = []) -> Piece {
