@@ -1,0 +1,65 @@
+// The ways to turn or mirror the whole table, and the proof that growth keeps each of them.
+import ./frontier { Frontier, covers, follows, has_end, is_free_end, will_be_touched, will_sprout }
+import ./lattice { Lattice, Point, Pose, Turn, origin }
+import ./piece { Piece }
+
+part proofs/symmetry
+
+// It mirrors in the x axis or not, then turns about the origin, and then shifts.
+pub data Symmetry { is_mirror: Bool, turn: Turn, shift: Point = origin }
+
+pub fn Symmetry.of_point(self, lattice: Lattice, point: Point) -> Point {
+  @shift.plus(lattice.rotate(if @is_mirror { lattice.mirror(point) } else { point }, @turn))
+}
+
+pub fn Symmetry.of_pose(self, lattice: Lattice, pose: Pose) -> Pose {
+  turn = if @is_mirror { lattice.negate(pose.turn) } else { pose.turn }
+  Pose { at: @of_point(lattice, pose.at), turn: lattice.add_turns(@turn, turn) }
+}
+
+pub fn Symmetry.inverse(self, lattice: Lattice) -> Symmetry {
+  back = Symmetry {
+    is_mirror: @is_mirror,
+    turn: if @is_mirror { @turn % lattice.ways } else { lattice.negate(@turn) },
+  }
+
+  Symmetry { ..back, shift: origin.minus(back.of_point(lattice, @shift)) }
+}
+
+const flip = Symmetry { is_mirror: true, turn: 0 }
+
+// Copies are never flipped over, so a figure can only keep a mirror if its piece has one.
+pub spec fn is_own_mirror_image(piece: Piece) -> Bool {
+  (every point in piece.points { piece.points.has(flip.of_point(piece.lattice, point)) })
+    and (every end in piece.ends { piece.ends.has(flip.of_pose(piece.lattice, end)) })
+}
+
+spec fn maps_into_itself(lattice: Lattice, symmetry: Symmetry, frontier: Frontier) -> Bool {
+  (every point in frontier.touched { frontier.touched.has(symmetry.of_point(lattice, point)) })
+    and every pose, _ in frontier.sprouts {
+      lattice.allows(pose.turn) and frontier.sprouts.has(symmetry.of_pose(lattice, pose))
+    }
+}
+
+pub spec fn is_symmetric(lattice: Lattice, symmetry: Symmetry, frontier: Frontier) -> Bool {
+  maps_into_itself(lattice, symmetry, frontier)
+    and maps_into_itself(lattice, symmetry.inverse(lattice), frontier)
+}
+
+// A symmetric start stays symmetric. Figure.grow claims `follows`, so this covers every generation.
+pub proof fn growth_keeps_symmetry(
+  piece: Piece,
+  symmetry: Symmetry,
+  before: Frontier,
+  after: Frontier,
+) {
+  require not symmetry.is_mirror or is_own_mirror_image(piece)
+  require is_symmetric(piece.lattice, symmetry, before)
+  require follows(piece, before, after)
+  claim is_symmetric(piece.lattice, symmetry, after)
+
+  back = symmetry.inverse(piece.lattice)
+  inverse_undoes(piece.lattice, symmetry)
+  maps_next_into_itself(piece, symmetry, back, before, after)
+  maps_next_into_itself(piece, back, symmetry, before, after)
+}
