@@ -1,0 +1,64 @@
+import ./figure { Figure }
+import ./lattice { Pose, Turn }
+
+fn grown(piece: Piece, seeds: [Pose], generations: Int, walls: [Point] = []) -> Balance {
+  var figure = Figure(piece, 3000), balance = Balance()
+  figure.build_wall(Set.of(walls))
+  for seed in seeds { figure.plant(seed) }
+  for _ in 0..generations {
+    first = figure.laid.size
+    if figure.grow() {
+      balance.observe(piece, figure.laid[first..], figure.generation())
+    }
+  }
+
+  balance
+}
+
+fn seed(x: i32, y: i32, turn: Turn) -> Pose { Pose { at: Point { x, y }, turn } }
+
+test "each figure is found to have its own symmetries" {
+  alone = [seed(5, -3, 1)]
+  expect grown(Piece.of_walks(:square, "1 3"), alone, 12).describe() == "2-fold, 2 mirrors"
+  expect grown(Piece.of_walks(:square, "0 1 3"), alone, 12).describe() == "1 mirror"
+  expect grown(Piece.of_walks(:square, "10 32"), alone, 12).describe() == "2-fold"
+  expect grown(Piece.of_walks(:square, "10 3"), alone, 12).describe() == "None"
+}
+
+test "a fork's center is where its arms meet, and not its root" {
+  balance = grown(Piece.of_walks(:triangular, "01 05"), [seed(0, 0, 0)], 12)
+  expect balance.describe() == "3-fold, 3 mirrors" and balance.center == (1.0, 0.0)
+}
+
+test "a wall breaks the symmetry in the generation that it holds back" {
+  // The fourth generation has ends at (2, 2) and its three images.
+  walls = [Point { x: 2, y: 2 }, Point { x: 2, y: -2 }]
+  balance = grown(Piece.of_walks(:square, "1 3"), [seed(0, 0, 0)], 12, walls)
+  expect balance.kept == [Symmetry { is_mirror: true, turn: 0 }]
+  expect balance.lost.map(loss => loss.generation) == [5, 5]
+}
+
+// The proof is about points and ends. This looks at the sticks that are drawn.
+test "a ring of seeds keeps its symmetry, whatever the piece" (
+  lattice: Lattice,
+  walks: [[Turn; 2]; 3],
+  x: i8,
+  y: i8,
+  is_mirrored: Bool,
+) {
+  var words = walks.map(walk => "{walk[0]}{walk[1]}")
+  if is_mirrored {
+    words += walks.map(walk => "{lattice.negate(walk[0])}{lattice.negate(walk[1])}")
+  }
+
+  first = seed(x % 9, if is_mirrored { 0 } else { y % 9 }, 0)
+  ring = List.filled_by(
+    lattice.ways,
+    turn => Symmetry { is_mirror: false, turn }.of_pose(lattice, first),
+  )
+  balance = grown(Piece.of_walks(lattice, words.join(" ")), ring, 6)
+  expect balance.kept.count(one => not one.is_mirror) == lattice.ways - 1
+  if is_mirrored {
+    expect balance.kept.count(one => one.is_mirror) == lattice.ways
+  }
+}
