@@ -1,0 +1,44 @@
+fn pointed_out(births: [Size]) -> List<Text> {
+  var skyline = Skyline()
+  for count in births { skyline.record(count) }
+  skyline.repeats.map(repeat => repeat.describe())
+}
+
+test "the toothpicks start over after each power of two" {
+  first: List<Size> = [1, 2, 4, 4, 4, 8, 12, 8, 4, 8, 12, 12, 16, 28, 32, 16]
+  expect pointed_out(first + [4, 8, 12, 12, 16, 28, 32, 20, 16, 28]) == ["17–23 repeat 9–15"]
+}
+
+expect pointed_out([1, 5, 2, 7, 3, 15, 6, 21]) == ["5–8 are 3 × 1–4"]
+expect pointed_out([]).is_empty()
+
+test "a near miss, a short stretch and a stretch that's scaled down are all passed over" {
+  expect pointed_out([1, 5, 2, 7, 3, 15, 6, 22]).is_empty()
+  expect pointed_out([1, 5, 2, 9, 1, 5, 2, 8]).is_empty()
+  expect pointed_out([3, 15, 6, 21, 1, 5, 2, 7]).is_empty()
+}
+
+test "a repeat that begins inside another is pointed out from where that one ends" {
+  counts: List<Size> = [1, 2, 3, 4, 50, 4, 5, 6, 7, 8, 60, 1, 2, 3, 4, 5, 6, 7, 8]
+  expect pointed_out(counts) == ["12–15 repeat 1–4", "16–19 repeat 7–10"]
+}
+
+type Count = Size where 1 <= it <= 9
+
+// The proof says that nothing false is pointed out. This says that something true is.
+test "a scaled copy of any stretch is noticed" (
+  stretch: [Count; 5],
+  gap: List<Count>,
+  factor: Count,
+) {
+  var skyline = Skyline()
+  for count in stretch { skyline.record(count) }
+  for count in gap { skyline.record(count) }
+  skyline.record(1009)
+  for count in stretch { skyline.record(count * factor) }
+  last = skyline.repeats.last() else panic("no repeat was found")
+  expect last.end() == skyline.births.size and last.length == 5
+  for i in 1..skyline.repeats.size {
+    expect skyline.repeats[i - 1].end() <= skyline.repeats[i].start
+  }
+}
