@@ -1,0 +1,46 @@
+import ./lattice { origin }
+
+fn toothpicks(supply: Size, walks: Str = "1 3") -> Plan {
+  Plan {
+    piece: Piece.of_walks(:square, walks),
+    seeds: [Seed { pose: Pose { at: origin, turn: 0 } }],
+    supply,
+  }
+}
+
+test "an experiment says why it has stopped" {
+  expect Experiment(toothpicks(23), 5).status() == :growing
+  expect Experiment(toothpicks(22), 5).status() == :short_of_pieces
+  expect Experiment(toothpicks(22, walks: "0123"), 1).status() == :no_free_ends
+}
+
+test "going back brings a later seed along, to be laid next" {
+  var experiment = Experiment(toothpicks(1000), 6)
+  expect experiment.plant(Pose { at: Point { x: 20, y: 0 }, turn: 0 })
+  expect Experiment(experiment.plan, 7).figure.births == [1, 2, 4, 4, 4, 8, 13]
+
+  var earlier = Experiment(experiment.plan, 2)
+  earlier.grow()
+  expect earlier.figure.births == [1, 2, 5]
+}
+
+type Near = i32 where -8 <= it <= 8
+type Move = grow | refill(u8) | plant(Near, Near) | wall(Near, Near, Near, Near)
+
+test "the plan grows the same figure again, whatever was done along the way" (moves: [Move; 12]) {
+  var experiment = Experiment(toothpicks(40), 1)
+  for move in moves {
+    match move {
+      :grow => experiment.grow()
+      :refill(count) => experiment.refill(count)
+      :plant(x, y) => experiment.plant(Pose { at: Point { x, y }, turn: 1 })
+      :wall(x, y, to_x, to_y) => experiment.build_wall(Point { x, y }, Point { x: to_x, y: to_y })
+    }
+  }
+
+  again = Experiment(experiment.plan, experiment.generation())
+  expect again.skyline == experiment.skyline and again.figure.box == experiment.figure.box
+  expect again.figure.frontier.touched == experiment.figure.frontier.touched
+  expect Set.of(again.figure.frontier.sprouts.keys())
+    == Set.of(experiment.figure.frontier.sprouts.keys())
+}
