@@ -1,0 +1,45 @@
+// Draws a frame: the table and all that's on it, and then a glow over the bright parts.
+import browser
+import graphics { Frame, Texture }
+import shading { Rgb, black, direction, transparent, vec2 }
+import ./backdrop
+import ./lace { Lace }
+import ./world { World }
+
+pub fn draw(canvas: HTMLCanvasElement, world: World, lace: Lace) {
+  var frame = Frame.new(canvas)
+  view = world.camera.view()
+  pixel = view.size.y / F32(frame.height)
+  scene = frame.render_to_texture(frame.width, frame.height, transparent, (edit pass) => {
+    pass.camera = view
+    backdrop.draw(edit pass, world.experiment.figure.piece.lattice, pixel)
+    lace.draw(edit pass, world, pixel)
+  })
+
+  near_glow = blurred(edit frame, blurred(edit frame, scene, 2), 2)
+  far_glow = blurred(edit frame, blurred(edit frame, near_glow, 2), 2)
+  frame.render_to_screen(black, (edit pass) => pass.fill(fragment => {
+    glow =
+      fragment.sample(near_glow, fragment.uv) * 0.16 + fragment.sample(far_glow, fragment.uv) * 0.14
+    develop((fragment.sample(scene, fragment.uv) + glow).rgb())
+  }))
+}
+
+const blur_samples = 8
+
+fn blurred(edit frame: Frame, texture: Texture, shrink: Int) -> Texture {
+  (width, height) = (texture.width.ceil_div(shrink), texture.height.ceil_div(shrink))
+  reach = vec2(1 / F32(width), 1 / F32(height))
+  frame.render_to_texture(width, height, transparent, (edit pass) => pass.fill(fragment => {
+    var sum = black
+    for k in 0..blur_samples {
+      offset = direction(F32(k) * 0.7854) * reach * (if k % 2 == 0 { 1.5 } else { 0.8 })
+      sum += fragment.sample(texture, fragment.uv + offset).rgb()
+    }
+
+    sum / F32(blur_samples)
+  }))
+}
+
+// Lets bright colors fade gently to white.
+fn develop(light: Rgb) -> Rgb { light.map(amount => 1 - (amount * -1.35).exp()) }
