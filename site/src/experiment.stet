@@ -6,8 +6,9 @@ import ./piece { Piece }
 import ./skyline { Skyline }
 import ./wall
 
-// `after` is how many generations had been laid when it was put on the table.
-pub data Seed { pose: Pose, after: Size = 0 }
+// `after` is how many generations had been laid when it was put on the table. All that grows from
+// a seed takes its `dye`.
+pub data Seed { pose: Pose, after: Size = 0, dye: Size = 0 }
 pub data Wall { from: Point, to: Point, after: Size = 0 }
 
 // Growth has no chance in it, so this is enough to grow the same figure again.
@@ -65,9 +66,9 @@ pub fn Experiment.grow(edit self) -> ignorable Bool {
   true
 }
 
-pub fn Experiment.plant(edit self, pose: Pose) -> ignorable Bool {
+pub fn Experiment.plant(edit self, pose: Pose, dye: Size = 0) -> ignorable Bool {
   if not @figure.plant(pose) { return false }
-  @plan.seeds.push(Seed { pose, after: @generation() })
+  @plan.seeds.push(Seed { pose, after: @generation(), dye })
   true
 }
 

@@ -45,7 +45,7 @@ fn sprigs_since(world: World, generation: Size, first: Size) -> List<Sprig> {
         at: plane.position(lattice, pose.at),
         rotation: plane.rotation(lattice, pose.turn),
         born: F32(position + 1),
-        dye: u32(world.lineage.families[number] % dyes.size),
+        dye: u32(world.lineage.dyes[number] % dyes.size),
       })
     }
   }

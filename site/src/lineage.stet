@@ -1,35 +1,38 @@
-// What the picture needs to know of each piece's descent: whose family it's in, and how much has
-// grown from it.
-import shading { Vec2 }
+// What the picture needs to know of each piece's descent: whose dye it has, and how much has grown
+// from it.
 import ./camera { Bounds }
+import ./experiment { Experiment, Plan }
 import ./figure { Figure }
+import ./lattice { Pose }
 import ./plane
 
-// Each seed founds a family. `families` has an entry for each piece, and `founders` for each seed.
+// `dyes` has an entry for each piece, and `populations` says how many pieces have each dye.
 pub type Lineage {
-  pub readonly families: List<Size> = [],
-  pub readonly founders: List<Vec2> = [],
-  pub readonly populations: List<Size> = [],
+  pub readonly dyes: List<Size> = [],
+  pub readonly populations: Map<Size, Int> = Map(),
   pub readonly bounds: Bounds? = none,
 }
 
 pub fn Lineage.new() -> Lineage { Lineage {} }
 
 // Takes in the pieces that have been laid since the last call.
-pub fn Lineage.catch_up(edit self, figure: Figure) {
-  for laid in figure.laid[@families.size..] {
-    at = plane.position(figure.piece.lattice, laid.pose.at)
+pub fn Lineage.catch_up(edit self, experiment: Experiment) {
+  for laid in experiment.figure.laid[@dyes.size..] {
+    at = plane.position(experiment.plan.piece.lattice, laid.pose.at)
     @bounds = (@bounds else Bounds.around(at)).including(at)
-    family = if laid.parent is some(parent) { @families[parent] } else { @found_family(at) }
-    @families.push(family)
-    @populations[family] += 1
+    dye = if laid.parent is some(parent) {
+      @dyes[parent]
+    } else {
+      dye_of_seed(experiment.plan, laid.pose)
+    }
+
+    @dyes.push(dye)
+    @populations.increment(dye)
   }
 }
 
-fn Lineage.found_family(edit self, at: Vec2) -> Size {
-  @founders.push(at)
-  @populations.push(0)
-  @founders.size - 1
+fn dye_of_seed(plan: Plan, pose: Pose) -> Size {
+  plan.seeds.last_where(seed => seed.pose == pose)?.dye else panic("every seed is in the plan")
 }
 
 // For each piece, how many pieces its branch has, counting itself. The count is negative if the

@@ -1,6 +1,5 @@
 // An experiment as it's watched: it grows in time, and the camera follows it.
-import shading { Vec2 }
-import ./camera { Bounds, Camera }
+import ./camera { Camera }
 import ./experiment { Experiment, Plan }
 import ./lineage { Lineage }
 
@@ -20,11 +19,26 @@ pub fn World.new(plan: Plan) -> World { World { experiment: Experiment(plan) } }
 // The first generations are slow enough to follow a piece at a time.
 fn World.generations_per_second(self) -> F32 { min(1.4 + F32(@experiment.generation()) * 0.11, 7) }
 
-pub fn World.pass_time(edit self, seconds: F32) {
+// At a pace of 0 nothing more is laid, though the newest generation finishes opening.
+pub fn World.pass_time(edit self, seconds: F32, pace: F32 = 1) {
   @time += seconds
-  @unfolded += seconds * @generations_per_second()
-  while @unfolded >= 1 and @experiment.grow() { @unfolded -= 1 }
+  @unfolded += seconds * (if pace > 0 { pace * @generations_per_second() } else { 4 })
+  while pace > 0 and @unfolded >= 1 and @experiment.grow() { @unfolded -= 1 }
   @unfolded = min(@unfolded, 1)
-  @lineage.catch_up(@experiment.figure)
-  @camera.drift(@lineage.bounds else Bounds.around(Vec2.zero()), seconds)
+  @lineage.catch_up(@experiment)
+  if @lineage.bounds is some(bounds) { @camera.drift(bounds, seconds) }
 }
+
+pub fn World.step(edit self) {
+  if @experiment.grow() { @unfolded = 0 }
+  @lineage.catch_up(@experiment)
+}
+
+// Puts another figure on the table, grown to this generation.
+pub fn World.replace(edit self, plan: Plan, generation: Size) {
+  (@experiment, @lineage, @unfolded) = (Experiment(plan, generation), Lineage(), 1)
+  @lineage.catch_up(@experiment)
+  @edition += 1
+}
+
+pub fn World.refill(edit self, count: Size) { @experiment.refill(count) }

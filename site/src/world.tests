@@ -17,3 +17,11 @@ test "the pace of growth doesn't depend on the frame rate" {
   run_for(edit jerky, 10)
   expect smooth.experiment.generation() == 27 and jerky.experiment.generation() == 27
 }
+
+test "nothing is laid while it's paused, except by a step" {
+  var world = toothpicks()
+  world.pass_time(5, pace: 0)
+  world.step()
+  world.pass_time(5, pace: 0)
+  expect world.experiment.generation() == 1 and world.unfolded == 1
+}

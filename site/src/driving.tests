@@ -1,0 +1,24 @@
+// Steps that the page's tests share.
+import test_tabs { BrowserTab, css, open_tab }
+
+// Chooses a scene, and pauses it with only its seeds laid.
+pub fn pause_at_start(tab: BrowserTab, scene: Str) {
+  tab.click(scene)
+  tab.click("Pause")
+}
+
+pub fn open_paused(scene: Str) -> BrowserTab {
+  tab = open_tab("/")
+  tab.set_frame_rate(10)
+  pause_at_start(tab, scene)
+  tab
+}
+
+pub fn lay(tab: BrowserTab, generations: Int) {
+  for _ in 0..generations { tab.click("Lay one generation") }
+}
+
+// The generation, the pieces on the table and in the box, and the symmetry.
+pub fn figures(tab: BrowserTab) -> List<Text> {
+  tab.texts(css("#generation, #laid, #box, #symmetry"))
+}

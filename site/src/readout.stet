@@ -1,0 +1,44 @@
+// The numbers that float over the figure, and the notice that says why it has stopped.
+import ./session
+
+pub view Readout() {
+  live laid = session.world.experiment.figure.laid.size
+  live box = session.world.experiment.figure.box
+  live symmetry = session.world.experiment.balance.describe()
+  live broken_in = session.world.experiment.balance.lost.last()?.generation
+
+  <dl class="readout">
+    <div><dt>"Generation"</dt><dd id="generation">{session.generation.with_commas()}</dd></div>
+    <div><dt>"On the table"</dt><dd id="laid">{@laid.with_commas()}</dd></div>
+    <div><dt>"In the box"</dt><dd id="box">{@box.with_commas()}</dd></div>
+    <div>
+      <dt>"Symmetry"</dt>
+      <dd id="symmetry" class="words">{@symmetry}</dd>
+      if @broken_in is some(generation) {
+        <dd class="broken">"Broke in generation {generation}"</dd>
+      }
+    </div>
+  </dl>
+}
+
+pub view Notice() {
+  live needed = session.world.experiment.figure.needed()
+  live box = session.world.experiment.figure.box
+
+  <div class="notice" role="status">
+    match session.status {
+      :growing => {}
+      :no_free_ends => <p>"No end is free. Plant a seed, or change the piece."</p>
+      :short_of_pieces => <p>
+        <span>
+          "The next generation takes {@needed.with_noun("piece", "pieces")}, and the box has {@box.with_commas()}."
+        </span>
+        if session.can_refill {
+          <button class="primary small" on.click={session.refill()}>
+            "Add {session.refill_size.with_commas()}"
+          </button>
+        }
+      </p>
+    }
+  </div>
+}

@@ -1,0 +1,35 @@
+import test_tabs { css, open_tab, wait }
+import ./driving { figures, lay, open_paused }
+
+with test_tabs
+
+test "the figures follow the toothpick sequence" {
+  tab = open_paused("Toothpick")
+  lay(tab, 6)
+  expect figures(tab) == ["7", "35", "99,965", "2-fold, 2 mirrors"]
+}
+
+test "growth stops when the box is short, says why, and goes on when it's refilled" {
+  set_time_limit(2m)
+  tab = open_tab("/")
+  tab.set_frame_rate(4)
+  tab.type("Speed", "3")
+  wait(10s)
+  expect figures(tab) == ["446", "99,755", "245", "2-fold, 2 mirrors"]
+  expect tab.texts(css(".notice span"))
+    == ["The next generation takes 1,028 pieces, and the box has 245."]
+  expect tab.is_disabled("Lay one generation")
+
+  tab.click("Pause")
+  tab.click("Add 50,000")
+  lay(tab, 1)
+  expect figures(tab)[..3] == ["447", "100,783", "49,217"] and tab.count(css(".notice span")) == 0
+}
+
+test "starting over goes back to the seeds" {
+  tab = open_paused("Snowflake")
+  lay(tab, 2)
+  expect figures(tab) == ["3", "30", "99,970", "6-fold, 6 mirrors"]
+  tab.click("Start over")
+  expect figures(tab)[..3] == ["1", "6", "99,994"]
+}

@@ -1,0 +1,66 @@
+// Figures to begin from.
+import ./experiment { Plan, Seed, Wall }
+import ./lattice { Lattice, Point, Pose, Turn }
+import ./piece { Piece }
+
+pub const full_box = 100_000
+
+pub table Scene | label: Str  | lattice: Lattice | walks: Str      | caption: Str {
+  toothpick     | "Toothpick" | :square          | "1 3"           | "One stick. It fills a square, and stalls, at each power of two."
+  snowflake     | "Snowflake" | :triangular      | "0 1 5"         | "Six bird's feet in a ring, which grow in perfect step."
+  rivals        | "Rivals"    | :square          | "0 1 3"         | "Three seeds race for the same table."
+  star          | "Star"      | :triangular      | "0 10 50"       | "Each surge is an exact multiple of an earlier one."
+  hook          | "Hook"      | :square          | "11 03"         | "A lopsided piece, whose figure leans as it grows."
+  garden        | "Garden"    | :triangular      | "01 05"         | "A fork finds the gaps in its walls, and loses its symmetry."
+  quilt         | "Quilt"     | :square          | "10 30"         | "Four cups that only ever grow outward."
+  rose          | "Rose"      | :triangular      | "10 150 50 510" | "Antlers that open in petals, three times as large each time."
+  doily         | "Doily"     | :square          | "2 211 233"     | "An anchor that grows backward, in a rhythm that seldom repeats."
+}
+
+pub fn Scene.piece(self) -> Piece { Piece.of_walks(@lattice, @walks) }
+
+pub fn Scene.plan(self) -> Plan {
+  seeds: List<Seed> = match self {
+    :toothpick => [seed(0, 0, 0, dye: 0)]
+    :snowflake => ring(@lattice, 1, dye: 1)
+    :rivals => [seed(9, -14, 0, dye: 0), seed(4, 17, 1, dye: 1), seed(-16, -3, 2, dye: 2)]
+    :star => ring(@lattice, 3, dye: 3)
+    :hook => [seed(0, 0, 0, dye: 2)]
+    :garden => [seed(-1, 0, 0, dye: 4)]
+    :quilt => ring(@lattice, 2, dye: 0)
+    :rose => ring(@lattice, 2, dye: 3)
+    :doily => [seed(0, 0, 0, dye: 5)]
+  }
+
+  Plan {
+    piece: @piece(),
+    seeds,
+    walls: if self == :garden { garden_walls() } else { [] },
+    supply: full_box,
+  }
+}
+
+fn seed(x: i32, y: i32, turn: Turn, dye: Size = 0) -> Seed {
+  Seed { pose: Pose { at: Point { x, y }, turn }, dye }
+}
+
+// A seed in each direction, facing out.
+fn ring(lattice: Lattice, radius: i32, dye: Size = 0) -> List<Seed> {
+  List.filled_by(lattice.ways, turn => Seed {
+    pose: Pose { at: lattice.rotate(Point { x: radius, y: 0 }, turn), turn },
+    dye,
+  })
+}
+
+// Some sides of three hexagons, one inside another.
+fn garden_walls() -> List<Wall> {
+  sides(30, [0, 2, 4]) + sides(70, [1, 2, 4, 5]) + sides(130, [0, 1, 3])
+}
+
+fn sides(radius: i32, turns: [Turn]) -> List<Wall> {
+  (lattice, corner) = (Lattice.triangular, Point { x: radius, y: 0 })
+  turns.map(turn => Wall {
+    from: lattice.rotate(corner, turn),
+    to: lattice.rotate(corner, lattice.add_turns(turn, 1)),
+  })
+}
