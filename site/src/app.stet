@@ -1,8 +1,10 @@
 // The page's layout.
+import widgets/toasts
 import widgets/tooltips
 import ./gallery { Gallery }
 import ./readout { Notice, Readout }
 import ./stage { Stage }
+import ./toolbar { Toolbar }
 import ./transport { Transport }
 
 view Page() {
@@ -10,7 +12,9 @@ view Page() {
     <div class="stage">
       <Stage/>
       <Readout/>
+      <Toolbar/>
       <Notice/>
+      <toasts.ToastList/>
     </div>
     <footer><Transport/></footer>
     <aside>

@@ -22,3 +22,19 @@ pub fn lay(tab: BrowserTab, generations: Int) {
 pub fn figures(tab: BrowserTab) -> List<Text> {
   tab.texts(css("#generation, #laid, #box, #symmetry"))
 }
+
+// Positions are in pixels from the canvas's top left corner.
+pub fn click_at(tab: BrowserTab, x: F64, y: F64) {
+  tab.point_at(css("canvas"), x, y)
+  tab.pointer_down()
+  tab.pointer_up()
+}
+
+pub fn drag_over(tab: BrowserTab, target: Str, path: [(F64, F64)]) {
+  for i, (x, y) in path {
+    tab.point_at(css(target), x, y)
+    if i == 0 { tab.pointer_down() }
+  }
+
+  tab.pointer_up()
+}

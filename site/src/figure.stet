@@ -103,3 +103,14 @@ pub fn Figure.refill(edit self, count: Size) {
   @supply += count
   @box += count
 }
+
+// The generation that laid the first piece of which this is true.
+pub fn Figure.first_generation_with(self, is_wanted: fn(Laid) -> Bool) -> Size? {
+  var later = try @laid.find_where(is_wanted)
+  for position, count in @births {
+    later -= count
+    if later < 0 { return position + 1 }
+  }
+
+  panic("every piece is counted in a generation")
+}

@@ -14,7 +14,7 @@ pub type Turn = Int where 0 <= it < 6
 // The x axis points the way that a piece faces, and the y axis is one turn clockwise from it.
 //
 // Sums of points wrap around, which lets the laws below hold with no exceptions. No figure comes
-// within a thousandth of the distance at which that would show.
+// anywhere near the distance at which that would show.
 pub data Point { x: i32, y: i32 }
 
 pub const origin = Point { x: 0, y: 0 }

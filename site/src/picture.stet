@@ -4,6 +4,7 @@ import graphics { Frame, Texture }
 import shading { Rgb, black, direction, transparent, vec2 }
 import ./backdrop
 import ./lace { Lace }
+import ./marks
 import ./world { World }
 
 pub fn draw(canvas: HTMLCanvasElement, world: World, lace: Lace) {
@@ -13,7 +14,11 @@ pub fn draw(canvas: HTMLCanvasElement, world: World, lace: Lace) {
   scene = frame.render_to_texture(frame.width, frame.height, transparent, (edit pass) => {
     pass.camera = view
     backdrop.draw(edit pass, world.experiment.figure.piece.lattice, pixel)
+    marks.draw_mirrors(edit pass, world, pixel)
     lace.draw(edit pass, world, pixel)
+    marks.draw_walls(edit pass, world, pixel)
+    marks.draw_free_ends(edit pass, world, pixel)
+    marks.draw_seeds(edit pass, world, pixel)
   })
 
   near_glow = blurred(edit frame, blurred(edit frame, scene, 2), 2)

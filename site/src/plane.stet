@@ -2,6 +2,7 @@
 // lattice's x axis points up it.
 import shading { Vec2, round, vec2 }
 import ./lattice { Lattice, Point, Turn, origin }
+import ./piece { Piece }
 
 // The height of a triangle whose sides are 1.
 const triangle_height: F32 = 0.8660254
@@ -48,4 +49,14 @@ pub fn distance_to_segment(at: Vec2, from: Vec2, to: Vec2) -> F32 {
   span = to - from
   along = shading.saturate((at - from).dot(span) / max(span.length_squared(), 0.000001))
   (at - from - span * along).length()
+}
+
+// How far the piece goes from its root.
+pub fn reach(piece: Piece) -> F32 {
+  var farthest: F32 = 0
+  for point in piece.points {
+    farthest = max(farthest, position(piece.lattice, point).length())
+  }
+
+  farthest
 }

@@ -9,6 +9,7 @@ dd.broken { font: 12px/1.4 var(--font-sans); color: var(--rose); }
 
 @media (max-width: 760px) {
   .readout { top: 8px; left: 12px; right: 12px; grid-auto-flow: column; justify-content: space-between; }
+  .notice { bottom: 58px; }
   dt { font-size: 9px; }
   dd, dd.words { font-size: 14px; line-height: 1.3; }
   dd.broken { font-size: 10px; }

@@ -1,5 +1,9 @@
 // The page's state, and each thing that a person can do to it.
+import extra/gestures { Motion }
+import extra/undo as undoing { History }
+import widgets/toasts
 import ./experiment { Plan }
+import ./lattice { Point }
 import ./scenes { Scene }
 import ./world { World }
 
@@ -14,6 +18,18 @@ pub var is_playing = true
 // Each notch doubles the pace.
 pub var speed = 0
 
+// The camera keeps still while a pointer is down, so that a wall goes where it's drawn.
+var is_camera_held = false
+
+// Where the wall that's being drawn has got to.
+var wall_end: Point? = none
+
+// A moment to go back to. The figure is grown again from its plan, so this takes little room.
+data Bookmark { plan: Plan, generation: Size, scene: Scene? }
+
+var history = History<Bookmark>.new(max_steps: 100)
+
+pub live can_undo = @history.can_undo()
 pub live generation = @world.experiment.generation()
 pub live status = @world.experiment.status()
 pub live can_refill = @world.experiment.plan.supply + refill_size <= largest_supply
@@ -26,6 +42,7 @@ task keep_time {
     // A hidden tab gets no frames, so the gap is limited.
     seconds = F32(min(now - last_frame, 250.0) / 1000.0)
     @world.pass_time(seconds, pace: if @is_playing { F32(2).pow(F32(@speed)) } else { 0 })
+    if not @is_camera_held { @world.aim_camera(seconds) }
     last_frame = now
   }
 }
@@ -33,6 +50,7 @@ task keep_time {
 // ## Starting
 
 fn begin(plan: Plan) {
+  @history.record(bookmark())
   @world.replace(plan, 0)
   @world.step()
   @world.camera.follow()
@@ -61,6 +79,63 @@ pub fn refill() {
   if @can_refill { @world.refill(refill_size) }
 }
 
+// ## Seeds and walls
+
+pub fn plant(x: F64, y: F64) {
+  (before, at) = (bookmark(), @world.camera.place_under(x, y))
+  if @world.plant(at) {
+    @history.record(before)
+  } else {
+    toasts.show("There's no room for a seed there.")
+  }
+
+  mention_rewinding(before.generation, "so that the seed has room to grow")
+}
+
+// Positions are in pixels. The first is only used if this is the start of a wall.
+pub fn extend_wall(from_x: F64, from_y: F64, x: F64, y: F64) {
+  to = @world.point_near(@world.camera.place_under(x, y))
+  if @wall_end == to { return }
+  if @wall_end is none { @history.record(bookmark()) }
+  @world.build_wall(@wall_end else @world.point_near(@world.camera.place_under(from_x, from_y)), to)
+  @wall_end = to
+}
+
+pub fn finish_wall() {
+  if @wall_end.take() is none { return }
+  before = @world.experiment.generation()
+  @world.heed_walls()
+  mention_rewinding(before, "before the figure reached your wall")
+}
+
+fn mention_rewinding(before: Size, reason: Str) {
+  now = @world.experiment.generation()
+  if now < before { toasts.show("Back to generation {now}, {reason}.") }
+}
+
+// ## Going back
+
+fn bookmark() -> Bookmark {
+  Bookmark {
+    plan: @world.experiment.plan,
+    generation: @world.experiment.generation(),
+    scene: @scene,
+  }
+}
+
+pub fn undo() {
+  var moment = bookmark()
+  if not @history.undo(edit moment) { return }
+  @world.replace(moment.plan, moment.generation)
+  @scene = moment.scene
+}
+
 // ## Looking
+
+pub fn hold_camera(is_held: Bool) { @is_camera_held = is_held }
+
+pub fn move_camera(motion: Motion) { @world.camera.move(motion) }
+
+pub fn follow_figure() { @world.camera.follow() }
 
 pub fn resize(width: F64, height: F64) { @world.camera.resize(width, height) }

@@ -2,6 +2,7 @@
 import browser
 import gpu
 import graphics
+import ./hand
 import ./lace { Lace }
 import ./picture
 import ./session
@@ -39,8 +40,15 @@ task paint {
 pub view Stage() {
   <canvas
     role="img"
-    aria-label="A lacy figure of toothpicks, which grows from its free ends."
+    aria-label="A lacy figure of toothpicks, which grows from its free ends. The arrow keys move it, and plus and minus zoom."
+    tabindex="0"
     on.mount={@screen = element}
+    on.pointerdown={hand.press(event)}
+    on.pointermove={hand.move(event)}
+    on.pointerup={hand.lift(event)}
+    on.pointercancel={hand.cancel(event)}
+    on.wheel={hand.scroll(event)}
+    on.keydown={hand.press_key(event)}
   ></canvas>
   if @has_gpu == false {
     <p class="no-gpu" role="alert">

@@ -4,14 +4,7 @@ import ./piece { Piece }
 import ./plane
 
 // Half of a wall's thickness. It's thick enough that no copy of the piece can reach across.
-pub fn radius(piece: Piece) -> F32 {
-  var reach: F32 = 0
-  for point in piece.points {
-    reach = max(reach, plane.position(piece.lattice, point).length())
-  }
-
-  reach / 2 + 0.26
-}
+pub fn radius(piece: Piece) -> F32 { plane.reach(piece) / 2 + 0.26 }
 
 pub fn points(piece: Piece, from: Point, to: Point) -> Set<Point> {
   (lattice, half_width) = (piece.lattice, radius(piece))

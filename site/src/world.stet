@@ -1,7 +1,10 @@
 // An experiment as it's watched: it grows in time, and the camera follows it.
+import shading { Vec2 }
 import ./camera { Camera }
 import ./experiment { Experiment, Plan }
+import ./lattice { Point, Pose }
 import ./lineage { Lineage }
+import ./plane
 
 // `unfolded` goes from 0 to 1 as the newest generation opens out. `edition` changes whenever the
 // figure is replaced, so that the picture knows to begin again.
@@ -26,6 +29,9 @@ pub fn World.pass_time(edit self, seconds: F32, pace: F32 = 1) {
   while pace > 0 and @unfolded >= 1 and @experiment.grow() { @unfolded -= 1 }
   @unfolded = min(@unfolded, 1)
   @lineage.catch_up(@experiment)
+}
+
+pub fn World.aim_camera(edit self, seconds: F32) {
   if @lineage.bounds is some(bounds) { @camera.drift(bounds, seconds) }
 }
 
@@ -42,3 +48,46 @@ pub fn World.replace(edit self, plan: Plan, generation: Size) {
 }
 
 pub fn World.refill(edit self, count: Size) { @experiment.refill(count) }
+
+pub fn World.rewind(edit self, generation: Size) { @replace(copy @experiment.plan, generation) }
+
+// ## Seeds and walls
+// One that comes too late to change anything takes the figure back to when it would have.
+
+// A seed needs to be this many sticks beyond the reach of any piece.
+const elbow_room: F32 = 1.5
+
+// Returns false if there's no room there, even for a much younger figure.
+pub fn World.plant(edit self, at: Vec2) -> Bool {
+  (point, lattice) = (@point_near(at), @experiment.plan.piece.lattice)
+  room = plane.reach(@experiment.plan.piece) + elbow_room
+  overgrown_in = @experiment.figure.first_generation_with(
+    laid => (plane.position(lattice, laid.pose.at) - at).length() < room
+  )
+  if @experiment.figure.walls.has(point) or overgrown_in == some(1) { return false }
+
+  // Going halfway back gives the rival time to grow before it's reached, or the box runs short.
+  if overgrown_in is some(generation) {
+    @rewind(generation / 2)
+  } else if @experiment.status() == :short_of_pieces {
+    @rewind(@experiment.generation().ceil_div(2))
+  }
+
+  (turn, dye) =
+    (@experiment.plan.seeds.size % lattice.ways, @experiment.plan.seeds.last()?.dye else 0)
+  @experiment.plant(Pose { at: point, turn }, dye + 1)
+}
+
+pub fn World.point_near(self, at: Vec2) -> Point {
+  plane.nearest_point(@experiment.plan.piece.lattice, at)
+}
+
+pub fn World.build_wall(edit self, from: Point, to: Point) { @experiment.build_wall(from, to) }
+
+// Goes back to just before the first piece that the walls would have stopped, if there is one.
+pub fn World.heed_walls(edit self) {
+  figure = @experiment.figure
+  stopped_in =
+    figure.first_generation_with(laid => laid.parent is not none and figure.walls.has(laid.pose.at))
+  if stopped_in is some(generation) { @rewind(generation - 1) }
+}

@@ -1,0 +1,46 @@
+import test_tabs { wait }
+import ./driving { click_at, drag_over, figures, lay, open_paused }
+
+with test_tabs
+
+// With no GPU the camera takes the canvas to be 800 by 600, and the first seed is in its middle.
+test "a click plants a rival, which breaks the symmetry, and Undo takes it away" {
+  tab = open_paused("Toothpick")
+  lay(tab, 3)
+  wait(3s)
+  click_at(tab, 30.0, 200.0)
+  lay(tab, 1)
+  expect figures(tab) == ["5", "16", "99,984", "None"] and tab.is_visible("Broke in generation 5")
+
+  tab.click("Undo")
+  lay(tab, 1)
+  expect figures(tab) == ["5", "15", "99,985", "2-fold, 2 mirrors"]
+}
+
+test "a click on the first seed is refused" {
+  tab = open_paused("Toothpick")
+  click_at(tab, 400.0, 300.0)
+  expect tab.is_visible("There's no room for a seed there.")
+}
+
+test "a drag moves the table and plants nothing" {
+  tab = open_paused("Toothpick")
+  expect tab.is_disabled("Show the whole figure")
+  drag_over(tab, "canvas", [(30.0, 200.0), (90.0, 240.0)])
+  lay(tab, 1)
+  expect figures(tab)[1] == "3" and not tab.is_disabled("Show the whole figure")
+}
+
+test "a wall across the figure takes it back, and the whole wall is undone at once" {
+  tab = open_paused("Toothpick")
+  lay(tab, 15)
+  wait(5s)
+  tab.click("Wall")
+  drag_over(tab, "canvas", [(500.0, 100.0), (500.0, 250.0), (500.0, 500.0)])
+  expect tab.is_visible("Back to generation 7, before the figure reached your wall.")
+  lay(tab, 1)
+  expect figures(tab) == ["8", "39", "99,961", "1 mirror"]
+
+  tab.click("Undo")
+  expect figures(tab) == ["16", "171", "99,829", "2-fold, 2 mirrors"]
+}

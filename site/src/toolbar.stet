@@ -1,0 +1,38 @@
+// The tools that float over the figure's top right corner.
+import icons { Icon }
+import ./hand { Tool }
+import ./session
+
+pub view Toolbar() {
+  <div class="toolbar">
+    <div class="tools">
+      <div class="segmented" role="group" aria-label="Tool">
+        for tool in Tool.all {
+          <button class="small" aria-pressed={hand.tool == tool} on.click={hand.pick(tool)}>
+            <Icon name={if tool == :seed { icons.sprout } else { icons.brick_wall }}/>
+            {tool.label}
+          </button>
+        }
+      </div>
+      <button
+        class="icon ghost small"
+        aria-label="Undo"
+        data-tip="Undo"
+        disabled={not session.can_undo}
+        on.click={session.undo()}
+      >
+        <Icon name={icons.undo_2}/>
+      </button>
+      <button
+        class="icon ghost small"
+        aria-label="Show the whole figure"
+        data-tip="Show the whole figure"
+        disabled={session.world.camera.is_following}
+        on.click={session.follow_figure()}
+      >
+        <Icon name={icons.scan}/>
+      </button>
+    </div>
+    <p class="muted">{hand.tool.hint}</p>
+  </div>
+}
