@@ -26,11 +26,12 @@ aside header p { margin: 4px 0 0; font-size: 13px; }
 h1 { margin: 0; font: 21px/1.2 var(--font-heading); color: var(--gold); }
 h2 { margin: 0; font: 16px/1.3 var(--font-heading); }
 footer { grid-area: footer; padding: 8px 14px 6px; border-top: 1px solid var(--line); }
+.controls { display: flex; flex-wrap: wrap; align-items: center; gap: 4px 12px; }
 
 .stage { grid-area: stage; position: relative; overflow: hidden; background: #080b16; }
 canvas { position: absolute; inset: 0; width: 100%; height: 100%; touch-action: none; cursor: crosshair; outline-offset: -2px; }
 .toasts { --toasts-inset: 112px 12px auto auto; }
-.no-gpu { position: absolute; inset: 45% 20% auto; text-align: center; }
+.no-gpu { pointer-events: none; position: absolute; inset: 45% 20% auto; text-align: center; }
 
 @media (max-width: 760px) {
   main { grid-template: "stage" 62dvh "footer" auto "aside" auto / minmax(0, 1fr); height: auto; }

@@ -3,6 +3,7 @@ import widgets/toasts
 import widgets/tooltips
 import ./gallery { Gallery }
 import ./readout { Notice, Readout }
+import ./skyline_panel { Repeats, Skyline }
 import ./stage { Stage }
 import ./toolbar { Toolbar }
 import ./transport { Transport }
@@ -16,7 +17,13 @@ view Page() {
       <Notice/>
       <toasts.ToastList/>
     </div>
-    <footer><Transport/></footer>
+    <footer>
+      <div class="controls">
+        <Transport/>
+        <Repeats/>
+      </div>
+      <Skyline/>
+    </footer>
     <aside>
       <header>
         <h1>"The Toothpick Frontier"</h1>

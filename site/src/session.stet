@@ -123,6 +123,11 @@ fn bookmark() -> Bookmark {
   }
 }
 
+pub fn rewind(to: Size) {
+  @history.record(bookmark())
+  @world.rewind(to)
+}
+
 pub fn undo() {
   var moment = bookmark()
   if not @history.undo(edit moment) { return }

@@ -88,7 +88,11 @@ fn is_multiple(count: Size, earlier: Size, factor: Size) -> Bool {
   earlier.checked_mul(factor) == some(count)
 }
 
-pub fn Repeat.describe(self) -> Text {
-  (echo, source) = ("{@start + 1}–{@end()}", "{@source + 1}–{@source + @length}")
-  if @factor == 1 { "{echo} repeat {source}" } else { "{echo} are {@factor} × {source}" }
+// These three make a phrase, such as "9–16 are 2 × 1–8".
+pub fn Repeat.echo_text(self) -> Text { "{@start + 1}–{@end()}" }
+
+pub fn Repeat.relation_text(self) -> Text {
+  if @factor == 1 { "repeat" } else { "are {@factor} ×" }
 }
+
+pub fn Repeat.source_text(self) -> Text { "{@source + 1}–{@source + @length}" }

@@ -1,7 +1,9 @@
 fn pointed_out(births: [Size]) -> List<Text> {
   var skyline = Skyline()
   for count in births { skyline.record(count) }
-  skyline.repeats.map(repeat => repeat.describe())
+  skyline.repeats.map(
+    repeat => "{repeat.echo_text()} {repeat.relation_text()} {repeat.source_text()}"
+  )
 }
 
 test "the toothpicks start over after each power of two" {

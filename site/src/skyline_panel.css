@@ -1,0 +1,28 @@
+.repeats { display: flex; flex: 1; align-items: center; gap: 6px; min-width: 0; padding: 3px 24px 3px 3px; overflow-x: auto; scrollbar-width: none; font-size: 12.5px; mask-image: linear-gradient(to left, transparent, black 32px); }
+button { flex: none; padding: 3px 11px; border: 1px solid var(--line); border-radius: 99px; color: var(--soft); font-size: inherit; font-variant-numeric: tabular-nums; white-space: pre; }
+button.featured { border-color: var(--faint); color: var(--ink); }
+button[aria-pressed=true] { border-color: var(--gold); }
+.featured .echo { color: var(--gold); }
+.featured .source { color: var(--sky); }
+
+.skyline { position: relative; margin-top: 4px; }
+.legend { position: absolute; margin: 0; font-size: 12px; color: var(--soft); pointer-events: none; }
+.legend b { font-weight: 500; color: var(--ink); }
+svg { display: block; width: 100%; }
+path { vector-effect: non-scaling-stroke; }
+.bars { height: clamp(64px, 12dvh, 120px); cursor: pointer; }
+.bars .all { fill: var(--faint); }
+.bars .source { fill: var(--sky); }
+.bars .echo { fill: var(--gold); }
+.bars .break { stroke: var(--rose); stroke-dasharray: 3 3; }
+.bars .cursor { stroke: white; }
+
+.swags { position: relative; }
+.swags svg { height: 26px; }
+.swags path { fill: none; stroke: var(--faint); opacity: 0.6; }
+.swags path.featured { stroke: var(--ink); opacity: 0.9; }
+.swags span { position: absolute; bottom: -3px; translate: -50%; padding: 0 6px; background: var(--panel); font-size: 11.5px; white-space: nowrap; }
+
+@media (max-width: 760px) {
+  .repeats { flex-basis: 100%; }
+}

@@ -1,0 +1,95 @@
+// The chart of births under the figure, and the repeats that have been found in it.
+import ./chart
+import ./session
+import ./skyline { Repeat }
+import ./spotlight
+
+live births = session.world.experiment.skyline.births
+live span = chart.span(@births.size)
+
+// Older repeats are still true, but there's no room for them.
+live recent = spotlight.repeats[max(spotlight.repeats.size - 12, 0)..]
+live featured = if spotlight.repeat is none { @recent.last() } else { spotlight.repeat }
+
+pub view Repeats() {
+  <div class="repeats" role="group" aria-label="Repeats">
+    if @recent.is_empty() { <span class="muted">"No stretch has repeated yet."</span> }
+    for repeat in @recent.reversed() key repeat.start {
+      <button
+        class="plain"
+        class.featured={@featured == repeat}
+        aria-pressed={spotlight.pinned == repeat.start}
+        on.pointerenter={spotlight.hover_repeat(repeat.start)}
+        on.pointerleave={spotlight.hover_repeat(none)}
+        on.click={spotlight.toggle_pin(repeat.start)}
+      >
+        <span class="echo">{repeat.echo_text()}</span>
+        " {repeat.relation_text()} "
+        <span class="source">{repeat.source_text()}</span>
+      </button>
+    }
+  </div>
+}
+
+pub view Skyline() {
+  live peak = max(@births.max() else 0, 8)
+
+  fn generation_under(event: PointerEvent) -> Size? {
+    chart.generation_at(event.x / max(event.width, 1.0), @births.size)
+  }
+
+  <div class="skyline">
+    <p class="legend"><Legend/></p>
+    <svg
+      class="bars"
+      viewBox="0 -{@peak} {@span} {@peak}"
+      preserveAspectRatio="none"
+      role="img"
+      aria-label="Births in each generation"
+      on.pointermove={spotlight.hover_generation(generation_under(event))}
+      on.pointerleave={spotlight.hover_generation(none)}
+      on.click={if generation_under(event) is some(generation) { session.rewind(generation) }}
+    >
+      <path class="all" d={chart.bars(@births, 0, @births.size)}/>
+      if @featured is some(repeat) {
+        <path class="source" d={chart.bars(@births, repeat.source, repeat.length)}/>
+        <path class="echo" d={chart.bars(@births, repeat.start, repeat.length)}/>
+      }
+      for generation in breaks() { <path class="break" d="M{generation - 1} 0v-{@peak}"/> }
+      if spotlight.generation is some(generation) {
+        <path class="cursor" d="M{F64(generation) - 0.6} 0v-{@peak}"/>
+      }
+    </svg>
+    <Swags/>
+  </div>
+}
+
+// The generations in which some symmetry was lost.
+fn breaks() -> Set<Size> {
+  Set.of(session.world.experiment.balance.lost.map(loss => loss.generation))
+}
+
+view Legend() {
+  if spotlight.generation is some(generation) and @births.get(generation - 1) is some(count) {
+    <b>"Generation {generation} laid {count.with_noun("piece", "pieces")}."</b>
+    " Click to go back to it."
+  } else {
+    <b>"Births per generation."</b>
+    " Latest {(@births.last() else 0).with_commas()}, most {(@births.max() else 0).with_commas()}."
+  }
+}
+
+view Swags() {
+  <div class="swags" aria-hidden="true">
+    <svg viewBox="0 0 {@span} 10" preserveAspectRatio="none">
+      for repeat in @recent key repeat.start {
+        <path class.featured={@featured == repeat} d={chart.swag(repeat)}/>
+      }
+    </svg>
+    if @featured is some(repeat) {
+      <span style.left="{middle_percent(repeat)}%">"× {repeat.factor}"</span>
+    }
+  </div>
+}
+
+fn middle_percent(repeat: Repeat) -> F64 { F64(repeat.source + repeat.end()) * 50.0 / F64(@span) }
