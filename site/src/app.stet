@@ -2,6 +2,7 @@
 import widgets/toasts
 import widgets/tooltips
 import ./gallery { Gallery }
+import ./pad { Pad }
 import ./readout { Notice, Readout }
 import ./skyline_panel { Repeats, Skyline }
 import ./stage { Stage }
@@ -30,6 +31,7 @@ view Page() {
         <p class="muted">"Every end that nothing else touches sprouts another piece."</p>
       </header>
       <Gallery/>
+      <Pad/>
     </aside>
     <tooltips.Tooltips/>
   </main>

@@ -40,6 +40,8 @@ pub fn Scene.plan(self) -> Plan {
   }
 }
 
+pub fn alone(piece: Piece) -> Plan { Plan { piece, seeds: [seed(0, 0, 0)], supply: full_box } }
+
 fn seed(x: i32, y: i32, turn: Turn, dye: Size = 0) -> Seed {
   Seed { pose: Pose { at: Point { x, y }, turn }, dye }
 }

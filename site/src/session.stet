@@ -4,6 +4,7 @@ import extra/undo as undoing { History }
 import widgets/toasts
 import ./experiment { Plan }
 import ./lattice { Point }
+import ./piece { Piece }
 import ./scenes { Scene }
 import ./world { World }
 
@@ -63,6 +64,17 @@ pub fn choose(chosen: Scene) {
 }
 
 pub fn restart() { begin(copy @world.experiment.plan) }
+
+// The seeds and walls stay, so that one piece can be compared with another.
+pub fn use_piece(piece: Piece) {
+  begin(Plan { ..@world.experiment.plan, piece })
+  @scene = none
+}
+
+pub fn start_afresh(piece: Piece) {
+  begin(scenes.alone(piece))
+  @scene = none
+}
 
 // ## Growing
 

@@ -1,0 +1,43 @@
+import test_tabs { BrowserTab, css }
+import ./driving { drag_over, figures, lay, open_paused }
+
+with test_tabs
+
+fn click_pad(tab: BrowserTab, x: F64, y: F64) { drag_over(tab, ".pad svg", [(x, y)]) }
+
+// A change starts the figure growing, so this pauses it again.
+fn laid_after(tab: BrowserTab, generations: Int) -> Text {
+  tab.click("Pause")
+  lay(tab, generations - 1)
+  figures(tab)[1]
+}
+
+test "a click turns the toothpick into a T, and another stops an end from sprouting" {
+  tab = open_paused("Toothpick")
+  click_pad(tab, 0.0, -0.5)
+  expect laid_after(tab, 4) == "18" and tab.is_visible("A figure of your own.")
+
+  click_pad(tab, 0.0, -1.0)
+  expect tab.attribute("Sprout at 1, 0", "aria-checked") == "false"
+  expect laid_after(tab, 2) == "3"
+}
+
+test "a drag draws a hook on the cleared pad" {
+  tab = open_paused("Snowflake")
+  tab.click("Squares")
+  tab.click("Clear")
+  expect tab.is_visible("No end is free. Plant a seed, or change the piece.")
+
+  drag_over(tab, ".pad svg", [(0.0, 0.0), (0.0, -1.0), (0.0, -2.0), (1.0, -2.0)])
+  expect tab.count(css("line[aria-checked=true]")) == 3
+  expect tab.attribute("Sprout at 2, 1", "aria-checked") == "true"
+  expect laid_after(tab, 3) == "5"
+}
+
+test "the keyboard can draw too, and Undo brings back the scene" {
+  tab = open_paused("Toothpick")
+  tab.press_in("Stick from 0, 0 to 1, 0", "space")
+  expect laid_after(tab, 2) == "4"
+  tab.click("Undo")
+  expect tab.attribute("Toothpick", "aria-pressed") == "true" and tab.count(css(".end")) == 2
+}
