@@ -1,3 +1,6 @@
+header, label { display: flex; align-items: center; justify-content: space-between; gap: 8px; }
+header { margin-bottom: 8px; }
+label { font-size: 12px; font-weight: 400; color: var(--soft); }
 .gallery { display: grid; grid-template-columns: repeat(3, 1fr); gap: 5px; }
 button { display: grid; justify-items: center; gap: 1px; padding: 6px 0 3px; border: 1px solid var(--line); border-radius: 8px; font-size: 12px; color: var(--soft); }
 button:hover { border-color: var(--faint); color: var(--ink); }

@@ -5,7 +5,19 @@ import ./scenes { Scene }
 import ./session
 
 pub view Gallery() {
-  <section aria-label="Figures">
+  <section aria-labelledby="gallery-title">
+    <header>
+      <h2 id="gallery-title">"Figures"</h2>
+      <label>
+        "Tour them all"
+        <input
+          type="checkbox"
+          role="switch"
+          checked={session.is_touring}
+          on.change={session.set_touring(checked)}
+        />
+      </label>
+    </header>
     <div class="gallery">
       for scene in Scene.all {
         <button

@@ -4,8 +4,10 @@ import widgets/toasts
 import ./lattice { Lattice, Point, Pose }
 import ./piece { Piece, Stick }
 import ./plane
+import ./scenes
 import ./session
 import ./sketch
+import ./surprise
 
 // The pad reaches this many sticks from its middle.
 const half_size = 3.5
@@ -67,7 +69,9 @@ pub view Pad() {
             class="small"
             aria-pressed={@piece.lattice == choice}
             on.click={
-              if @piece.lattice != choice { session.start_afresh(Piece.of_walks(choice, "0")) }
+              if @piece.lattice != choice {
+                session.start_afresh(scenes.alone(Piece.of_walks(choice, "0")))
+              }
             }
           >
             {choice.label}
@@ -80,7 +84,13 @@ pub view Pad() {
       "Draw from dot to dot. Click a stick to remove it, or a loose end to mark whether it sprouts."
     </p>
     <div class="buttons">
-      <button class="small" on.click={session.start_afresh(Piece(@piece.lattice, []))}>
+      <button class="small" on.click={session.start_afresh(surprise.plan(Random.below(1 << 30)))}>
+        "Surprise me"
+      </button>
+      <button
+        class="small"
+        on.click={session.start_afresh(scenes.alone(Piece(@piece.lattice, [])))}
+      >
         "Clear"
       </button>
     </div>

@@ -17,6 +17,8 @@ pub table Scene | label: Str  | lattice: Lattice | walks: Str      | caption: St
   doily         | "Doily"     | :square          | "2 211 233"     | "An anchor that grows backward, in a rhythm that seldom repeats."
 }
 
+pub fn Scene.next(self) -> Scene { Scene.all[(Int(self) + 1) % Scene.all.size] }
+
 pub fn Scene.piece(self) -> Piece { Piece.of_walks(@lattice, @walks) }
 
 pub fn Scene.plan(self) -> Plan {
@@ -42,12 +44,12 @@ pub fn Scene.plan(self) -> Plan {
 
 pub fn alone(piece: Piece) -> Plan { Plan { piece, seeds: [seed(0, 0, 0)], supply: full_box } }
 
-fn seed(x: i32, y: i32, turn: Turn, dye: Size = 0) -> Seed {
+pub fn seed(x: i32, y: i32, turn: Turn, dye: Size = 0) -> Seed {
   Seed { pose: Pose { at: Point { x, y }, turn }, dye }
 }
 
 // A seed in each direction, facing out.
-fn ring(lattice: Lattice, radius: i32, dye: Size = 0) -> List<Seed> {
+pub fn ring(lattice: Lattice, radius: i32, dye: Size = 0) -> List<Seed> {
   List.filled_by(lattice.ways, turn => Seed {
     pose: Pose { at: lattice.rotate(Point { x: radius, y: 0 }, turn), turn },
     dye,

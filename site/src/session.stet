@@ -15,6 +15,7 @@ pub const refill_size = 50_000
 pub var world = World(Scene.toothpick.plan())
 pub var scene: Scene? = :toothpick
 pub var is_playing = true
+pub var is_touring = true
 
 // Each notch doubles the pace.
 pub var speed = 0
@@ -48,10 +49,21 @@ task keep_time {
   }
 }
 
+// A finished figure is left for a while to be admired.
+task tour {
+  run while @is_touring and @is_playing and @status != :growing
+
+  await sleep(8s)
+  choose(@scene?.next() else :toothpick)
+  @is_touring = true
+}
+
 // ## Starting
 
+pub fn set_touring(is_wanted: Bool) { @is_touring = is_wanted }
+
 fn begin(plan: Plan) {
-  @history.record(bookmark())
+  remember(bookmark())
   @world.replace(plan, 0)
   @world.step()
   @world.camera.follow()
@@ -71,8 +83,8 @@ pub fn use_piece(piece: Piece) {
   @scene = none
 }
 
-pub fn start_afresh(piece: Piece) {
-  begin(scenes.alone(piece))
+pub fn start_afresh(plan: Plan) {
+  begin(plan)
   @scene = none
 }
 
@@ -95,11 +107,7 @@ pub fn refill() {
 
 pub fn plant(x: F64, y: F64) {
   (before, at) = (bookmark(), @world.camera.place_under(x, y))
-  if @world.plant(at) {
-    @history.record(before)
-  } else {
-    toasts.show("There's no room for a seed there.")
-  }
+  if @world.plant(at) { remember(before) } else { toasts.show("There's no room for a seed there.") }
 
   mention_rewinding(before.generation, "so that the seed has room to grow")
 }
@@ -108,7 +116,7 @@ pub fn plant(x: F64, y: F64) {
 pub fn extend_wall(from_x: F64, from_y: F64, x: F64, y: F64) {
   to = @world.point_near(@world.camera.place_under(x, y))
   if @wall_end == to { return }
-  if @wall_end is none { @history.record(bookmark()) }
+  if @wall_end is none { remember(bookmark()) }
   @world.build_wall(@wall_end else @world.point_near(@world.camera.place_under(from_x, from_y)), to)
   @wall_end = to
 }
@@ -135,8 +143,14 @@ fn bookmark() -> Bookmark {
   }
 }
 
+// Whatever can be undone is someone's own work, so the tour mustn't take it away.
+fn remember(moment: Bookmark) {
+  @history.record(moment)
+  @is_touring = false
+}
+
 pub fn rewind(to: Size) {
-  @history.record(bookmark())
+  remember(bookmark())
   @world.rewind(to)
 }
 

@@ -19,8 +19,12 @@ pub type World {
 
 pub fn World.new(plan: Plan) -> World { World { experiment: Experiment(plan) } }
 
-// The first generations are slow enough to follow a piece at a time.
-fn World.generations_per_second(self) -> F32 { min(1.4 + F32(@experiment.generation()) * 0.11, 7) }
+// The first generations are slow enough to follow a piece at a time. A sparse figure takes
+// thousands of them to empty the box, so it speeds up again.
+fn World.generations_per_second(self) -> F32 {
+  generation = F32(@experiment.generation())
+  min(1.4 + generation * 0.11, shading.clamp(generation / 64, 7, 20))
+}
 
 // At a pace of 0 nothing more is laid, though the newest generation finishes opening.
 pub fn World.pass_time(edit self, seconds: F32, pace: F32 = 1) {

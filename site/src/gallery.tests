@@ -1,0 +1,31 @@
+import test_tabs { css, open_tab, wait }
+
+with test_tabs
+
+test "left alone, the page goes on to the next figure once the box runs short" {
+  set_time_limit(2m)
+  tab = open_tab("/")
+  tab.set_frame_rate(4)
+  tab.type("Speed", "3")
+  wait(12s)
+  expect tab.texts(css(".gallery [aria-pressed=true]")) == ["Toothpick"]
+  wait(8s)
+  expect tab.texts(css(".gallery [aria-pressed=true]")) == ["Snowflake"]
+}
+
+test "the tour never takes away a figure that someone has made" {
+  tab = open_tab("/")
+  tab.set_frame_rate(4)
+  expect tab.is_checked("Tour them all")
+  tab.click("Clear")
+  wait(30s)
+  expect tab.is_visible("A figure of your own.") and not tab.is_checked("Tour them all")
+}
+
+test "a surprise is a new figure that grows" {
+  tab = open_tab("/")
+  tab.set_frame_rate(4)
+  tab.click("Surprise me")
+  wait(10s)
+  expect tab.is_visible("A figure of your own.") and tab.texts(css("#generation")) == ["26"]
+}
