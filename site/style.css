@@ -17,6 +17,9 @@
   --rose: #ff8aa5;
 }
 
+/* The look's grays give way to the cloth's blue. */
+.dark { --background: #0c101d; --card: #161d33; --popover: #161d33; --muted: #1b2340; --accent: #232c4d; --secondary: #1b2340; --border: #2a3352; }
+
 body { margin: 0; color: var(--ink); background: var(--panel); }
 .muted { color: var(--soft); }
 

@@ -1,45 +1,159 @@
+// These look at the picture that the GPU draws.
 import test_tabs { BrowserTab, css, open_blank_tab, open_tab, wait }
+import ./driving { click_at, drag_over, lay, pause_at_start }
 
 with test_tabs
 
-// The GPU is drawn in software, so it only draws while a test is looking.
-fn open_with_gpu() -> BrowserTab {
+// A paused figure, on which the camera has settled. `scale` is in pixels to a stick, and `middle`
+// is the middle of the canvas, where the first seed is.
+data Still { tab: BrowserTab, middle: (F64, F64), scale: F64 }
+
+// `height` is how many sticks there are from the highest root to the lowest.
+fn still_of(scene: Str, generations: Int, height: F64) -> Still {
   tab = open_blank_tab()
   tab.add_gpu()
-  tab.resize(900, 640)
+  tab.resize(1000, 700)
   tab.visit("/")
   tab.set_gpu_drawing(false)
-  tab.set_frame_rate(10)
-  tab
-}
-
-fn take_picture(tab: BrowserTab) {
-  tab.set_gpu_drawing(true)
-  wait(200ms)
-  tab.set_gpu_drawing(false)
-}
-
-// The color at this many pixels right of and below the middle of the canvas.
-fn color(tab: BrowserTab, x: F64, y: F64) -> (Int, Int, Int) {
+  tab.set_frame_rate(5)
+  pause_at_start(tab, scene)
+  lay(tab, generations - 1)
+  wait(4s)
   box = tab.bounding_box(css("canvas"))
-  seen = tab.color_at(css("canvas"), box.width / 2.0 + x, box.height / 2.0 + y)
+  Still {
+    tab,
+    middle: (box.width / 2.0, box.height / 2.0),
+    scale: box.height / (height * 1.14 + 7.0),
+  }
+}
+
+// The GPU is drawn in software, so it only draws while a test is looking.
+fn Still.draw(self) {
+  @tab.set_gpu_drawing(true)
+  wait(400ms)
+  @tab.set_gpu_drawing(false)
+}
+
+// The pixel that's this many sticks to the right of the first seed, and below it.
+fn Still.pixel(self, x: F64, y: F64) -> (F64, F64) {
+  (@middle.0 + x * @scale, @middle.1 + y * @scale)
+}
+
+fn Still.color(self, x: F64, y: F64) -> (Int, Int, Int) {
+  at = @pixel(x, y)
+  seen = @tab.color_at(css("canvas"), at.0, at.1)
   (seen.r, seen.g, seen.b)
 }
 
-fn is_wood(seen: (Int, Int, Int)) -> Bool { seen.0 > 150 and seen.0 > seen.2 + 15 }
-fn is_cloth(seen: (Int, Int, Int)) -> Bool { seen.0 < 70 and seen.2 < 90 }
+type Hue = cloth | warm | blue | pale | dim
 
-test "the first toothpick lies across the middle of the cloth, even after the GPU is lost" {
+fn Still.hue(self, x: F64, y: F64) -> Hue {
+  (red, green, blue) = @color(x, y)
+  if max(red, green) < 65 and blue < 85 { return :cloth }
+  if red > 120 and red > blue + 30 { return :warm }
+  if blue > 150 and blue > red + 50 { return :blue }
+  if min(red, min(green, blue)) > 110 { :pale } else { :dim }
+}
+
+// The brightest of a few pixels along a line from this place, which is enough to meet a dash.
+fn Still.brightest(self, x: F64, y: F64, across: F64, down: F64) -> (Int, Int, Int) {
+  colors = List.filled_by(
+    4,
+    k => @color(x + across * F64(k) * 3.0 / @scale, y + down * F64(k) * 3.0 / @scale),
+  )
+  colors.max_by(color => color.0 + color.1 + color.2) else panic("there are four")
+}
+
+test "three generations of toothpicks lie where they should, even after the GPU is lost" {
   set_time_limit(3m)
-  tab = open_with_gpu()
-  wait(1s)
-  take_picture(tab)
-  expect is_wood(color(tab, 20.0, 0.0)) and is_cloth(color(tab, 0.0, 30.0))
+  still = still_of("Toothpick", 3, height: 2.0)
+  for _ in 0..2 {
+    still.draw()
+    for (x, y) in [(0.4, 0.0), (-1.0, 0.4), (1.0, -0.4), (1.4, 1.0), (-0.6, -1.0)] {
+      expect still.hue(x, y) is :warm | :pale
+    }
 
-  tab.lose_gpu(missing_for: 0s)
-  wait(3s)
-  take_picture(tab)
-  expect is_wood(color(tab, 10.0, 0.0)) and is_cloth(color(tab, 0.0, 20.0))
+    for (x, y) in [(0.4, 0.5), (1.5, 0.3), (1.0, 1.5), (2.7, 1.0)] {
+      expect still.hue(x, y) == :cloth
+    }
+
+    // The end at (2, 1) is free, and glows. Two ends meet at (0, 1), and don't.
+    expect still.hue(2.05, 1.06) == :pale and still.hue(0.05, 1.1) is :cloth | :dim
+
+    // The lattice has a dot at each point.
+    expect still.color(3.0, 2.0).2 > still.color(3.3, 2.3).2 + 25
+
+    still.tab.lose_gpu(missing_for: 0s)
+    wait(3s)
+  }
+}
+
+test "a bird's foot is turned to each of six directions" {
+  set_time_limit(3m)
+  still = still_of("Snowflake", 1, height: 2.0)
+  still.draw()
+  for sixth in 0..6 {
+    (x, y) = ((F64(sixth) * 1.0472).sin(), -(F64(sixth) * 1.0472).cos())
+    expect still.hue(x * 1.4, y * 1.4) is :blue | :pale
+      and still.hue(x * 0.5 + y * 0.15, y * 0.5 - x * 0.15) is :cloth | :dim
+  }
+}
+
+test "a rival is ringed where it's planted, grows in its own color, and breaks the mirrors" {
+  set_time_limit(3m)
+  still = still_of("Toothpick", 3, height: 2.0)
+  still.draw()
+  kept = still.brightest(0.0, 3.2, across: 0.0, down: 1.0)
+  expect kept.2 > still.color(0.3, 3.3).2 + 15 and kept.2 > kept.0
+
+  // Moving the camera by hand stops it from following.
+  still.tab.press_in(css("canvas"), "left")
+  still.tab.press_in(css("canvas"), "right")
+  click_at(still.tab, still.pixel(4.0, 3.0).0, still.pixel(4.0, 3.0).1)
+  still.draw()
+  expect still.hue(4.0, 3.0) == :blue and still.hue(4.0, 3.6) == :cloth
+
+  lay(still.tab, 1)
+  wait(1s)
+  still.draw()
+  expect still.hue(4.0, 3.6) == :blue
+  lost = still.brightest(0.0, 3.2, across: 0.0, down: 1.0)
+  expect lost.0 > lost.2 + 20
+}
+
+test "a wall stands where it's drawn" {
+  set_time_limit(3m)
+  still = still_of("Toothpick", 3, height: 2.0)
+  still.tab.click("Wall")
+  drag_over(still.tab, "canvas", [still.pixel(4.0, -1.0), still.pixel(4.0, 3.0)])
+  still.draw()
+  expect still.hue(4.0, -0.5) == :pale and still.hue(4.3, 2.5) == :pale
+  expect still.hue(-4.0, 2.5) == :cloth and still.hue(4.0, -2.5) == :cloth
+}
+
+// In 20 generations, the corner piece at (k, k) is laid in generation 2k + 1, and lies across.
+test "a repeat's two stretches are picked out in the figure, and each look has its own colors" {
+  set_time_limit(3m)
+  still = still_of("Toothpick", 20, height: 18.0)
+  still.tab.hover(css(".repeats button"))
+  still.draw()
+  expect [3.0, 4.0, 5.0, 6.0, 7.0, 8.0, 9.0].map(k => still.hue(k - 0.3, k))
+    == [:dim, :blue, :blue, :dim, :dim, :warm, :warm]
+
+  // Generation 15 is the greatest surge so far, and 17 is a stall.
+  still.tab.click("Rhythm")
+  still.draw()
+  expect still.hue(6.7, 7.0) == :warm and still.hue(7.7, 8.0) == :blue
+
+  still.tab.click("Grain")
+  still.draw()
+  expect still.color(6.7, 7.0).2 + 60 < still.color(6.7, -7.0).2
+    or still.color(6.7, -7.0).2 + 60 < still.color(6.7, 7.0).2
+
+  // A trunk on the diagonal is brighter than a twig of the same age.
+  still.tab.click("Veins")
+  still.draw()
+  expect still.color(2.7, 3.0).1 > still.color(2.7, 1.0).1 + 20
 }
 
 test "a browser without WebGPU is told so" {

@@ -4,11 +4,11 @@ import shading { Rgb, smoothstep, srgb }
 pub data Dye { heart: Rgb, body: Rgb, rim: Rgb }
 
 pub const dyes: [Dye; _] = [
-  Dye { heart: srgb(0xffe9b8), body: srgb(0xffa53d), rim: srgb(0xf2475f) },
+  Dye { heart: srgb(0xffe9b8), body: srgb(0xffa53d), rim: srgb(0xf53360) },
   Dye { heart: srgb(0xdcf8ff), body: srgb(0x45c4ff), rim: srgb(0x6468ff) },
-  Dye { heart: srgb(0xf2ffc9), body: srgb(0x7be36a), rim: srgb(0x12b5a8) },
+  Dye { heart: srgb(0xf2ffc9), body: srgb(0x4ef0a8), rim: srgb(0x0aa3b8) },
   Dye { heart: srgb(0xffe0f2), body: srgb(0xff6fbe), rim: srgb(0x9c55ff) },
-  Dye { heart: srgb(0xfffbd6), body: srgb(0xf5de4a), rim: srgb(0x8fc23a) },
+  Dye { heart: srgb(0xfffbd6), body: srgb(0xd9f04a), rim: srgb(0x0cc262) },
   Dye { heart: srgb(0xeee6ff), body: srgb(0xb08cff), rim: srgb(0x3d8bff) },
 ]
 

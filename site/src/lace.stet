@@ -2,17 +2,13 @@
 // blend into lace, and those from which the most has grown stand out as its veins.
 import gpu
 import graphics { RenderPass }
-import shading {
-  Quad, Rgb, Rgba, Vec2, abs, log2, mix, noise, saturate, smoothstep, sqrt, vec2, white,
-}
+import shading { Quad, Rgba, Vec2, mix, noise, saturate, smoothstep, sqrt, vec2 }
 import ./dyes { dyes }
 import ./lineage
 import ./piece { Piece }
 import ./plane
+import ./tint { Lighting, Sprig }
 import ./world { World }
-
-// One copy of the piece. `branch` is its entry in lineage.branch_sizes.
-data Sprig { at: Vec2, rotation: Vec2, born: F32, dye: u32, branch: F32 = 1 }
 
 pub type Lace { sprigs: gpu.Buffer<Sprig>, edition: Int = -1, generation: Size = 0 }
 
@@ -36,8 +32,9 @@ pub fn Lace.catch_up(edit self, world: World) {
 
 fn sprigs_since(world: World, generation: Size, first: Size) -> List<Sprig> {
   (figure, lattice) = (world.experiment.figure, world.experiment.figure.piece.lattice)
-  var sprigs = List<Sprig>()
+  var sprigs = List<Sprig>(), peak = figure.births[..generation].max() else 0
   for position in generation..figure.generation() {
+    peak = max(peak, figure.births[position])
     for _ in 0..figure.births[position] {
       number = first + sprigs.size
       pose = figure.laid[number].pose
@@ -45,6 +42,7 @@ fn sprigs_since(world: World, generation: Size, first: Size) -> List<Sprig> {
         at: plane.position(lattice, pose.at),
         rotation: plane.rotation(lattice, pose.turn),
         born: F32(position + 1),
+        surge: F32(figure.births[position]) / F32(peak),
         dye: u32(world.lineage.dyes[number] % dyes.size),
       })
     }
@@ -65,53 +63,45 @@ fn spokes(piece: Piece) -> List<Spoke> {
   })
 }
 
-// What all the pieces share in one frame. `now` is in generations, and `pixel` is a pixel's width
-// on the table.
-data Lighting { now: F32, pixel: F32 }
-
-pub fn Lace.draw(self, edit pass: RenderPass, world: World, pixel: F32) {
-  lighting = Lighting { now: F32(world.experiment.generation()) + world.unfolded, pixel }
-  for spoke in spokes(world.experiment.figure.piece) {
+pub fn Lace.draw(self, edit pass: RenderPass, piece: Piece, lighting: Lighting) {
+  for spoke in spokes(piece) {
     pass.draw_quads(
       @sprigs,
       :alpha,
-      sprig => sprig.quad(spoke, lighting),
-      (fragment, sprig) => sprig.color_at(fragment.position_2d(), spoke, lighting),
+      sprig => quad_of(sprig, spoke, lighting),
+      (fragment, sprig) => color_of(sprig, fragment.position_2d(), spoke, lighting),
     )
   }
 }
 
 // A new piece opens out from its root.
-fn Sprig.ends(self, spoke: Spoke, lighting: Lighting) -> (Vec2, Vec2) {
-  opening = @rotation * max(smoothstep(0, 1, lighting.now - @born), 0.01)
-  (@at + spoke.from.rotate(opening), @at + spoke.to.rotate(opening))
+fn ends_of(sprig: Sprig, spoke: Spoke, lighting: Lighting) -> (Vec2, Vec2) {
+  opening = sprig.rotation * max(smoothstep(0, 1, lighting.now - sprig.born), 0.01)
+  (sprig.at + spoke.from.rotate(opening), sprig.at + spoke.to.rotate(opening))
 }
-
-// This is 0 for a twig, and about 1 for a trunk with thousands of pieces on it.
-fn Sprig.weight(self) -> F32 { log2(abs(@branch)) / 12 }
 
 // From far away the trunks are kept wide enough to see.
-fn Sprig.radius(self, lighting: Lighting) -> F32 {
-  0.075 + @weight() * 0.03 + @weight() * @weight() * min(lighting.pixel, 1.5) * 0.5
+fn radius_of(sprig: Sprig, lighting: Lighting) -> F32 {
+  0.075 + sprig.weight() * 0.03 + sprig.weight() * sprig.weight() * min(lighting.pixel, 1.5) * 0.38
 }
 
-fn Sprig.quad(self, spoke: Spoke, lighting: Lighting) -> Quad {
-  (from, to) = @ends(spoke, lighting)
-  Quad.stroke(from, to, @radius(lighting) + lighting.pixel * 1.2)
+fn quad_of(sprig: Sprig, spoke: Spoke, lighting: Lighting) -> Quad {
+  (from, to) = ends_of(sprig, spoke, lighting)
+  Quad.stroke(from, to, radius_of(sprig, lighting) + lighting.pixel * 1.2)
 }
 
-fn Sprig.color_at(self, at: Vec2, spoke: Spoke, lighting: Lighting) -> Rgba {
-  (from, to) = @ends(spoke, lighting)
+fn color_of(sprig: Sprig, at: Vec2, spoke: Spoke, lighting: Lighting) -> Rgba {
+  (from, to) = ends_of(sprig, spoke, lighting)
   length = (to - from).length()
   forward = (to - from) / length
   (along, across) = ((at - from).dot(forward), (at - from).dot(forward.perpendicular()))
 
   // The details of a stick would only shimmer when it's small, so they fade out.
   closeness = smoothstep(0.2, 0.05, lighting.pixel)
-  radius = @radius(lighting) * mix(1, spoke.taper(along, length), closeness)
+  radius = radius_of(sprig, lighting) * mix(1, spoke.taper(along, length), closeness)
   distance = vec2(along - shading.clamp(along, 0, length), across).length()
-  wood = shade_of_wood(vec2(along, across / radius), forward, @at)
-  color = @color(lighting) * mix(1, wood, closeness)
+  wood = shade_of_wood(vec2(along, across / radius), forward, sprig.at)
+  color = sprig.color(lighting) * mix(1, wood, closeness)
   color.with_alpha(coverage(distance, radius, lighting.pixel))
 }
 
@@ -136,16 +126,4 @@ fn shade_of_wood(on_stick: Vec2, forward: Vec2, seed: Vec2) -> F32 {
 pub fn coverage(distance: F32, radius: F32, pixel: F32) -> F32 {
   blur = pixel * 1.2
   smoothstep(-blur, blur, radius - distance) - smoothstep(-blur, blur, -radius - distance)
-}
-
-fn Sprig.color(self, lighting: Lighting) -> Rgb {
-  dye = dyes[@dye % dyes.size]
-  outward = @born / (lighting.now + 8)
-  vigor: F32 = if @branch > 0 { 1.15 } else { 0.6 }
-  color = dye.at(outward).mix(dye.heart, saturate(@weight() - 0.45) * 0.7)
-    * (vigor * (0.75 + @weight() * 0.6))
-
-  // The newest pieces are white hot, and cool over a few generations.
-  heat = (-(lighting.now - @born) / (0.6 + lighting.now * 0.008)).exp()
-  color + dye.body.mix(white, 0.5) * (heat * (0.8 + min(lighting.pixel, 0.6) * 7))
 }

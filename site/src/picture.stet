@@ -5,17 +5,22 @@ import shading { Rgb, black, direction, transparent, vec2 }
 import ./backdrop
 import ./lace { Lace }
 import ./marks
+import ./tint { Highlight, Lighting, Look }
 import ./world { World }
 
-pub fn draw(canvas: HTMLCanvasElement, world: World, lace: Lace) {
+const pulse_seconds = 7.0
+
+pub fn draw(canvas: HTMLCanvasElement, world: World, lace: Lace, look: Look, highlight: Highlight) {
   var frame = Frame.new(canvas)
   view = world.camera.view()
   pixel = view.size.y / F32(frame.height)
+  now = F32(world.experiment.generation()) + world.unfolded
+  lighting = Lighting { look, highlight, now, pixel, pulse: F32(world.time / pulse_seconds % 1.0) }
   scene = frame.render_to_texture(frame.width, frame.height, transparent, (edit pass) => {
     pass.camera = view
     backdrop.draw(edit pass, world.experiment.figure.piece.lattice, pixel)
     marks.draw_mirrors(edit pass, world, pixel)
-    lace.draw(edit pass, world, pixel)
+    lace.draw(edit pass, world.experiment.plan.piece, lighting)
     marks.draw_walls(edit pass, world, pixel)
     marks.draw_free_ends(edit pass, world, pixel)
     marks.draw_seeds(edit pass, world, pixel)
@@ -25,7 +30,7 @@ pub fn draw(canvas: HTMLCanvasElement, world: World, lace: Lace) {
   far_glow = blurred(edit frame, blurred(edit frame, near_glow, 2), 2)
   frame.render_to_screen(black, (edit pass) => pass.fill(fragment => {
     glow =
-      fragment.sample(near_glow, fragment.uv) * 0.16 + fragment.sample(far_glow, fragment.uv) * 0.14
+      fragment.sample(near_glow, fragment.uv) * 0.12 + fragment.sample(far_glow, fragment.uv) * 0.09
     develop((fragment.sample(scene, fragment.uv) + glow).rgb())
   }))
 }

@@ -6,6 +6,7 @@ import ./experiment { Plan }
 import ./lattice { Point }
 import ./piece { Piece }
 import ./scenes { Scene }
+import ./tint { Look }
 import ./world { World }
 
 // Beyond this many pieces, a frame takes too long on an ordinary computer.
@@ -16,6 +17,7 @@ pub var world = World(Scene.toothpick.plan())
 pub var scene: Scene? = :toothpick
 pub var is_playing = true
 pub var is_touring = true
+pub var look = Look.veins
 
 // Each notch doubles the pace.
 pub var speed = 0
@@ -162,6 +164,8 @@ pub fn undo() {
 }
 
 // ## Looking
+
+pub fn set_look(chosen: Look) { @look = chosen }
 
 pub fn hold_camera(is_held: Bool) { @is_camera_held = is_held }
 

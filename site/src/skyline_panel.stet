@@ -87,7 +87,9 @@ view Swags() {
       }
     </svg>
     if @featured is some(repeat) {
-      <span style.left="{middle_percent(repeat)}%">"× {repeat.factor}"</span>
+      <span style.left="{middle_percent(repeat)}%">
+        if repeat.factor == 1 { "the same again" } else { "× {repeat.factor}" }
+      </span>
     }
   </div>
 }

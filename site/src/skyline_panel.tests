@@ -9,6 +9,7 @@ test "the toothpicks' repeat is named, and its two stretches are drawn alike" {
   expect tab.is_visible("No stretch has repeated yet.")
   lay(tab, 1)
   expect tab.texts(css(".repeats button")) == ["17–20 repeat 9–12"]
+  expect tab.texts(css(".swags span")) == ["the same again"]
   expect tab.texts(css(".legend")) == ["Births per generation. Latest 12, most 32."]
   expect tab.attribute(css("path.source"), "d")
     == "M8 0v-4h.8v4zM9 0v-8h.8v8zM10 0v-12h.8v12zM11 0v-12h.8v12z"

@@ -1,6 +1,7 @@
 // The generations that someone has picked out on the skyline, which the figure then shows too.
 import ./session
 import ./skyline { Repeat }
+import ./tint { Band, Highlight }
 
 pub var generation: Size? = none
 
@@ -13,6 +14,18 @@ pub live repeats = session.world.experiment.skyline.repeats
 pub live repeat: Repeat? = @repeats.first_where(
   one => some(one.start) == (if @hovered is none { @pinned } else { @hovered })
 )
+
+pub live highlight = if @generation is some(one) {
+  Highlight { echo: band(one - 1, 1) }
+} else if @repeat is some(one) {
+  Highlight { source: band(one.source, one.length), echo: band(one.start, one.length) }
+} else {
+  Highlight {}
+}
+
+fn band(position: Int, length: Size) -> Band {
+  Band { first: F32(position + 1), last: F32(position + length) }
+}
 
 pub fn hover_generation(found: Size?) { @generation = found }
 

@@ -6,6 +6,7 @@ import ./hand
 import ./lace { Lace }
 import ./picture
 import ./session
+import ./spotlight
 
 var screen: HTMLCanvasElement? = none
 var has_gpu: Bool? = none
@@ -33,7 +34,7 @@ task paint {
     graphics.resize_to_display(canvas)
     session.resize(F64(canvas.client_width), F64(canvas.client_height))
     lace.catch_up(session.world)
-    picture.draw(canvas, session.world, lace)
+    picture.draw(canvas, session.world, lace, session.look, spotlight.highlight)
   }
 }
 

@@ -1,7 +1,8 @@
-// The tools that float over the figure's top right corner.
+// The controls that float over the figure's corners.
 import icons { Icon }
 import ./hand { Tool }
 import ./session
+import ./tint { Look }
 
 pub view Toolbar() {
   <div class="toolbar">
@@ -34,5 +35,17 @@ pub view Toolbar() {
       </button>
     </div>
     <p class="muted">{hand.tool.hint}</p>
+  </div>
+  <div class="looks segmented" role="group" aria-label="Colors">
+    for look in Look.all {
+      <button
+        class="small"
+        aria-pressed={session.look == look}
+        data-tip={look.meaning}
+        on.click={session.set_look(look)}
+      >
+        {look.label}
+      </button>
+    }
   </div>
 }
