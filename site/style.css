@@ -26,6 +26,8 @@ body { margin: 0; color: var(--ink); background: var(--panel); }
 main { display: grid; grid-template: "aside stage" minmax(0, 1fr) "aside footer" auto / 288px minmax(0, 1fr); height: 100dvh; color: var(--ink); background: var(--panel); }
 aside { grid-area: aside; display: flex; flex-direction: column; gap: 14px; padding: 16px 18px; overflow-y: auto; border-right: 1px solid var(--line); }
 aside header p { margin: 4px 0 0; font-size: 13px; }
+aside > button { margin-top: auto; }
+dialog p { margin: 0; }
 h1 { margin: 0; font: 21px/1.2 var(--font-heading); color: var(--gold); }
 h2 { margin: 0; font: 16px/1.3 var(--font-heading); }
 footer { grid-area: footer; padding: 8px 14px 6px; border-top: 1px solid var(--line); }

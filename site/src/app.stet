@@ -2,6 +2,7 @@
 import widgets/toasts
 import widgets/tooltips
 import ./gallery { Gallery }
+import ./help { Help }
 import ./pad { Pad }
 import ./readout { Notice, Readout }
 import ./skyline_panel { Repeats, Skyline }
@@ -10,7 +11,7 @@ import ./toolbar { Toolbar }
 import ./transport { Transport }
 
 view Page() {
-  <main class="dark">
+  <main class="dark" on.keydown={help.press_key(event)}>
     <div class="stage">
       <Stage/>
       <Readout/>
@@ -32,6 +33,7 @@ view Page() {
       </header>
       <Gallery/>
       <Pad/>
+      <Help/>
     </aside>
     <tooltips.Tooltips/>
   </main>

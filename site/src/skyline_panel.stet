@@ -44,8 +44,16 @@ pub view Skyline() {
       class="bars"
       viewBox="0 -{@peak} {@span} {@peak}"
       preserveAspectRatio="none"
-      role="img"
+      role="slider"
+      tabindex="0"
       aria-label="Births in each generation"
+      aria-valuemin="1"
+      aria-valuemax={@births.size}
+      aria-valuenow={spotlight.generation else @births.size}
+      on.keydown.left.prevent={move_cursor(-1)}
+      on.keydown.right.prevent={move_cursor(1)}
+      on.keydown.enter={if spotlight.generation is some(generation) { session.rewind(generation) }}
+      on.blur={spotlight.hover_generation(none)}
       on.pointermove={spotlight.hover_generation(generation_under(event))}
       on.pointerleave={spotlight.hover_generation(none)}
       on.click={if generation_under(event) is some(generation) { session.rewind(generation) }}
@@ -62,6 +70,11 @@ pub view Skyline() {
     </svg>
     <Swags/>
   </div>
+}
+
+fn move_cursor(by: Int) {
+  wanted = (spotlight.generation else @births.size) + by
+  if 1 <= wanted <= @births.size { spotlight.hover_generation(wanted) }
 }
 
 // The generations in which some symmetry was lost.

@@ -33,3 +33,12 @@ test "a bar says what it counts, and a click on it goes back there" {
   tab.pointer_up()
   expect figures(tab)[..3] == ["14", "123", "99,877"] and tab.count(css(".repeats button")) == 0
 }
+
+test "the arrow keys and Enter do the same" {
+  tab = open_paused("Toothpick")
+  lay(tab, 7)
+  tab.press_in(css(".bars"), "left")
+  expect tab.texts(css(".legend")) == ["Generation 7 laid 12 pieces. Click to go back to it."]
+  tab.press("enter")
+  expect figures(tab)[..2] == ["7", "35"]
+}

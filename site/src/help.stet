@@ -1,0 +1,57 @@
+// The keyboard's shortcuts, and the dialog that lists them under the rules.
+import widgets/dialog
+import widgets/shortcuts { Command }
+import ./hand
+import ./session
+
+type Deed = play | step | restart | undo | follow | seed | wall | help
+
+const commands: List<Command<Deed>> = [
+  Command { id: :play, label: "Play or pause", keys: "p" },
+  Command { id: :step, label: "Lay one generation", keys: "n" },
+  Command { id: :restart, label: "Start over", keys: "r" },
+  Command { id: :undo, label: "Undo", keys: "mod+z" },
+  Command { id: :follow, label: "Show the whole figure", keys: "f" },
+  Command { id: :seed, label: "Plant seeds", keys: "s" },
+  Command { id: :wall, label: "Build walls", keys: "w" },
+  Command { id: :help, label: "How it works", keys: "?" },
+]
+
+var listener = shortcuts.Listener()
+var is_open = false
+
+pub fn press_key(event: KeyEvent) {
+  deed = @listener.press(event, commands) else return
+  match deed {
+    :play => session.toggle_playing()
+    :step => session.step()
+    :restart => session.restart()
+    :undo => session.undo()
+    :follow => session.follow_figure()
+    :seed => hand.pick(:seed)
+    :wall => hand.pick(:wall)
+    :help => @is_open = true
+  }
+}
+
+pub view Help() {
+  <button class="ghost small" on.click={@is_open = true}>"How it works"</button>
+  if @is_open {
+    <dialog.Dialog aria-label="How it works" on.close={@is_open = false}>
+      <div class="stack">
+        <h2>"How it works"</h2>
+        <p>
+          "In each generation, a copy of the piece is laid at every marked end that nothing else touches. The copy's root, which is ringed on the pad, goes on the end, and it faces the way that the end points."
+        </p>
+        <p>
+          "All the ends are judged together, so a symmetric figure stays symmetric until a rival or a wall upsets it. A generation is only laid if the box has enough pieces for all of it."
+        </p>
+        <p>
+          "The skyline counts each generation's births. Point at a repeat, or at a bar, to see those generations in the figure."
+        </p>
+        <shortcuts.Sheet commands={commands}/>
+        <button on.click={@is_open = false}>"Close"</button>
+      </div>
+    </dialog.Dialog>
+  }
+}

@@ -1,0 +1,29 @@
+import test_tabs { css, open_tab }
+import ./driving { figures, open_paused }
+
+with test_tabs
+
+test "the keys step, start over, undo and pick a tool" {
+  tab = open_paused("Toothpick")
+  for key in ["n", "n", "n"] { tab.press(key) }
+  expect figures(tab)[0] == "4"
+  for key in ["r", "p"] { tab.press(key) }
+  expect figures(tab)[0] == "1" and tab.is_visible("Play")
+  for key in ["ctrl+z", "w"] { tab.press(key) }
+  expect figures(tab)[0] == "4" and tab.is_visible("Drag to build a wall.")
+}
+
+test "the help lists the keys" {
+  tab = open_tab("/")
+  tab.click("How it works")
+  expect tab.has_text(css("dialog"), "Play or pause")
+  tab.click("Close")
+  expect tab.count(css("dialog")) == 0
+}
+
+test "no run of clicks and keys makes the page panic" {
+  set_time_limit(3m)
+  tab = open_tab("/")
+  tab.set_frame_rate(4)
+  tab.run_random_steps(150)
+}
