@@ -1,6 +1,7 @@
 // The colors of the families. Each runs from a pale heart, through its own hue, to a deep rim.
 import shading { Rgb, smoothstep, srgb }
 
+// The dyes are used in turn, so a seventh family shares the first one's.
 pub data Dye { heart: Rgb, body: Rgb, rim: Rgb }
 
 pub const dyes: [Dye; _] = [
@@ -15,4 +16,10 @@ pub const dyes: [Dye; _] = [
 // `outward` goes from 0 at the heart to 1 at the rim.
 pub fn Dye.at(self, outward: F32) -> Rgb {
   @heart.mix(@body, smoothstep(-0.1, 0.45, outward)).mix(@rim, smoothstep(0.4, 1.05, outward))
+}
+
+// The dye's own hue, as CSS takes it.
+pub fn Dye.body_bytes(self) -> (u8, u8, u8) {
+  packed = @body.opaque().to_packed()
+  (u8.wrap(packed), u8.wrap(packed >> 8), u8.wrap(packed >> 16))
 }

@@ -3,7 +3,6 @@
 import gpu
 import graphics { RenderPass }
 import shading { Quad, Rgba, Vec2, mix, noise, saturate, smoothstep, sqrt, vec2 }
-import ./dyes { dyes }
 import ./lineage
 import ./piece { Piece }
 import ./plane
@@ -43,7 +42,7 @@ fn sprigs_since(world: World, generation: Size, first: Size) -> List<Sprig> {
         rotation: plane.rotation(lattice, pose.turn),
         born: F32(position + 1),
         surge: F32(figure.births[position]) / F32(peak),
-        dye: u32(world.lineage.dyes[number] % dyes.size),
+        dye: u32(world.lineage.dyes[number]),
       })
     }
   }

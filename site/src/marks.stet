@@ -101,7 +101,7 @@ pub fn draw_free_ends(edit pass: RenderPass, world: World, pixel: F32) {
     dye = world.lineage.dyes[parent else continue]
     buds.push(Bud {
       at: plane.position(world.experiment.plan.piece.lattice, pose.at),
-      color: dyes[dye % dyes.size].heart,
+      color: dyes[dye].heart,
     })
   }
 
@@ -125,7 +125,7 @@ pub fn draw_seeds(edit pass: RenderPass, world: World, pixel: F32) {
     fade = 1 - F32(world.experiment.generation() - seed.after) / ringed_generations
     if seed.after == 0 or fade <= 0 { continue }
     at = plane.position(world.experiment.plan.piece.lattice, seed.pose.at)
-    buds.push(Bud { at, color: dyes[seed.dye % dyes.size].body * (2 * fade) })
+    buds.push(Bud { at, color: dyes[seed.dye].body * (2 * fade) })
   }
 
   // A ring is the same size on the screen at any zoom.

@@ -1,4 +1,5 @@
 // The numbers that float over the figure, and the notice that says why it has stopped.
+import ./dyes { dyes }
 import ./session
 
 pub view Readout() {
@@ -18,7 +19,28 @@ pub view Readout() {
         <dd class="broken">"Broke in generation {generation}"</dd>
       }
     </div>
+    <Families/>
   </dl>
+}
+
+// How much of the table each dye has won, once there are rivals.
+view Families() {
+  live populations = session.world.lineage.populations
+
+  if @populations.size > 1 {
+    <div class="families">
+      <dt>"Families"</dt>
+      for dye, count in @populations key dye {
+        (red, green, blue) = dyes[dye].body_bytes()
+        <dd>
+          <svg viewBox="0 0 2 2" aria-hidden="true">
+            <circle cx="1" cy="1" r="1" fill="rgb({red} {green} {blue})"/>
+          </svg>
+          {count.with_commas()}
+        </dd>
+      }
+    </div>
+  }
 }
 
 pub view Notice() {

@@ -33,3 +33,13 @@ test "starting over goes back to the seeds" {
   tab.click("Start over")
   expect figures(tab)[..3] == ["1", "6", "99,994"]
 }
+
+test "each rival's pieces are counted, beside its color" {
+  tab = open_paused("Rivals")
+  lay(tab, 3)
+  expect tab.texts(css(".families dd")) == ["18", "18", "18"]
+  expect tab.attribute(css(".families dd:first-of-type circle"), "fill") == "rgb(255 165 61)"
+
+  tab.click("Snowflake")
+  expect tab.count(css(".families dd")) == 0
+}

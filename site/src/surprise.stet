@@ -1,5 +1,6 @@
 // Makes up pieces at random, and tries each until one grows a figure that's worth watching.
 import random { Rng }
+import ./dyes { dyes }
 import ./experiment { Experiment, Plan }
 import ./lattice { Lattice }
 import ./piece { Piece }
@@ -14,7 +15,7 @@ pub fn plan(seed: Int) -> Plan {
   var rng = random.new(seed)
   for _ in 0..most_tries {
     piece = doodle(edit rng)
-    dye = rng.below(6)
+    dye = rng.below(dyes.size)
     seeds = if rng.chance(0.5) {
       scenes.ring(piece.lattice, i32(rng.between(1, 3)), dye)
     } else {

@@ -1,6 +1,7 @@
 // An experiment as it's watched: it grows in time, and the camera follows it.
 import shading { Vec2 }
 import ./camera { Camera }
+import ./dyes { dyes }
 import ./experiment { Experiment, Plan }
 import ./lattice { Point, Pose }
 import ./lineage { Lineage }
@@ -79,7 +80,7 @@ pub fn World.plant(edit self, at: Vec2) -> Bool {
 
   (turn, dye) =
     (@experiment.plan.seeds.size % lattice.ways, @experiment.plan.seeds.last()?.dye else 0)
-  @experiment.plant(Pose { at: point, turn }, dye + 1)
+  @experiment.plant(Pose { at: point, turn }, (dye + 1) % dyes.size)
 }
 
 pub fn World.point_near(self, at: Vec2) -> Point {
