@@ -1,5 +1,5 @@
 // Watches which symmetries a figure has kept, by looking at the sticks of each generation.
-import ./figure { Laid }
+import ./figure { Figure, Laid }
 import ./lattice { Lattice, Point, origin }
 import ./piece { Piece }
 import ./symmetry { Symmetry }
@@ -16,19 +16,28 @@ pub type Balance {
 
 pub fn Balance.new() -> Balance { Balance {} }
 
-pub fn Balance.observe(edit self, piece: Piece, copies: [Laid], generation: Size) {
+// Call this after each generation.
+pub fn Balance.observe(edit self, figure: Figure) {
+  (generation, lattice) = (figure.generation(), figure.piece.lattice)
   if generation > 1 and @kept.is_empty() { return }
-  middles = middles_of_sticks(piece, copies)
+  middles = middles_of_sticks(figure.piece, figure.newest())
   if generation == 1 and not middles.is_empty() {
     @center = center_of(middles)
-    @kept =
-      symmetries_about(piece.lattice, middles).filter(one => fits(piece.lattice, one, middles))
+    @kept = symmetries_about(lattice, middles)
+      .filter(one => fits(lattice, one, middles) and will_grow_alike(figure, one))
     return
   }
 
-  broken = @kept.filter(one => not fits(piece.lattice, one, middles))
+  broken = @kept.filter(one => not fits(lattice, one, middles))
   @kept.retain(one => not broken.has(one))
   for symmetry in broken { @lost.push(Loss { symmetry, generation }) }
+}
+
+// Seeds can look symmetric by their sticks alone, and yet have their roots or marks on one side.
+fn will_grow_alike(figure: Figure, candidate: Symmetry) -> Bool {
+  sprouts = figure.frontier.sprouts
+  (not candidate.is_mirror or symmetry.has_mirror(figure.piece))
+    and sprouts.all((pose, _) => sprouts.has(candidate.of_pose(figure.piece.lattice, pose)))
 }
 
 // A stick is known by the sum of its two points, which is twice its middle, and still whole.

@@ -6,10 +6,7 @@ fn grown(piece: Piece, seeds: [Pose], generations: Int, walls: [Point] = []) -> 
   figure.build_wall(Set.of(walls))
   for seed in seeds { figure.plant(seed) }
   for _ in 0..generations {
-    first = figure.laid.size
-    if figure.grow() {
-      balance.observe(piece, figure.laid[first..], figure.generation())
-    }
+    if figure.grow() { balance.observe(figure) }
   }
 
   balance
@@ -61,4 +58,21 @@ test "a ring of seeds keeps its symmetry, whatever the piece" (
   if is_mirrored {
     expect balance.kept.count(one => one.is_mirror) == lattice.ways
   }
+}
+
+// An L looks like its own mirror image, but it's held by one end, so its copies don't.
+test "a likeness that leaves out the root or the marked ends isn't called a symmetry" {
+  alone = [seed(0, 0, 0)]
+  expect grown(Piece.of_walks(:square, "01"), alone, 1).describe() == "None"
+  one_ended = Piece.of_walks(:square, "1 3", capped: [Point { x: 0, y: 1 }])
+  expect grown(one_ended, alone, 1).describe() == "None"
+}
+
+test "with no rival or wall to upset it, a figure never loses a symmetry" (
+  lattice: Lattice,
+  walks: [[Turn; 2]; 2],
+  turn: Turn,
+) {
+  piece = Piece.of_walks(lattice, walks.map(walk => "{walk[0]}{walk[1]}").join(" "))
+  expect grown(piece, [seed(3, -1, turn % lattice.ways)], 7).lost.is_empty()
 }

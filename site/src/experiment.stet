@@ -59,10 +59,10 @@ pub fn Experiment.status(self) -> Status {
 }
 
 pub fn Experiment.grow(edit self) -> ignorable Bool {
-  (first, count) = (@figure.laid.size, @figure.needed())
+  count = @figure.needed()
   if not @figure.grow() { return false }
   @skyline.record(count)
-  @balance.observe(@figure.piece, @figure.laid[first..], @figure.generation())
+  @balance.observe(@figure)
   true
 }
 

@@ -35,6 +35,8 @@ pub fn Figure.new(piece: Piece, supply: Size) -> Figure { Figure { piece, supply
 
 pub fn Figure.generation(self) -> Size { @births.size }
 
+pub fn Figure.newest(self) -> [Laid] { @laid[@laid.size - (@births.last() else 0)..] }
+
 // How many pieces the next generation takes.
 pub fn Figure.needed(self) -> Size { @frontier.sprouts.size }
 

@@ -1,7 +1,7 @@
 // The ways to turn or mirror the whole table, and the proof that growth keeps each of them.
 import ./frontier { Frontier, covers, follows, has_end, is_free_end, will_be_touched, will_sprout }
 import ./lattice { Lattice, Point, Pose, Turn, origin }
-import ./piece { Piece }
+import ./piece { Piece, Stick }
 
 part proofs/symmetry
 
@@ -32,6 +32,17 @@ const flip = Symmetry { is_mirror: true, turn: 0 }
 pub spec fn is_own_mirror_image(piece: Piece) -> Bool {
   (every point in piece.points { piece.points.has(flip.of_point(piece.lattice, point)) })
     and (every end in piece.ends { piece.ends.has(flip.of_pose(piece.lattice, end)) })
+}
+
+// Whether the piece's left side is the image of its right, stick for stick and end for end.
+pub fn has_mirror(piece: Piece) -> Bool {
+  claim if result { is_own_mirror_image(piece) }
+
+  lattice = piece.lattice
+  images = piece.sticks.map(stick => Stick { from: lattice.mirror(stick.from), to: lattice.mirror(stick.to) })
+  images.all(image => piece.sticks.any(stick => stick.is_same(image)))
+    and piece.points.all(point => piece.points.has(flip.of_point(lattice, point)))
+    and piece.ends.all(end => piece.ends.has(flip.of_pose(lattice, end)))
 }
 
 spec fn maps_into_itself(lattice: Lattice, symmetry: Symmetry, frontier: Frontier) -> Bool {
