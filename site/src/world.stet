@@ -62,17 +62,16 @@ pub fn World.rewind(edit self, generation: Size) { @replace(copy @experiment.pla
 // A seed needs to be this many sticks beyond the reach of any piece.
 const elbow_room: F32 = 1.5
 
-// Returns false if there's no room there, even for a much younger figure.
+// Returns false, and changes nothing, if a wall or another seed is in the way.
 pub fn World.plant(edit self, at: Vec2) -> Bool {
   (point, lattice) = (@point_near(at), @experiment.plan.piece.lattice)
-  room = plane.reach(@experiment.plan.piece) + elbow_room
-  overgrown_in = @experiment.figure.first_generation_with(
-    laid => (plane.position(lattice, laid.pose.at) - at).length() < room
+  is_taken = @experiment.plan.seeds.any(
+    seed => (plane.position(lattice, seed.pose.at) - at).length() < @room()
   )
-  if @experiment.figure.walls.has(point) or overgrown_in == some(1) { return false }
+  if is_taken or @experiment.figure.walls.has(point) { return false }
 
   // Going halfway back gives the rival time to grow before it's reached, or the box runs short.
-  if overgrown_in is some(generation) {
+  if @overgrown_in(at) is some(generation) {
     @rewind(generation / 2)
   } else if @experiment.status() == :short_of_pieces {
     @rewind(@experiment.generation().ceil_div(2))
@@ -81,6 +80,15 @@ pub fn World.plant(edit self, at: Vec2) -> Bool {
   (turn, dye) =
     (@experiment.plan.seeds.size % lattice.ways, @experiment.plan.seeds.last()?.dye else 0)
   @experiment.plant(Pose { at: point, turn }, (dye + 1) % dyes.size)
+}
+
+fn World.room(self) -> F32 { plane.reach(@experiment.plan.piece) + elbow_room }
+
+fn World.overgrown_in(self, at: Vec2) -> Size? {
+  (lattice, room) = (@experiment.plan.piece.lattice, @room())
+  @experiment.figure.first_generation_with(
+    laid => (plane.position(lattice, laid.pose.at) - at).length() < room
+  )
 }
 
 pub fn World.point_near(self, at: Vec2) -> Point {

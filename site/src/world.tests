@@ -56,6 +56,13 @@ test "a seed is refused on a wall or on another seed, and nothing changes" {
   expect world.experiment.generation() == 8 and world.experiment.plan.seeds.size == 1
 }
 
+test "a double click plants one seed, even if that's laid between the clicks" {
+  var world = grown(20)
+  expect world.plant(shading.vec2(30, 0))
+  world.step()
+  expect not world.plant(shading.vec2(30, 0)) and world.experiment.generation() == 21
+}
+
 test "a wall across the lace takes the figure back to before it got there" {
   var world = grown(30)
   world.build_wall(Point { x: -40, y: 30 }, Point { x: 40, y: 30 })
