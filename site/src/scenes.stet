@@ -13,7 +13,7 @@ pub table Scene | label: Str  | lattice: Lattice | walks: Str      | caption: St
   hook          | "Hook"      | :square          | "11 03"         | "A lopsided piece, whose figure leans as it grows."
   garden        | "Garden"    | :triangular      | "01 05"         | "A fork finds the gaps in its walls, and loses its symmetry."
   quilt         | "Quilt"     | :square          | "10 30"         | "Four cups that only ever grow outward."
-  rose          | "Rose"      | :triangular      | "10 150 50 510" | "Antlers that open in petals, three times as large each time."
+  rose          | "Rose"      | :triangular      | "10 150 50 510" | "Antlers that open in petals. Each surge begins by tripling the first."
   doily         | "Doily"     | :square          | "2 211 233"     | "An anchor that grows backward, in a rhythm that seldom repeats."
 }
 
@@ -26,12 +26,12 @@ pub fn Scene.plan(self) -> Plan {
     :toothpick => [seed(0, 0, 0, dye: 0)]
     :snowflake => ring(@lattice, 1, dye: 1)
     :rivals => [seed(9, -14, 0, dye: 0), seed(4, 17, 1, dye: 1), seed(-16, -3, 2, dye: 2)]
-    :star => ring(@lattice, 3, dye: 3)
+    :star => ring(@lattice, 3, dye: 5)
     :hook => [seed(0, 0, 0, dye: 2)]
     :garden => [seed(-1, 0, 0, dye: 4)]
     :quilt => ring(@lattice, 2, dye: 0)
     :rose => ring(@lattice, 2, dye: 3)
-    :doily => [seed(0, 0, 0, dye: 5)]
+    :doily => [seed(0, 0, 0, dye: 1)]
   }
 
   Plan {

@@ -169,7 +169,10 @@ pub fn set_look(chosen: Look) { @look = chosen }
 
 pub fn hold_camera(is_held: Bool) { @is_camera_held = is_held }
 
-pub fn move_camera(motion: Motion) { @world.camera.move(motion) }
+pub fn move_camera(motion: Motion) {
+  @world.camera.move(motion)
+  @is_touring = false
+}
 
 pub fn follow_figure() { @world.camera.follow() }
 

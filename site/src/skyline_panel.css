@@ -5,12 +5,11 @@ button[aria-pressed=true] { border-color: var(--gold); }
 .featured .echo { color: var(--gold); }
 .featured .source { color: var(--sky); }
 
-.skyline { position: relative; margin-top: 4px; }
-.legend { position: absolute; margin: 0; font-size: 12px; color: var(--soft); pointer-events: none; }
+.legend { margin: 2px 0 0; font-size: 12px; color: var(--soft); }
 .legend b { font-weight: 500; color: var(--ink); }
 svg { display: block; width: 100%; }
 path { vector-effect: non-scaling-stroke; }
-.bars { height: clamp(64px, 12dvh, 120px); cursor: pointer; }
+.bars { height: clamp(60px, 11dvh, 120px); cursor: pointer; }
 .bars .all { fill: var(--faint); }
 .bars .source { fill: var(--sky); }
 .bars .echo { fill: var(--gold); }

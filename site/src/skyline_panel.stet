@@ -38,7 +38,7 @@ pub view Skyline() {
     chart.generation_at(event.x / max(event.width, 1.0), @births.size)
   }
 
-  <div class="skyline">
+  <div>
     <p class="legend"><Legend/></p>
     <svg
       class="bars"

@@ -39,7 +39,11 @@ pub fn has_mirror(piece: Piece) -> Bool {
   claim if result { is_own_mirror_image(piece) }
 
   lattice = piece.lattice
-  images = piece.sticks.map(stick => Stick { from: lattice.mirror(stick.from), to: lattice.mirror(stick.to) })
+  images = piece.sticks.map(stick => Stick {
+    from: lattice.mirror(stick.from),
+    to: lattice.mirror(stick.to),
+  })
+
   images.all(image => piece.sticks.any(stick => stick.is_same(image)))
     and piece.points.all(point => piece.points.has(flip.of_point(lattice, point)))
     and piece.ends.all(end => piece.ends.has(flip.of_pose(lattice, end)))
