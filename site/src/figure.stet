@@ -74,7 +74,11 @@ fn copies_at(sprouts: Map<Pose, Parent>) -> List<Laid> {
 // A seed needs a clear point, and is laid with the next generation, as any other copy is.
 pub fn Figure.plant(edit self, seed: Pose) -> ignorable Bool {
   claim result == not old @frontier.touched.has(seed.at)
-  claim if result { @frontier.sprouts.has(seed) } else { identical(self, old self) }
+  claim if not result { identical(self, old self) }
+  claim every pose: Pose {
+    @frontier.sprouts.has(pose) == ((old @frontier).sprouts.has(pose) or (result and pose == seed))
+  }
+
   claim @laid == old @laid and @box == old @box
 
   if @frontier.touched.has(seed.at) { return false }
@@ -100,7 +104,8 @@ pub fn Figure.build_wall(edit self, points: Set<Point>) {
 }
 
 pub fn Figure.refill(edit self, count: Size) {
-  claim @box == old @box + count and @laid == old @laid
+  claim identical(self, Figure { ..old self, supply: @supply, box: @box })
+  claim @box == old @box + count
 
   @supply += count
   @box += count
