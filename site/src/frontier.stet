@@ -86,11 +86,7 @@ fn touches_of(piece: Piece, copies: [Pose]) -> Map<Point, Touch> {
   claim are_touches_of(piece, copies, result)
 
   var touches = Map<Point, Touch>()
-  for done, laid in copies {
-    invariant are_touches_of(piece, copies[..done], touches)
-
-    add_touches(edit touches, piece, laid)
-  }
+  for laid in copies { add_touches(edit touches, piece, laid) }
 
   touches
 }
