@@ -121,6 +121,21 @@ test "a rival is ringed where it's planted, grows in its own color, and breaks t
   expect lost.0 > lost.2 + 20
 }
 
+test "a lone mirror line runs along the figure's own axis" {
+  set_time_limit(3m)
+  still = still_of("Doily", 1, height: 0.0)
+  still.draw()
+  expect still.brightest(0.0, -2.6, across: 0.0, down: 1.0).2 > still.color(0.3, -2.5).2 + 15
+}
+
+test "pointing at a bar picks out just that generation in the figure" {
+  set_time_limit(3m)
+  still = still_of("Toothpick", 3, height: 2.0)
+  still.tab.point_at(css(".bars"), 1.5, -1.0)
+  still.draw()
+  expect [still.hue(0.4, 0.0), still.hue(1.0, 0.4), still.hue(1.4, 1.0)] == [:dim, :warm, :dim]
+}
+
 test "a wall stands where it's drawn" {
   set_time_limit(3m)
   still = still_of("Toothpick", 3, height: 2.0)

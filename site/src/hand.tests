@@ -1,4 +1,4 @@
-import test_tabs { wait }
+import test_tabs { css, wait }
 import ./driving { click_at, drag_over, figures, lay, open_paused }
 
 with test_tabs
@@ -11,6 +11,7 @@ test "a click plants a rival, which breaks the symmetry, and Undo takes it away"
   click_at(tab, 30.0, 200.0)
   lay(tab, 1)
   expect figures(tab) == ["5", "16", "99,984", "None"] and tab.is_visible("Broke in generation 5")
+  expect tab.attribute(css(".bars .break"), "d") == "M4 0v-8"
 
   tab.click("Undo")
   lay(tab, 1)
