@@ -35,7 +35,7 @@ footer { grid-area: footer; padding: 8px 14px 6px; border-top: 1px solid var(--l
 
 .stage { grid-area: stage; position: relative; overflow: hidden; background: #080b16; }
 canvas { position: absolute; inset: 0; width: 100%; height: 100%; touch-action: none; cursor: crosshair; outline-offset: -2px; }
-.toasts { --toasts-inset: 112px 12px auto auto; }
+.toasts { --toasts-inset: 118px 12px auto auto; }
 .no-gpu { pointer-events: none; position: absolute; inset: 45% 20% auto; text-align: center; }
 
 @media (max-width: 760px) {

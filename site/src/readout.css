@@ -1,4 +1,4 @@
-.readout { position: absolute; top: 14px; left: 18px; display: grid; gap: 9px; margin: 0; pointer-events: none; text-shadow: 0 0 4px #080b16, 0 0 10px #080b16; }
+.readout { position: absolute; top: 12px; left: 14px; display: grid; gap: 9px; min-width: 136px; margin: 0; padding: 9px 12px; border-radius: 11px; background: var(--glass); pointer-events: none; }
 dt { font-size: 10.5px; letter-spacing: 0.09em; text-transform: uppercase; color: var(--soft); }
 dd { margin: 0; font: 22px/1.15 var(--font-heading); font-variant-numeric: lining-nums tabular-nums; }
 dd.words { font-size: 16px; line-height: 1.4; }
@@ -10,9 +10,9 @@ dd.broken { font: 12px/1.4 var(--font-sans); color: var(--rose); }
 .notice button { flex: none; }
 
 @media (max-width: 760px) {
-  .readout { top: 8px; left: 12px; right: 12px; grid-auto-flow: column; justify-content: space-between; }
+  .readout { inset: 0 0 auto; padding: 6px 12px; border-radius: 0; grid-auto-flow: column; justify-content: space-between; }
   .notice { bottom: 58px; left: 12px; }
-  .families { position: absolute; top: 40px; }
+  .families { position: absolute; top: 100%; left: 0; padding: 2px 12px 6px; background: var(--glass); }
   dt { font-size: 9px; }
   dd, dd.words { font-size: 14px; line-height: 1.3; }
   dd.broken { font-size: 10px; }

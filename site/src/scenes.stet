@@ -13,7 +13,7 @@ pub table Scene | label: Str  | lattice: Lattice | walks: Str      | caption: St
   hook          | "Hook"      | :square          | "11 03"         | "A lopsided piece, whose figure leans as it grows."
   garden        | "Garden"    | :triangular      | "01 05"         | "A fork finds the gaps in its walls, and loses its symmetry."
   quilt         | "Quilt"     | :square          | "10 30"         | "Four cups that only ever grow outward."
-  rose          | "Rose"      | :triangular      | "10 150 50 510" | "Antlers that open in petals. Each surge begins by tripling the first."
+  rose          | "Rose"      | :triangular      | "10 150 50 510" | "Antlers that open in petals, in surges that triple earlier ones."
   doily         | "Doily"     | :square          | "2 211 233"     | "An anchor that grows backward, in a rhythm that seldom repeats."
 }
 

@@ -45,8 +45,11 @@ task keep_time {
 
     // A hidden tab gets no frames, so the gap is limited.
     seconds = F32(min(now - last_frame, 250.0) / 1000.0)
-    @world.pass_time(seconds, pace: if @is_playing { F32(2).pow(F32(@speed)) } else { 0 })
-    if not @is_camera_held { @world.aim_camera(seconds) }
+    pace: F32 = if @is_playing { F32(2).pow(F32(@speed)) } else { 0 }
+    @world.pass_time(seconds, pace)
+
+    // The camera has to hurry too, or a fast figure would grow out of the window.
+    if not @is_camera_held { @world.aim_camera(seconds * max(pace / 2, 1)) }
     last_frame = now
   }
 }

@@ -50,7 +50,11 @@ pub fn Sprig.color(self, lighting: Lighting) -> Rgb {
 fn Sprig.vein_color(self, dye: Dye, lighting: Lighting, distance: F32) -> Rgb {
   (weight, outward) = (saturate(@weight() * 1.15), @born / (lighting.now + 8))
   hue = dye.at(
-    mix(outward, 0.62 + outward * 0.5 - weight * 0.85, smoothstep(0.02, 0.22, lighting.pixel))
+    mix(
+      outward,
+      0.62 + outward * 0.5 - weight * 0.85,
+      0.4 + smoothstep(0.02, 0.22, lighting.pixel) * 0.6,
+    )
   )
   brightness = mix(0.85 + weight * 0.6, 0.26 + weight * 2.1, distance)
 
