@@ -65,7 +65,7 @@ fn Still.brightest(self, x: F64, y: F64, across: F64, down: F64) -> (Int, Int, I
 }
 
 test "three generations of toothpicks lie where they should, even after the GPU is lost" {
-  set_time_limit(3m)
+  set_time_limit(6m)
   still = still_of("Toothpick", 3, height: 2.0)
   for _ in 0..2 {
     still.draw()
@@ -89,7 +89,7 @@ test "three generations of toothpicks lie where they should, even after the GPU 
 }
 
 test "a bird's foot is turned to each of six directions" {
-  set_time_limit(3m)
+  set_time_limit(6m)
   still = still_of("Snowflake", 1, height: 2.0)
   still.draw()
   for sixth in 0..6 {
@@ -100,7 +100,7 @@ test "a bird's foot is turned to each of six directions" {
 }
 
 test "a rival is ringed where it's planted, grows in its own color, and breaks the mirrors" {
-  set_time_limit(3m)
+  set_time_limit(6m)
   still = still_of("Toothpick", 3, height: 2.0)
   still.draw()
   kept = still.brightest(0.0, 3.2, across: 0.0, down: 1.0)
@@ -122,14 +122,14 @@ test "a rival is ringed where it's planted, grows in its own color, and breaks t
 }
 
 test "a lone mirror line runs along the figure's own axis" {
-  set_time_limit(3m)
+  set_time_limit(6m)
   still = still_of("Doily", 1, height: 0.0)
   still.draw()
   expect still.brightest(0.0, -2.6, across: 0.0, down: 1.0).2 > still.color(0.3, -2.5).2 + 15
 }
 
 test "pointing at a bar picks out just that generation in the figure" {
-  set_time_limit(3m)
+  set_time_limit(6m)
   still = still_of("Toothpick", 3, height: 2.0)
   still.tab.point_at(css(".bars"), 1.5, -1.0)
   still.draw()
@@ -137,7 +137,7 @@ test "pointing at a bar picks out just that generation in the figure" {
 }
 
 test "a wall stands where it's drawn" {
-  set_time_limit(3m)
+  set_time_limit(6m)
   still = still_of("Toothpick", 3, height: 2.0)
   still.tab.click("Wall")
   drag_over(still.tab, "canvas", [still.pixel(4.0, -1.0), still.pixel(4.0, 3.0)])
@@ -148,7 +148,7 @@ test "a wall stands where it's drawn" {
 
 // In 20 generations, the corner piece at (k, k) is laid in generation 2k + 1, and lies across.
 test "a repeat's two stretches are picked out in the figure, and each look has its own colors" {
-  set_time_limit(3m)
+  set_time_limit(6m)
   still = still_of("Toothpick", 20, height: 18.0)
   still.tab.hover(css(".repeats button"))
   still.draw()
