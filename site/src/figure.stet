@@ -31,7 +31,12 @@ pub spec fn is_covered(piece: Piece, laid: [Laid], point: Point) -> Bool {
   any one in laid { covers(piece, one.pose, point) }
 }
 
-pub fn Figure.new(piece: Piece, supply: Size) -> Figure { Figure { piece, supply, box: supply } }
+pub fn Figure.new(piece: Piece, supply: Size) -> Figure {
+  claim result.piece == piece and result.supply == supply
+  claim result.laid.is_empty() and result.walls.is_empty() and result.frontier.sprouts.is_empty()
+
+  Figure { piece, supply, box: supply }
+}
 
 pub fn Figure.generation(self) -> Size { @births.size }
 
@@ -42,17 +47,23 @@ pub fn Figure.needed(self) -> Size { @frontier.sprouts.size }
 
 pub fn Figure.can_grow(self) -> Bool { 0 < @needed() <= @box }
 
+// ## The steps
+// Each has a spec function that says all that it does, so that its callers can claim the same.
+
+pub spec fn has_grown(before: Figure, after: Figure) -> Bool {
+  sprouts = before.frontier.sprouts
+  after.laid == before.laid + copies_at(sprouts)
+    and after.births == before.births + [sprouts.size]
+    and follows(before.piece, before.frontier, after.frontier)
+    and after.supply == before.supply
+    and after.piece == before.piece
+    and identical(after.walls, before.walls)
+}
+
 // Lays the whole of the next generation, or else returns false and lays none of it.
 pub fn Figure.grow(edit self) -> Bool {
-  spec sprouts = old @frontier.sprouts
-  claim result == (0 < sprouts.size <= old @box)
-  claim if not result { identical(self, old self) }
-  claim if result {
-    @laid == old @laid + copies_at(sprouts) and @births == old @births + [sprouts.size]
-  }
-
-  claim if result { follows(@piece, old @frontier, @frontier) }
-  claim @supply == old @supply and @piece == old @piece and identical(@walls, old @walls)
+  claim result == (0 < (old @frontier).sprouts.size <= old @box)
+  claim if result { has_grown(old self, self) } else { identical(self, old self) }
 
   if not @can_grow() { return false }
   (first, copies) = (@laid.size, copies_at(@frontier.sprouts))
@@ -71,41 +82,54 @@ fn copies_at(sprouts: Map<Pose, Parent>) -> List<Laid> {
   sprouts.map((pose, parent) => Laid { pose, parent })
 }
 
+// There's one more sprout, which has no parent, and nothing else has changed.
+pub spec fn has_planted(before: Figure, after: Figure, seed: Pose) -> Bool {
+  identical(after, Figure { ..before, frontier: after.frontier })
+    and identical(after.frontier.touched, before.frontier.touched)
+    and after.frontier.sprouts.get(seed) == some(none)
+    and every pose: Pose {
+      pose == seed or after.frontier.sprouts.get(pose) == before.frontier.sprouts.get(pose)
+    }
+}
+
 // A seed needs a clear point, and is laid with the next generation, as any other copy is.
 pub fn Figure.plant(edit self, seed: Pose) -> ignorable Bool {
   claim result == not old @frontier.touched.has(seed.at)
-  claim if not result { identical(self, old self) }
-  claim every pose: Pose {
-    @frontier.sprouts.has(pose) == ((old @frontier).sprouts.has(pose) or (result and pose == seed))
-  }
-
-  claim @laid == old @laid and @box == old @box
+  claim if result { has_planted(old self, self, seed) } else { identical(self, old self) }
 
   if @frontier.touched.has(seed.at) { return false }
   @frontier.sprouts[seed] = none
   true
 }
 
+// The points are wall now, the sprouts that were on them have gone, and nothing else has changed.
+pub spec fn has_walled(before: Figure, after: Figure, points: Set<Point>) -> Bool {
+  identical(after, Figure { ..before, frontier: after.frontier, walls: after.walls })
+    and (every point: Point {
+      after.walls.has(point) == (before.walls.has(point) or points.has(point))
+    })
+    and every pose: Pose {
+      after.frontier.sprouts.get(pose)
+        == if points.has(pose.at) { none } else { before.frontier.sprouts.get(pose) }
+    }
+}
+
 // A wall touches every end that's under it, now or later.
 pub fn Figure.build_wall(edit self, points: Set<Point>) {
-  claim every point: Point {
-    @walls.has(point) == ((old @walls).has(point) or points.has(point))
-  }
-
-  claim every pose: Pose {
-    @frontier.sprouts.has(pose) == ((old @frontier).sprouts.has(pose) and not points.has(pose.at))
-  }
-
-  claim @laid == old @laid and @box == old @box
+  claim has_walled(old self, self, points)
 
   @walls.add_all(points)
   @frontier.touched.add_all(points)
   @frontier.sprouts.retain((pose, _) => not points.has(pose.at))
 }
 
+pub spec fn has_refilled(before: Figure, after: Figure, count: Size) -> Bool {
+  identical(after, Figure { ..before, supply: after.supply, box: after.box })
+    and after.box == before.box + count
+}
+
 pub fn Figure.refill(edit self, count: Size) {
-  claim identical(self, Figure { ..old self, supply: @supply, box: @box })
-  claim @box == old @box + count
+  claim has_refilled(old self, self, count)
 
   @supply += count
   @box += count
@@ -113,6 +137,12 @@ pub fn Figure.refill(edit self, count: Size) {
 
 // The generation that laid the first piece of which this is true.
 pub fn Figure.first_generation_with(self, is_wanted: fn(Laid) -> Bool) -> Size? {
+  claim (result is none) == not @laid.any(is_wanted)
+  claim if result is some(generation) and @laid.find_where(is_wanted) is some(number) {
+    1 <= generation <= @births.size
+      and @births[..generation - 1].sum() <= number < @births[..generation].sum()
+  }
+
   var later = try @laid.find_where(is_wanted)
   for position, count in @births {
     later -= count
