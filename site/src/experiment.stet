@@ -1,6 +1,6 @@
 // One run from a plan: the figure, and all that's been noticed about it.
 import ./balance { Balance }
-import ./figure { Figure }
+import ./figure { Figure, has_grown, has_planted, has_refilled, has_walled }
 import ./lattice { Point, Pose }
 import ./piece { Piece }
 import ./skyline { Skyline }
@@ -24,24 +24,44 @@ pub type Experiment {
 }
   // The skyline charts the generations that were really laid.
   claim @skyline.births == @figure.births
+  // The page draws the plan's piece, and growing it again uses the plan's box.
+  claim @plan.piece == @figure.piece and @plan.supply == @figure.supply
+
+// The plan, with each seed and wall that came after this generation brought forward to it.
+pub fn Plan.brought_to(self, generation: Size) -> Plan {
+  claim result.piece == @piece and result.supply == @supply
+  claim result.seeds.size == @seeds.size and result.walls.size == @walls.size
+  claim every i, seed in @seeds {
+    result.seeds[i]
+      == if seed.after <= generation { seed } else { Seed { ..seed, after: generation } }
+  }
+
+  claim every i, one in @walls {
+    result.walls[i] == if one.after <= generation { one } else { Wall { ..one, after: generation } }
+  }
+
+  Plan {
+    ..self,
+    seeds: @seeds.map(seed => Seed { ..seed, after: min(seed.after, generation) }),
+    walls: @walls.map(one => Wall { ..one, after: min(one.after, generation) }),
+  }
+}
 
 // Grows the plan to this generation. Seeds and walls that came later are put down at that point.
 pub fn Experiment.new(plan: Plan, generation: Size = 0) -> Experiment {
-  seeds = plan.seeds.map(seed => Seed { ..seed, after: min(seed.after, generation) })
-  walls = plan.walls.map(one => Wall { ..one, after: min(one.after, generation) })
-  var experiment = Experiment {
-    plan: Plan { ..plan, seeds, walls },
-    figure: Figure(plan.piece, plan.supply),
-  }
+  claim result.plan == plan.brought_to(generation)
+  claim result.generation() <= generation
 
+  brought = plan.brought_to(generation)
+  var experiment = Experiment { plan: brought, figure: Figure(plan.piece, plan.supply) }
   for now in 0..=generation {
-    for one in walls {
+    for one in brought.walls {
       if one.after == now {
         experiment.figure.build_wall(wall.points(plan.piece, one.from, one.to))
       }
     }
 
-    for seed in seeds {
+    for seed in brought.seeds {
       if seed.after == now { experiment.figure.plant(seed.pose) }
     }
 
@@ -54,11 +74,18 @@ pub fn Experiment.new(plan: Plan, generation: Size = 0) -> Experiment {
 pub fn Experiment.generation(self) -> Size { @figure.generation() }
 
 pub fn Experiment.status(self) -> Status {
+  claim (result == :no_free_ends) == @figure.frontier.sprouts.is_empty()
+  claim (result == :short_of_pieces) == (@figure.frontier.sprouts.size > @figure.box)
+
   if @figure.can_grow() { return :growing }
   if @figure.needed() == 0 { :no_free_ends } else { :short_of_pieces }
 }
 
 pub fn Experiment.grow(edit self) -> ignorable Bool {
+  claim result == (old @status() == :growing)
+  claim if result { has_grown(old @figure, @figure) } else { identical(self, old self) }
+  claim @plan == old @plan
+
   count = @figure.needed()
   if not @figure.grow() { return false }
   @skyline.record(count)
@@ -67,17 +94,35 @@ pub fn Experiment.grow(edit self) -> ignorable Bool {
 }
 
 pub fn Experiment.plant(edit self, pose: Pose, dye: Size = 0) -> ignorable Bool {
+  spec seed = Seed { pose, after: old @generation(), dye }
+  claim result == not old @figure.frontier.touched.has(pose.at)
+  claim if result { has_planted(old @figure, @figure, pose) } else { identical(self, old self) }
+  claim if result {
+    @plan.seeds == old @plan.seeds + [seed] and @plan.walls == old @plan.walls
+  }
+
+  claim @skyline == old @skyline and identical(@balance, old @balance)
+
   if not @figure.plant(pose) { return false }
   @plan.seeds.push(Seed { pose, after: @generation(), dye })
   true
 }
 
 pub fn Experiment.build_wall(edit self, from: Point, to: Point) {
+  claim has_walled(old @figure, @figure, wall.points(@plan.piece, from, to))
+  claim @plan.walls == old @plan.walls + [Wall { from, to, after: @generation() }]
+  claim @plan.seeds == old @plan.seeds
+  claim @skyline == old @skyline and identical(@balance, old @balance)
+
   @figure.build_wall(wall.points(@plan.piece, from, to))
   @plan.walls.push(Wall { from, to, after: @generation() })
 }
 
 pub fn Experiment.refill(edit self, count: Size) {
+  claim has_refilled(old @figure, @figure, count)
+  claim @plan.seeds == old @plan.seeds and @plan.walls == old @plan.walls
+  claim @skyline == old @skyline and identical(@balance, old @balance)
+
   @figure.refill(count)
   @plan.supply += count
 }

@@ -17,6 +17,8 @@ pub fn Lineage.new() -> Lineage { Lineage {} }
 
 // Takes in the pieces that have been laid since the last call.
 pub fn Lineage.catch_up(edit self, experiment: Experiment) {
+  claim @dyes.size == experiment.figure.laid.size
+
   for laid in experiment.figure.laid[@dyes.size..] {
     at = plane.position(experiment.plan.piece.lattice, laid.pose.at)
     @bounds = (@bounds else Bounds.around(at)).including(at)

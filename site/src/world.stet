@@ -2,10 +2,12 @@
 import shading { Vec2 }
 import ./camera { Camera }
 import ./dyes { dyes }
-import ./experiment { Experiment, Plan }
+import ./experiment { Experiment, Plan, Wall }
+import ./figure { has_grown, has_refilled, has_walled }
 import ./lattice { Point, Pose }
 import ./lineage { Lineage }
 import ./plane
+import ./wall
 
 // `unfolded` goes from 0 to 1 as the newest generation opens out. `edition` changes whenever the
 // figure is replaced, so that the picture knows to begin again.
@@ -16,6 +18,16 @@ pub type World {
   pub readonly edition: Int = 0,
   pub readonly time: F64 = 0.0,
   pub camera: Camera = Camera(),
+}
+  // The picture has a dye for each piece that's on the table.
+  claim @lineage.dyes.size == @experiment.figure.laid.size
+
+// Only growth has happened: all that was laid and counted is still there, and so is each wall.
+spec fn carries_on(before: Experiment, after: Experiment) -> Bool {
+  after.plan == before.plan
+    and before.figure.laid.is_prefix_of(after.figure.laid)
+    and before.figure.births.is_prefix_of(after.figure.births)
+    and identical(after.figure.walls, before.figure.walls)
 }
 
 pub fn World.new(plan: Plan) -> World { World { experiment: Experiment(plan) } }
@@ -29,6 +41,9 @@ fn World.generations_per_second(self) -> F32 {
 
 // At a pace of 0 nothing more is laid, though the newest generation finishes opening.
 pub fn World.pass_time(edit self, seconds: F32, pace: F32 = 1) {
+  claim carries_on(old @experiment, @experiment) and @edition == old @edition
+  claim if not (pace > 0) { identical(@experiment, old @experiment) }
+
   @time += seconds
   @unfolded += seconds * (if pace > 0 { pace * @generations_per_second() } else { 4 })
   while pace > 0 and @unfolded >= 1 and @experiment.grow() { @unfolded -= 1 }
@@ -37,24 +52,46 @@ pub fn World.pass_time(edit self, seconds: F32, pace: F32 = 1) {
 }
 
 pub fn World.aim_camera(edit self, seconds: F32) {
+  claim identical(self, World { ..old self, camera: @camera })
+
   if @lineage.bounds is some(bounds) { @camera.drift(bounds, seconds) }
 }
 
 pub fn World.step(edit self) {
+  claim if old @experiment.status() == :growing {
+    has_grown(old @experiment.figure, @experiment.figure)
+  } else {
+    identical(@experiment, old @experiment)
+  }
+
+  claim @experiment.plan == old @experiment.plan and @edition == old @edition
+
   if @experiment.grow() { @unfolded = 0 }
   @lineage.catch_up(@experiment)
 }
 
 // Puts another figure on the table, grown to this generation.
 pub fn World.replace(edit self, plan: Plan, generation: Size) {
+  claim identical(@experiment, Experiment(plan, generation)) and @edition > old @edition
+
   (@experiment, @lineage, @unfolded) = (Experiment(plan, generation), Lineage(), 1)
   @lineage.catch_up(@experiment)
   @edition += 1
 }
 
-pub fn World.refill(edit self, count: Size) { @experiment.refill(count) }
+pub fn World.refill(edit self, count: Size) {
+  claim has_refilled(old @experiment.figure, @experiment.figure, count)
+  claim @experiment.plan == Plan { ..old @experiment.plan, supply: @experiment.plan.supply }
 
-pub fn World.rewind(edit self, generation: Size) { @replace(copy @experiment.plan, generation) }
+  @experiment.refill(count)
+}
+
+pub fn World.rewind(edit self, generation: Size) {
+  claim identical(@experiment, Experiment(old @experiment.plan, generation))
+    and @edition > old @edition
+
+  @replace(copy @experiment.plan, generation)
+}
 
 // ## Seeds and walls
 // One that comes too late to change anything takes the figure back to when it would have.
@@ -64,6 +101,20 @@ const elbow_room: F32 = 1.5
 
 // Returns false, and changes nothing, if a wall or another seed is in the way.
 pub fn World.plant(edit self, at: Vec2) -> Bool {
+  spec before = old @experiment
+  claim @experiment.plan.piece == before.plan.piece
+    and @experiment.plan.supply == before.plan.supply
+  claim @experiment.plan.walls.size == before.plan.walls.size
+  claim @experiment.plan.seeds.size == before.plan.seeds.size + (if result { 1 } else { 0 })
+  claim @experiment.generation() <= before.generation()
+
+  // The seed is waiting where it was asked for.
+  claim if result {
+    @experiment.plan.seeds.last() is some(seed)
+      and seed.pose.at == old @point_near(at)
+      and @experiment.figure.frontier.sprouts.get(seed.pose) == some(none)
+  }
+
   (point, lattice) = (@point_near(at), @experiment.plan.piece.lattice)
   is_taken = @experiment.plan.seeds.any(
     seed => (plane.position(lattice, seed.pose.at) - at).length() < @room()
@@ -95,10 +146,27 @@ pub fn World.point_near(self, at: Vec2) -> Point {
   plane.nearest_point(@experiment.plan.piece.lattice, at)
 }
 
-pub fn World.build_wall(edit self, from: Point, to: Point) { @experiment.build_wall(from, to) }
+pub fn World.build_wall(edit self, from: Point, to: Point) {
+  spec before = old @experiment
+  claim has_walled(before.figure, @experiment.figure, wall.points(before.plan.piece, from, to))
+  claim @experiment.plan == Plan { ..before.plan, walls: @experiment.plan.walls }
+  claim @experiment.plan.walls
+    == before.plan.walls + [Wall { from, to, after: before.generation() }]
+
+  @experiment.build_wall(from, to)
+}
 
 // Goes back to just before the first piece that the walls would have stopped, if there is one.
 pub fn World.heed_walls(edit self) {
+  spec before = old @experiment
+  claim if before.figure.laid.any(
+    laid => laid.parent is not none and before.figure.walls.has(laid.pose.at)
+  ) {
+    @experiment.generation() < before.generation()
+  } else {
+    identical(self, old self)
+  }
+
   figure = @experiment.figure
   stopped_in =
     figure.first_generation_with(laid => laid.parent is not none and figure.walls.has(laid.pose.at))
