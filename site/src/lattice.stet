@@ -62,6 +62,10 @@ pub fn Lattice.step(self, from: Point, turn: Turn) -> Point {
 
 // The direction from a point to its neighbor, or none if the two aren't neighbors.
 pub fn Lattice.direction(self, from: Point, to: Point) -> Turn? {
+  claim every turn: Turn {
+    (result == some(turn)) == (@allows(turn) and @step(from, turn) == to)
+  }
+
   for turn in 0..@ways {
     if @step(from, turn) == to { return turn }
   }

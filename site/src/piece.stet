@@ -21,9 +21,24 @@ pub type Piece {
   // A copy touches the end that it grew from, and all of its own ends.
   claim @points.has(origin)
   claim every end in @ends { @points.has(end.at) }
+  // What it touches is just what its sticks do. With no sticks, that's only its root.
+  claim every stick in @sticks { @points.has(stick.from) and @points.has(stick.to) }
+  claim every point in @points {
+    if @sticks.is_empty() { point == origin } else { @sticks.any(stick => stick.has(point)) }
+  }
 
 // Sticks that aren't joined to the root are left out. Each loose end sprouts unless it's `capped`.
 pub fn Piece.new(lattice: Lattice, sticks: [Stick], capped: [Point] = []) -> Piece {
+  claim result.lattice == lattice
+  claim every stick in result.sticks { sticks.has(stick) }
+  claim every stick in sticks {
+    if result.points.has(stick.from) or result.points.has(stick.to) { result.sticks.has(stick) }
+  }
+
+  claim every end: Pose {
+    result.ends.has(end) == (is_loose_end(lattice, result.sticks, end) and not capped.has(end.at))
+  }
+
   points = points_joined_to_root(sticks)
   joined = sticks.filter(stick => points.has(stick.from))
   ends = loose_ends(lattice, joined, points).filter(end => not capped.has(end.at))
@@ -32,10 +47,24 @@ pub fn Piece.new(lattice: Lattice, sticks: [Stick], capped: [Point] = []) -> Pie
 
 fn points_joined_to_root(sticks: [Stick]) -> List<Point> {
   claim result.has(origin)
+  claim every stick in sticks { result.has(stick.from) == result.has(stick.to) }
+  claim every point in result { result == [origin] or sticks.any(stick => stick.has(point)) }
 
   var points: List<Point> = [origin], next = 0
   while points.get(next) is some(point) {
-    for stick in sticks.filter(stick => stick.has(point)) {
+    invariant 0 <= next <= points.size
+    invariant every done in points[..next] {
+      every stick in sticks {
+        if stick.has(done) { points.has(stick.from) and points.has(stick.to) }
+      }
+    }
+
+    spec before = points
+    touching = sticks.filter(stick => stick.has(point))
+    for at, stick in touching {
+      invariant before.is_prefix_of(points)
+      invariant every done in touching[..at] { points.has(done.from) and points.has(done.to) }
+
       if not points.has(stick.from) { points.push(stick.from) }
       if not points.has(stick.to) { points.push(stick.to) }
     }
@@ -47,7 +76,20 @@ fn points_joined_to_root(sticks: [Stick]) -> List<Point> {
 }
 
 // A point is a loose end if just one stick reaches it, and it points away along that stick.
+pub spec fn is_loose_end(lattice: Lattice, sticks: [Stick], end: Pose) -> Bool {
+  lattice.allows(end.turn)
+    and sticks.count(stick => stick.has(end.at)) == 1
+    and any stick in sticks {
+      (stick.to == end.at and lattice.step(stick.from, end.turn) == end.at)
+        or (stick.from == end.at and lattice.step(stick.to, end.turn) == end.at)
+    }
+}
+
 fn loose_ends(lattice: Lattice, sticks: [Stick], points: [Point]) -> List<Pose> {
+  claim every end: Pose {
+    result.has(end) == (points.has(end.at) and is_loose_end(lattice, sticks, end))
+  }
+
   points.filter_map(at => {
     [stick] = sticks.filter(stick => stick.has(at)) else return none
     Pose { at, turn: try lattice.direction(if stick.to == at { stick.from } else { stick.to }, at) }
