@@ -1,8 +1,8 @@
 // Watches which symmetries a figure has kept, by looking at the sticks of each generation.
 import ./figure { Figure, Laid }
-import ./lattice { Lattice, Point, origin }
-import ./piece { Piece }
-import ./symmetry { Symmetry }
+import ./lattice { Lattice, Point, Pose, origin }
+import ./piece { Piece, Stick }
+import ./symmetry { Symmetry, has_stick, is_two_sided, looks_symmetric }
 
 pub data Loss { symmetry: Symmetry, generation: Size }
 
@@ -18,61 +18,118 @@ pub fn Balance.new() -> Balance { Balance {} }
 
 // Call this after each generation.
 pub fn Balance.observe(edit self, figure: Figure) {
-  (generation, lattice) = (figure.generation(), figure.piece.lattice)
-  if generation > 1 and @kept.is_empty() { return }
-  middles = middles_of_sticks(figure.piece, figure.newest())
-  if generation == 1 and not middles.is_empty() {
-    @center = center_of(middles)
-    @kept = symmetries_about(lattice, middles)
-      .filter(one => fits(lattice, one, middles) and will_grow_alike(figure, one))
-    return
-  }
+  claim every one in @kept { looks_symmetric(figure.piece, figure.newest(), one) }
 
-  broken = @kept.filter(one => not fits(lattice, one, middles))
-  @kept.retain(one => not broken.has(one))
-  for symmetry in broken { @lost.push(Loss { symmetry, generation }) }
-}
-
-// Seeds can look symmetric by their sticks alone, and yet have their roots or marks on one side.
-fn will_grow_alike(figure: Figure, candidate: Symmetry) -> Bool {
-  sprouts = figure.frontier.sprouts
-  (not candidate.is_mirror or symmetry.has_mirror(figure.piece))
-    and sprouts.all((pose, _) => sprouts.has(candidate.of_pose(figure.piece.lattice, pose)))
-}
-
-// A stick is known by the sum of its two points, which is twice its middle, and still whole.
-fn middles_of_sticks(piece: Piece, copies: [Laid]) -> Set<Point> {
-  var middles = Set<Point>()
-  for laid in copies {
-    for stick in piece.sticks {
-      middles.add(
-        piece.lattice.place(laid.pose, stick.from).plus(piece.lattice.place(laid.pose, stick.to))
-      )
+  // After the first generation, a symmetry is lost just when the new sticks don't have it.
+  claim if figure.generation() != 1 {
+    every one: Symmetry {
+      @kept.has(one)
+        == ((old @kept).has(one) and looks_symmetric(figure.piece, figure.newest(), one))
     }
   }
 
-  middles
+  claim every loss: Loss {
+    @lost.has(loss)
+      == ((old @lost).has(loss)
+        or (figure.generation() != 1
+          and loss.generation == figure.generation()
+          and (old @kept).has(loss.symmetry)
+          and not @kept.has(loss.symmetry)))
+  }
+
+  (generation, piece, copies) = (figure.generation(), figure.piece, figure.newest())
+  if generation == 1 {
+    sticks = sticks_of(piece, copies)
+    (@center, @kept) = if sticks.is_empty() {
+      (@center, [])
+    } else {
+      (center_of(sticks), first_symmetries(figure, sticks))
+    }
+
+    return
+  }
+
+  if @kept.is_empty() { return }
+  poses = Set.of(copies.map(laid => laid.pose))
+  for one in replace(edit @kept, []) {
+    if has_symmetry(piece, copies, poses, one) {
+      @kept.push(one)
+    } else {
+      @lost.push(Loss { symmetry: one, generation })
+    }
+  }
 }
 
-fn fits(lattice: Lattice, symmetry: Symmetry, middles: Set<Point>) -> Bool {
-  doubled = Symmetry { ..symmetry, shift: symmetry.shift.plus(symmetry.shift) }
-  middles.all(middle => middles.has(doubled.of_point(lattice, middle)))
+// Seeds can look symmetric by their sticks alone, and yet have their roots or marks on one side.
+fn first_symmetries(figure: Figure, sticks: Set<Stick>) -> List<Symmetry> {
+  proved require are_sticks_of(figure.piece, figure.newest(), sticks)
+  claim every one in result { looks_symmetric(figure.piece, figure.newest(), one) }
+
+  (piece, ends) = (figure.piece, Set.of(figure.frontier.sprouts.keys()))
+  symmetries_about(piece.lattice, sticks)
+    .filter(one => fits(piece.lattice, one, sticks) and will_grow_alike(piece, ends, one))
 }
 
-fn sum_of(middles: Set<Point>) -> Point {
+fn will_grow_alike(piece: Piece, poses: Set<Pose>, candidate: Symmetry) -> Bool {
+  (not candidate.is_mirror or symmetry.has_mirror(piece))
+    and poses.all(pose => poses.has(candidate.of_pose(piece.lattice, pose)))
+}
+
+// There are fewer poses than sticks, so the sticks are only looked at if the poses don't match.
+fn has_symmetry(piece: Piece, copies: [Laid], poses: Set<Pose>, candidate: Symmetry) -> Bool {
+  proved require every pose: Pose { poses.has(pose) == copies.any(laid => laid.pose == pose) }
+  claim result == looks_symmetric(piece, copies, candidate)
+
+  if will_grow_alike(piece, poses, candidate) {
+    proof symmetry.copies_carry_sticks(piece, copies, candidate)
+    return true
+  }
+
+  fits(piece.lattice, candidate, sticks_of(piece, copies))
+}
+
+spec fn are_sticks_of(piece: Piece, copies: [Laid], sticks: Set<Stick>) -> Bool {
+  (every stick: Stick {
+    sticks.has(stick.in_order()) == has_stick(piece, copies, stick)
+  }) and every stick in sticks { stick == stick.in_order() }
+}
+
+fn sticks_of(piece: Piece, copies: [Laid]) -> Set<Stick> {
+  claim are_sticks_of(piece, copies, result)
+
+  var sticks = Set<Stick>()
+  for laid in copies {
+    for own in piece.sticks { sticks.add(own.placed(piece.lattice, laid.pose).in_order()) }
+  }
+
+  prove every stick: Stick {
+    sticks.has(stick) == any laid in copies {
+      any own in piece.sticks { stick == own.placed(piece.lattice, laid.pose).in_order() }
+    }
+  }
+
+  sticks
+}
+
+fn fits(lattice: Lattice, symmetry: Symmetry, sticks: Set<Stick>) -> Bool {
+  sticks.all(stick => sticks.has(symmetry.of_stick(lattice, stick).in_order()))
+}
+
+// This adds up both points of each stick.
+fn sum_of(sticks: Set<Stick>) -> Point {
   var sum = origin
-  for middle in middles { sum = sum.plus(middle) }
+  for stick in sticks { sum = sum.plus(stick.from).plus(stick.to) }
   sum
 }
 
-fn center_of(middles: Set<Point>) -> (F64, F64) {
-  (sum, count) = (sum_of(middles), F64(2 * middles.size))
+fn center_of(sticks: Set<Stick>) -> (F64, F64) {
+  (sum, count) = (sum_of(sticks), F64(2 * sticks.size))
   (F64(sum.x) / count, F64(sum.y) / count)
 }
 
 // A symmetry leaves the center where it is, so each turn and mirror has only one shift to try.
-fn symmetries_about(lattice: Lattice, middles: Set<Point>) -> List<Symmetry> {
-  (sum, count) = (sum_of(middles), i32(2 * middles.size))
+fn symmetries_about(lattice: Lattice, sticks: Set<Stick>) -> List<Symmetry> {
+  (sum, count) = (sum_of(sticks), i32(2 * sticks.size))
   var found = List<Symmetry>()
   for is_mirror in [false, true] {
     for turn in 0..lattice.ways {

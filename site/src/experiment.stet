@@ -4,6 +4,7 @@ import ./figure { Figure, has_grown, has_planted, has_refilled, has_walled }
 import ./lattice { Point, Pose }
 import ./piece { Piece }
 import ./skyline { Skyline }
+import ./symmetry { looks_symmetric }
 import ./wall
 
 // `after` is how many generations had been laid when it was put on the table. All that grows from
@@ -26,6 +27,8 @@ pub type Experiment {
   claim @skyline.births == @figure.births
   // The page draws the plan's piece, and growing it again uses the plan's box.
   claim @plan.piece == @figure.piece and @plan.supply == @figure.supply
+  // Each symmetry that the page names takes every stick on the table to another.
+  claim every one in @balance.kept { looks_symmetric(@figure.piece, @figure.laid, one) }
 
 // The plan, with each seed and wall that came after this generation brought forward to it.
 pub fn Plan.brought_to(self, generation: Size) -> Plan {

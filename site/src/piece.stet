@@ -9,7 +9,18 @@ pub data Stick { from: Point, to: Point }
 
 pub fn Stick.has(self, point: Point) -> Bool { @from == point or @to == point }
 
-pub fn Stick.is_same(self, other: Stick) -> Bool { @has(other.from) and @has(other.to) }
+pub fn Stick.is_same(self, other: Stick) -> Bool { @in_order() == other.in_order() }
+
+// Both ways of writing a stick give the same one, so that a Set has it once.
+pub fn Stick.in_order(self) -> Stick {
+  is_in_order = @from.x < @to.x or (@from.x == @to.x and @from.y <= @to.y)
+  if is_in_order { self } else { Stick { from: @to, to: @from } }
+}
+
+// Where a stick of a piece lands when a copy is laid in this pose.
+pub fn Stick.placed(self, lattice: Lattice, pose: Pose) -> Stick {
+  Stick { from: lattice.place(pose, @from), to: lattice.place(pose, @to) }
+}
 
 // `points` has every point that the piece touches, and `ends` has the ends that sprout.
 pub type Piece {

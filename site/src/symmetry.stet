@@ -1,4 +1,5 @@
 // The ways to turn or mirror the whole table, and the proof that growth keeps each of them.
+import ./figure { Laid }
 import ./frontier { Frontier, covers, follows, has_end, is_free_end, will_be_touched, will_sprout }
 import ./lattice { Lattice, Point, Pose, Turn, origin }
 import ./piece { Piece, Stick }
@@ -15,6 +16,10 @@ pub fn Symmetry.of_point(self, lattice: Lattice, point: Point) -> Point {
 pub fn Symmetry.of_pose(self, lattice: Lattice, pose: Pose) -> Pose {
   turn = if @is_mirror { lattice.negate(pose.turn) } else { pose.turn }
   Pose { at: @of_point(lattice, pose.at), turn: lattice.add_turns(@turn, turn) }
+}
+
+pub fn Symmetry.of_stick(self, lattice: Lattice, stick: Stick) -> Stick {
+  Stick { from: @of_point(lattice, stick.from), to: @of_point(lattice, stick.to) }
 }
 
 pub fn Symmetry.inverse(self, lattice: Lattice) -> Symmetry {
@@ -34,9 +39,16 @@ pub spec fn is_own_mirror_image(piece: Piece) -> Bool {
     and (every end in piece.ends { piece.ends.has(flip.of_pose(piece.lattice, end)) })
 }
 
-// Whether the piece's left side is the image of its right, stick for stick and end for end.
+// The same, stick for stick too. The mirror is the one along the way that the piece faces.
+pub spec fn is_two_sided(piece: Piece) -> Bool {
+  is_own_mirror_image(piece) and every stick in piece.sticks {
+    (from, to) = (piece.lattice.mirror(stick.from), piece.lattice.mirror(stick.to))
+    piece.sticks.has(Stick { from, to }) or piece.sticks.has(Stick { from: to, to: from })
+  }
+}
+
 pub fn has_mirror(piece: Piece) -> Bool {
-  claim if result { is_own_mirror_image(piece) }
+  claim result == is_two_sided(piece)
 
   lattice = piece.lattice
   images = piece.sticks.map(stick => Stick {
@@ -77,4 +89,48 @@ pub proof fn growth_keeps_symmetry(
   inverse_undoes(piece.lattice, symmetry)
   maps_next_into_itself(piece, symmetry, back, before, after)
   maps_next_into_itself(piece, back, symmetry, before, after)
+}
+
+// ## The sticks that are seen
+
+// Whether one of these copies has a stick that joins the same two points, either way round.
+pub spec fn has_stick(piece: Piece, copies: [Laid], stick: Stick) -> Bool {
+  any laid in copies {
+    any own in piece.sticks {
+      (from, to) =
+        (piece.lattice.place(laid.pose, own.from), piece.lattice.place(laid.pose, own.to))
+      stick == Stick { from, to } or stick == Stick { from: to, to: from }
+    }
+  }
+}
+
+pub spec fn looks_symmetric(piece: Piece, copies: [Laid], symmetry: Symmetry) -> Bool {
+  every stick: Stick {
+    if has_stick(piece, copies, stick) {
+      has_stick(piece, copies, symmetry.of_stick(piece.lattice, stick))
+    }
+  }
+}
+
+// If each copy has an image among the copies, so does each stick.
+pub proof fn copies_carry_sticks(piece: Piece, copies: [Laid], symmetry: Symmetry) {
+  require not symmetry.is_mirror or is_two_sided(piece)
+  require every laid in copies {
+    any other in copies { other.pose == symmetry.of_pose(piece.lattice, laid.pose) }
+  }
+
+  claim looks_symmetric(piece, copies, symmetry)
+
+  prove every laid in copies {
+    every own in piece.sticks {
+      has_stick(
+        piece,
+        copies,
+        symmetry.of_stick(piece.lattice, own.placed(piece.lattice, laid.pose)),
+      )
+    }
+  } by {
+    carries_point(piece.lattice, symmetry, laid.pose, own.from)
+    carries_point(piece.lattice, symmetry, laid.pose, own.to)
+  }
 }
