@@ -1,8 +1,8 @@
 // Watches which symmetries a figure has kept, by looking at the sticks of each generation.
-import ./figure { Figure, Laid }
+import ./figure { Figure, Laid, sprouts_are_ends }
 import ./lattice { Lattice, Point, Pose, origin }
 import ./piece { Piece, Stick }
-import ./symmetry { Symmetry, has_stick, is_two_sided, looks_symmetric }
+import ./symmetry { Symmetry, has_stick, is_balanced, looks_symmetric, maps_figure }
 
 pub data Loss { symmetry: Symmetry, generation: Size }
 
@@ -18,7 +18,11 @@ pub fn Balance.new() -> Balance { Balance {} }
 
 // Call this after each generation.
 pub fn Balance.observe(edit self, figure: Figure) {
+  proved require sprouts_are_ends(figure)
   claim every one in @kept { looks_symmetric(figure.piece, figure.newest(), one) }
+  claim if figure.generation() == 1 {
+    every one in @kept { is_balanced(figure, one) }
+  }
 
   // After the first generation, a symmetry is lost just when the new sticks don't have it.
   claim if figure.generation() != 1 {
@@ -60,19 +64,39 @@ pub fn Balance.observe(edit self, figure: Figure) {
   }
 }
 
-// Seeds can look symmetric by their sticks alone, and yet have their roots or marks on one side.
 fn first_symmetries(figure: Figure, sticks: Set<Stick>) -> List<Symmetry> {
-  proved require are_sticks_of(figure.piece, figure.newest(), sticks)
-  claim every one in result { looks_symmetric(figure.piece, figure.newest(), one) }
+  proved require are_sticks_of(figure.piece, figure.laid, sticks) and not sticks.is_empty()
+  proved require sprouts_are_ends(figure)
+  claim every one in result {
+    looks_symmetric(figure.piece, figure.laid, one) and is_balanced(figure, one)
+  }
 
-  (piece, ends) = (figure.piece, Set.of(figure.frontier.sprouts.keys()))
-  symmetries_about(piece.lattice, sticks)
-    .filter(one => fits(piece.lattice, one, sticks) and will_grow_alike(piece, ends, one))
+  var found = List<Symmetry>()
+  for one in symmetries_about(figure.piece.lattice, sticks) {
+    back = one.inverse(figure.piece.lattice)
+    if starts_with(figure, sticks, one) and starts_with(figure, sticks, back) { found.push(one) }
+  }
+
+  found
 }
 
-fn will_grow_alike(piece: Piece, poses: Set<Pose>, candidate: Symmetry) -> Bool {
-  (not candidate.is_mirror or symmetry.has_mirror(piece))
-    and poses.all(pose => poses.has(candidate.of_pose(piece.lattice, pose)))
+// Seeds can look symmetric by their sticks alone, and yet have their roots or marks on one side.
+fn starts_with(figure: Figure, sticks: Set<Stick>, candidate: Symmetry) -> Bool {
+  proved require are_sticks_of(figure.piece, figure.laid, sticks) and not sticks.is_empty()
+  proved require sprouts_are_ends(figure)
+  claim result
+    == (looks_symmetric(figure.piece, figure.laid, candidate) and maps_figure(figure, candidate))
+
+  (lattice, sprouts) = (figure.piece.lattice, figure.frontier.sprouts)
+  proof fitting_is_symmetry(figure.piece, figure.laid, sticks, candidate)
+  if not fits(lattice, candidate, sticks) { return false }
+  proof symmetry.sticks_carry_points(figure, candidate)
+  suits(figure.piece, candidate)
+    and sprouts.all((pose, _) => sprouts.has(candidate.of_pose(lattice, pose)))
+}
+
+fn suits(piece: Piece, candidate: Symmetry) -> Bool {
+  not candidate.is_mirror or symmetry.has_mirror(piece)
 }
 
 // There are fewer poses than sticks, so the sticks are only looked at if the poses don't match.
@@ -80,12 +104,15 @@ fn has_symmetry(piece: Piece, copies: [Laid], poses: Set<Pose>, candidate: Symme
   proved require every pose: Pose { poses.has(pose) == copies.any(laid => laid.pose == pose) }
   claim result == looks_symmetric(piece, copies, candidate)
 
-  if will_grow_alike(piece, poses, candidate) {
+  if suits(piece, candidate)
+      and poses.all(pose => poses.has(candidate.of_pose(piece.lattice, pose))) {
     proof symmetry.copies_carry_sticks(piece, copies, candidate)
     return true
   }
 
-  fits(piece.lattice, candidate, sticks_of(piece, copies))
+  sticks = sticks_of(piece, copies)
+  proof fitting_is_symmetry(piece, copies, sticks, candidate)
+  fits(piece.lattice, candidate, sticks)
 }
 
 spec fn are_sticks_of(piece: Piece, copies: [Laid], sticks: Set<Stick>) -> Bool {
@@ -113,6 +140,11 @@ fn sticks_of(piece: Piece, copies: [Laid]) -> Set<Stick> {
 
 fn fits(lattice: Lattice, symmetry: Symmetry, sticks: Set<Stick>) -> Bool {
   sticks.all(stick => sticks.has(symmetry.of_stick(lattice, stick).in_order()))
+}
+
+proof fn fitting_is_symmetry(piece: Piece, copies: [Laid], sticks: Set<Stick>, one: Symmetry) {
+  require are_sticks_of(piece, copies, sticks)
+  claim fits(piece.lattice, one, sticks) == looks_symmetric(piece, copies, one)
 }
 
 // This adds up both points of each stick.

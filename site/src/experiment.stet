@@ -1,10 +1,10 @@
 // One run from a plan: the figure, and all that's been noticed about it.
-import ./balance { Balance }
+import ./balance { Balance, Loss }
 import ./figure { Figure, has_grown, has_planted, has_refilled, has_walled }
 import ./lattice { Point, Pose }
 import ./piece { Piece }
 import ./skyline { Skyline }
-import ./symmetry { looks_symmetric }
+import ./symmetry { is_balanced, is_clear_of_walls, looks_symmetric }
 import ./wall
 
 // `after` is how many generations had been laid when it was put on the table. All that grows from
@@ -29,6 +29,16 @@ pub type Experiment {
   claim @plan.piece == @figure.piece and @plan.supply == @figure.supply
   // Each symmetry that the page names takes every stick on the table to another.
   claim every one in @balance.kept { looks_symmetric(@figure.piece, @figure.laid, one) }
+  // It can only be lost to a seed that came after the first ones, or to a wall that a piece
+  // touches.
+  claim if is_undisturbed(@plan, @figure) {
+    @balance.lost.is_empty() and every one in @balance.kept { is_balanced(@figure, one) }
+  }
+  claim if @figure.births.is_empty() { @balance.kept.is_empty() }
+
+pub spec fn is_undisturbed(plan: Plan, figure: Figure) -> Bool {
+  plan.seeds.all(seed => seed.after == 0) and is_clear_of_walls(figure)
+}
 
 // The plan, with each seed and wall that came after this generation brought forward to it.
 pub fn Plan.brought_to(self, generation: Size) -> Plan {
@@ -58,10 +68,10 @@ pub fn Experiment.new(plan: Plan, generation: Size = 0) -> Experiment {
   brought = plan.brought_to(generation)
   var experiment = Experiment { plan: brought, figure: Figure(plan.piece, plan.supply) }
   for now in 0..=generation {
+    invariant experiment.generation() <= now and experiment.plan == brought
+
     for one in brought.walls {
-      if one.after == now {
-        experiment.figure.build_wall(wall.points(plan.piece, one.from, one.to))
-      }
+      if one.after == now { experiment.raise(one.from, one.to) }
     }
 
     for seed in brought.seeds {
@@ -89,8 +99,34 @@ pub fn Experiment.grow(edit self) -> ignorable Bool {
   claim if result { has_grown(old @figure, @figure) } else { identical(self, old self) }
   claim @plan == old @plan
 
+  // The page goes on naming a symmetry for as long as the new sticks have it.
+  claim if result and @generation() > 1 {
+    every one in old @balance.kept {
+      if looks_symmetric(@figure.piece, @figure.newest(), one) {
+        @balance.kept.has(one)
+      } else {
+        @balance.lost.has(Loss { symmetry: one, generation: @generation() })
+      }
+    }
+  }
+
+  spec before = @figure
   count = @figure.needed()
   if not @figure.grow() { return false }
+  proof figure.growth_adds_copies(before, @figure)
+  prove if is_undisturbed(@plan, @figure) {
+    every one in @balance.kept {
+      is_balanced(@figure, one) and looks_symmetric(@figure.piece, @figure.newest(), one)
+    }
+  } by {
+    prove is_undisturbed(@plan, before)
+    prove every one in @balance.kept {
+      is_balanced(@figure, one) and looks_symmetric(@figure.piece, @figure.newest(), one)
+    } by {
+      symmetry.growth_keeps_balance(before, @figure, one)
+    }
+  }
+
   @skyline.record(count)
   @balance.observe(@figure)
   true
@@ -107,7 +143,7 @@ pub fn Experiment.plant(edit self, pose: Pose, dye: Size = 0) -> ignorable Bool 
   claim @skyline == old @skyline and identical(@balance, old @balance)
 
   if not @figure.plant(pose) { return false }
-  @plan.seeds.push(Seed { pose, after: @generation(), dye })
+  @plan.seeds.push(Seed { pose, after: @figure.generation(), dye })
   true
 }
 
@@ -117,8 +153,18 @@ pub fn Experiment.build_wall(edit self, from: Point, to: Point) {
   claim @plan.seeds == old @plan.seeds
   claim @skyline == old @skyline and identical(@balance, old @balance)
 
-  @figure.build_wall(wall.points(@plan.piece, from, to))
+  @raise(from, to)
   @plan.walls.push(Wall { from, to, after: @generation() })
+}
+
+fn Experiment.raise(edit self, from: Point, to: Point) {
+  claim has_walled(old @figure, @figure, wall.points(@plan.piece, from, to))
+  claim identical(self, Experiment { ..old self, figure: @figure })
+
+  spec before = @figure
+  points = wall.points(@plan.piece, from, to)
+  @figure.build_wall(points)
+  proof symmetry.clear_wall_keeps_balance(before, @figure, points)
 }
 
 pub fn Experiment.refill(edit self, count: Size) {

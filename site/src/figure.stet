@@ -60,6 +60,29 @@ pub spec fn has_grown(before: Figure, after: Figure) -> Bool {
     and identical(after.walls, before.walls)
 }
 
+// No seed is waiting.
+pub spec fn sprouts_are_ends(figure: Figure) -> Bool {
+  every pose, _ in figure.frontier.sprouts {
+    figure.piece.lattice.allows(pose.turn) and is_covered(figure.piece, figure.laid, pose.at)
+  }
+}
+
+pub proof fn growth_adds_copies(before: Figure, after: Figure) {
+  require has_grown(before, after)
+  claim after.laid == before.laid + after.newest()
+  claim every pose: Pose {
+    after.newest().any(one => one.pose == pose) == before.frontier.sprouts.has(pose)
+  }
+
+  claim every point: Point {
+    is_covered(before.piece, after.laid, point)
+      == (is_covered(before.piece, before.laid, point)
+        or any pose, _ in before.frontier.sprouts { covers(before.piece, pose, point) })
+  }
+
+  claim sprouts_are_ends(after)
+}
+
 // Lays the whole of the next generation, or else returns false and lays none of it.
 pub fn Figure.grow(edit self) -> Bool {
   claim result == (0 < (old @frontier).sprouts.size <= old @box)

@@ -1,5 +1,5 @@
 // The ways to turn or mirror the whole table, and the proof that growth keeps each of them.
-import ./figure { Laid }
+import ./figure { Figure, Laid, has_grown, has_walled, is_covered, sprouts_are_ends }
 import ./frontier { Frontier, covers, follows, has_end, is_free_end, will_be_touched, will_sprout }
 import ./lattice { Lattice, Point, Pose, Turn, origin }
 import ./piece { Piece, Stick }
@@ -61,11 +61,15 @@ pub fn has_mirror(piece: Piece) -> Bool {
     and piece.ends.all(end => piece.ends.has(flip.of_pose(lattice, end)))
 }
 
+spec fn maps_sprouts(lattice: Lattice, symmetry: Symmetry, frontier: Frontier) -> Bool {
+  every pose, _ in frontier.sprouts {
+    lattice.allows(pose.turn) and frontier.sprouts.has(symmetry.of_pose(lattice, pose))
+  }
+}
+
 spec fn maps_into_itself(lattice: Lattice, symmetry: Symmetry, frontier: Frontier) -> Bool {
   (every point in frontier.touched { frontier.touched.has(symmetry.of_point(lattice, point)) })
-    and every pose, _ in frontier.sprouts {
-      lattice.allows(pose.turn) and frontier.sprouts.has(symmetry.of_pose(lattice, pose))
-    }
+    and maps_sprouts(lattice, symmetry, frontier)
 }
 
 pub spec fn is_symmetric(lattice: Lattice, symmetry: Symmetry, frontier: Frontier) -> Bool {
@@ -132,5 +136,78 @@ pub proof fn copies_carry_sticks(piece: Piece, copies: [Laid], symmetry: Symmetr
   } by {
     carries_point(piece.lattice, symmetry, laid.pose, own.from)
     carries_point(piece.lattice, symmetry, laid.pose, own.to)
+  }
+}
+
+// ## A figure among walls
+
+pub spec fn maps_pieces(figure: Figure, symmetry: Symmetry) -> Bool {
+  every point: Point {
+    if is_covered(figure.piece, figure.laid, point) {
+      is_covered(figure.piece, figure.laid, symmetry.of_point(figure.piece.lattice, point))
+    }
+  }
+}
+
+pub proof fn sticks_carry_points(figure: Figure, symmetry: Symmetry) {
+  (piece, lattice) = (figure.piece, figure.piece.lattice)
+
+  require not piece.sticks.is_empty() and looks_symmetric(piece, figure.laid, symmetry)
+
+  claim maps_pieces(figure, symmetry)
+
+  prove every laid in figure.laid {
+    every own in piece.sticks {
+      image = symmetry.of_stick(lattice, own.placed(lattice, laid.pose))
+      is_covered(piece, figure.laid, image.from) and is_covered(piece, figure.laid, image.to)
+    }
+  } by {
+    prove has_stick(piece, figure.laid, own.placed(lattice, laid.pose))
+  }
+}
+
+pub spec fn maps_figure(figure: Figure, symmetry: Symmetry) -> Bool {
+  (not symmetry.is_mirror or is_two_sided(figure.piece))
+    and maps_pieces(figure, symmetry)
+    and maps_sprouts(figure.piece.lattice, symmetry, figure.frontier)
+}
+
+// The pieces and their free ends have this symmetry, though the walls needn't.
+pub spec fn is_balanced(figure: Figure, symmetry: Symmetry) -> Bool {
+  sprouts_are_ends(figure)
+    and maps_figure(figure, symmetry)
+    and maps_figure(figure, symmetry.inverse(figure.piece.lattice))
+}
+
+pub spec fn is_clear_of_walls(figure: Figure) -> Bool {
+  every point in figure.walls { not is_covered(figure.piece, figure.laid, point) }
+}
+
+// A wall makes no difference until a piece touches it.
+pub proof fn growth_keeps_balance(before: Figure, after: Figure, symmetry: Symmetry) {
+  require is_balanced(before, symmetry) and has_grown(before, after) and is_clear_of_walls(after)
+  claim is_balanced(after, symmetry)
+  claim looks_symmetric(after.piece, after.newest(), symmetry)
+
+  back = symmetry.inverse(before.piece.lattice)
+  figure.growth_adds_copies(before, after)
+  inverse_undoes(before.piece.lattice, symmetry)
+  maps_next_figure(before, after, symmetry, back)
+  maps_next_figure(before, after, back, symmetry)
+  copies_carry_sticks(after.piece, after.newest(), symmetry)
+}
+
+pub proof fn clear_wall_keeps_balance(before: Figure, after: Figure, points: Set<Point>) {
+  require has_walled(before, after, points)
+  claim if is_clear_of_walls(after) {
+    is_clear_of_walls(before) and every symmetry: Symmetry {
+      if is_balanced(before, symmetry) { is_balanced(after, symmetry) }
+    }
+  }
+
+  prove if is_clear_of_walls(after) and sprouts_are_ends(before) {
+    every pose: Pose {
+      after.frontier.sprouts.get(pose) == before.frontier.sprouts.get(pose)
+    }
   }
 }

@@ -1,4 +1,4 @@
-// The lemmas behind growth_keeps_symmetry.
+// The lemmas behind growth_keeps_symmetry and growth_keeps_balance.
 part of symmetry
 
 // ## The laws of the lattice
@@ -139,8 +139,8 @@ spec fn is_symmetric_by(piece: Piece, there: Symmetry, back: Symmetry, frontier:
   (is_own_mirror_image(piece) or not (there.is_mirror or back.is_mirror))
     and undoes(piece.lattice, there, back)
     and undoes(piece.lattice, back, there)
-    and maps_into_itself(piece.lattice, there, frontier)
-    and maps_into_itself(piece.lattice, back, frontier)
+    and maps_sprouts(piece.lattice, there, frontier)
+    and maps_sprouts(piece.lattice, back, frontier)
 }
 
 // Whatever touched the image of a free end could be mapped back, and would touch the end itself.
@@ -154,6 +154,7 @@ proof fn keeps_free_end(
 ) {
   require is_symmetric_by(piece, there, back, before)
   require is_free_end(piece, before, laid, end)
+  require not before.touched.has(there.of_point(piece.lattice, end.at))
 
   (laid_image, end_image) = (there.of_pose(piece.lattice, laid), there.of_pose(piece.lattice, end))
   claim is_free_end(piece, before, laid_image, end_image)
@@ -176,6 +177,8 @@ proof fn maps_next_into_itself(
   after: Frontier,
 ) {
   require is_symmetric_by(piece, there, back, before)
+  require maps_into_itself(piece.lattice, there, before)
+    and maps_into_itself(piece.lattice, back, before)
   require follows(piece, before, after)
   claim maps_into_itself(piece.lattice, there, after)
 
@@ -197,5 +200,40 @@ proof fn maps_next_into_itself(
     }
   } by {
     keeps_free_end(piece, there, back, before, laid, end)
+  }
+}
+
+// The image of an end is on a new piece, so there's no wall on it.
+proof fn maps_next_figure(before: Figure, after: Figure, there: Symmetry, back: Symmetry) {
+  (piece, lattice) = (before.piece, before.piece.lattice)
+
+  require is_symmetric_by(piece, there, back, before.frontier)
+  require maps_pieces(before, there) and maps_pieces(before, back)
+  require has_grown(before, after) and is_clear_of_walls(after)
+
+  claim maps_pieces(after, there) and maps_sprouts(lattice, there, after.frontier)
+
+  figure.growth_adds_copies(before, after)
+  prove every point: Point {
+    every laid, _ in before.frontier.sprouts {
+      if covers(piece, laid, point) {
+        is_covered(piece, after.laid, there.of_point(lattice, point))
+      }
+    }
+  } by {
+    keeps_covering(piece, there, laid, point)
+  }
+
+  prove every end: Pose {
+    every laid, _ in before.frontier.sprouts {
+      if is_free_end(piece, before.frontier, laid, end) {
+        will_sprout(piece, before.frontier, there.of_pose(lattice, end))
+      }
+    }
+  } by {
+    prove covers(piece, laid, end.at)
+    prove not after.walls.has(there.of_point(lattice, end.at))
+    prove back.of_point(lattice, there.of_point(lattice, end.at)) == end.at
+    keeps_free_end(piece, there, back, before.frontier, laid, end)
   }
 }
