@@ -35,7 +35,7 @@ test "a wall breaks the symmetry in the generation that it holds back" {
   expect balance.lost.map(loss => loss.generation) == [5, 5]
 }
 
-// The proof is about points and ends. This looks at the sticks that are drawn.
+// The proofs say that no false symmetry is named. This says that the true ones are.
 test "a ring of seeds keeps its symmetry, whatever the piece" (
   lattice: Lattice,
   walks: [[Turn; 2]; 3],
@@ -66,6 +66,19 @@ test "a likeness that leaves out the root or the marked ends isn't called a symm
   expect grown(Piece.of_walks(:square, "01"), alone, 1).describe() == "None"
   one_ended = Piece.of_walks(:square, "1 3", capped: [Point { x: 0, y: 1 }])
   expect grown(one_ended, alone, 1).describe() == "None"
+}
+
+// Its copies are turned and not flipped, so both of them have their second stick to the right.
+test "an L that's its own image in the diagonal loses that mirror, which is never named" {
+  ell = Piece.of_walks(:square, "0 1")
+  diagonal = Symmetry { is_mirror: true, turn: 1 }
+  var figure = Figure(ell, 100)
+  figure.plant(seed(0, 0, 0))
+  expect figure.grow() and fits(:square, diagonal, sticks_of(ell, figure.laid))
+  expect figure.grow() and not fits(:square, diagonal, sticks_of(ell, figure.laid))
+
+  balance = grown(ell, [seed(0, 0, 0)], 2)
+  expect grown(ell, [seed(0, 0, 0)], 1).describe() == "None" and balance.lost.is_empty()
 }
 
 test "with no rival or wall to upset it, a figure never loses a symmetry" (

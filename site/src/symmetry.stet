@@ -33,13 +33,14 @@ pub fn Symmetry.inverse(self, lattice: Lattice) -> Symmetry {
 
 const flip = Symmetry { is_mirror: true, turn: 0 }
 
-// Copies are never flipped over, so a figure can only keep a mirror if its piece has one.
+// Copies are never flipped over, so a figure is only sure to keep a mirror if its piece has one that
+// runs through the root, along the way that it faces.
 pub spec fn is_own_mirror_image(piece: Piece) -> Bool {
   (every point in piece.points { piece.points.has(flip.of_point(piece.lattice, point)) })
     and (every end in piece.ends { piece.ends.has(flip.of_pose(piece.lattice, end)) })
 }
 
-// The same, stick for stick too. The mirror is the one along the way that the piece faces.
+// The same, and stick for stick too.
 pub spec fn is_two_sided(piece: Piece) -> Bool {
   is_own_mirror_image(piece) and every stick in piece.sticks {
     (from, to) = (piece.lattice.mirror(stick.from), piece.lattice.mirror(stick.to))
