@@ -1,6 +1,6 @@
 // The shapes of the skyline, as SVG paths. One unit across is a generation, and one unit up from 0
 // is a piece.
-import ./skyline { Repeat }
+import ./skyline { Repeat, Stretch }
 
 // Beyond this many bars, each one stands for several generations.
 const most_bars = 1200
@@ -11,18 +11,46 @@ const most_separate_bars = 160
 // How many generations the chart has room for.
 pub fn span(generations: Size) -> Size { max(generations, 32) }
 
-// The bars for `count` generations, from this position.
-pub fn bars(births: [Size], from: Size, count: Size) -> Text {
-  group = span(births.size).ceil_div(most_bars)
-  var path = "", left = from
-  for counts in births[from..from + count].chunks(group) {
-    height = counts.max() else 0
-    width = if births.size <= most_separate_bars { ".8" } else { "{counts.size}" }
-    path.add("M{left} 0v-{height}h{width}v{height}z")
-    left += counts.size
+// Generation 1 is from 0 to 1 across, so a bar has the generations after `left`, up to `right`.
+data Bar { left: Int, right: Int, height: Size }
+
+spec fn is_true_bar(bar: Bar, births: [Size]) -> Bool {
+  0 <= bar.left < bar.right <= births.size
+    and births[bar.left..bar.right].has(bar.height)
+    and every count in births[bar.left..bar.right] { count <= bar.height }
+}
+
+fn bars(births: [Size], stretch: Stretch) -> List<Bar> {
+  require 0 <= stretch.first - 1 <= stretch.last <= births.size
+
+  // They stand side by side over just these generations, each as tall as its greatest count.
+  claim (result.first()?.left else stretch.last) == stretch.first - 1
+  claim (result.last()?.right else stretch.last) == stretch.last
+  claim every i in 1..result.size { result[i].left == result[i - 1].right }
+  claim every bar in result { is_true_bar(bar, births) }
+  claim if births.size <= 1200 {
+    every bar in result { bar.right == bar.left + 1 }
   }
 
-  path
+  group = span(births.size).ceil_div(most_bars)
+  var found = List<Bar>(), left = stretch.first - 1
+  while left < stretch.last {
+    right = min(left + group, stretch.last)
+    found.push(Bar { left, right, height: births[left..right].max() else 0 })
+    left = right
+  }
+
+  found
+}
+
+pub fn path(births: [Size], stretch: Stretch) -> Text {
+  var text = ""
+  for bar in bars(births, stretch) {
+    width = if births.size <= most_separate_bars { ".8" } else { "{bar.right - bar.left}" }
+    text.add("M{bar.left} 0v-{bar.height}h{width}v{bar.height}z")
+  }
+
+  text
 }
 
 // A line under each of a repeat's two stretches, and a swag that hangs between their middles. It's
@@ -36,6 +64,8 @@ pub fn swag(repeat: Repeat) -> Text {
 
 // The generation whose bar is this share of the way across, if it has been laid.
 pub fn generation_at(share: F64, generations: Size) -> Size? {
+  claim if result is some(generation) { 1 <= generation <= generations }
+
   generation = (share * F64(span(generations))).floor().to_int_clamped(-1, generations) + 1
   if 1 <= generation <= generations { generation } else { none }
 }

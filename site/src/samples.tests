@@ -1,4 +1,4 @@
-// Pieces for the tests to generate.
+// Pieces for the tests to generate, and a way to read back what the page writes.
 import ./lattice { Lattice, Point, Turn }
 import ./piece { Piece }
 
@@ -14,10 +14,13 @@ pub fn Doodle.piece_on(self, lattice: Lattice) -> Piece {
   var words = List<Text>()
   for number, walk in @walks {
     // Generated numbers lean toward 0, so each walk sets off in its own direction.
-    turns = [some(walk.first), walk.second, walk.third]
-      .filter_map(turn => turn.map(one => lattice.add_turns(one, number)))
+    turns = [some(walk.first), walk.second, walk.third].filter_map(
+      turn => turn.map(one => lattice.add_turns(one, number))
+    )
     words.push(turns.map(turn => "{turn}").join(""))
-    if @is_mirrored { words.push(turns.map(turn => "{lattice.negate(turn)}").join("")) }
+    if @is_mirrored {
+      words.push(turns.map(turn => "{lattice.negate(turn)}").join(""))
+    }
   }
 
   var capped = List<Point>()
@@ -26,4 +29,10 @@ pub fn Doodle.piece_on(self, lattice: Lattice) -> Piece {
   }
 
   Piece.of_walks(lattice, words.join(" "), capped)
+}
+
+// The whole numbers in some text, in order and without their signs.
+pub fn numbers_in(text: Str) -> List<Int> {
+  spaced = text.bytes.map(byte => if byte.is_digit() { byte } else { ' ' })
+  spaced.words().list().filter_map(word => word.utf8_lossy().to_int())
 }

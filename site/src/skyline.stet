@@ -12,6 +12,15 @@ pub data Repeat { source: Size, start: Size, length: Size, factor: Size }
 
 pub fn Repeat.end(self) -> Int { @start + @length }
 
+// Some generations in a row, numbered from 1 as they are on the page.
+pub data Stretch { first: Int, last: Int }
+
+pub fn Repeat.source_stretch(self) -> Stretch {
+  Stretch { first: @source + 1, last: @source + @length }
+}
+
+pub fn Repeat.echo_stretch(self) -> Stretch { Stretch { first: @start + 1, last: @end() } }
+
 pub spec fn is_exact(repeat: Repeat, births: [Size]) -> Bool {
   repeat.factor >= 1
     and repeat.source + repeat.length <= repeat.start
@@ -25,6 +34,12 @@ pub type Skyline { pub readonly births: List<Size> = [], pub readonly repeats: L
   // Every repeat that's pointed out matches the recorded counts exactly.
   claim every repeat in @repeats {
     is_exact(repeat, @births) and repeat.length >= shortest_repeat
+  }
+  // They're in order, and no two share a generation, so the page can know one by its start.
+  claim every later in 0..@repeats.size {
+    every earlier in 0..later {
+      @repeats[earlier].start + @repeats[earlier].length <= @repeats[later].start
+    }
   }
 
 pub fn Skyline.new() -> Skyline { Skyline {} }
@@ -88,11 +103,48 @@ fn is_multiple(count: Size, earlier: Size, factor: Size) -> Bool {
   earlier.checked_mul(factor) == some(count)
 }
 
-// These three make a phrase, such as "9–16 are 2 × 1–8".
-pub fn Repeat.echo_text(self) -> Text { "{@start + 1}–{@end()}" }
+// ## What the page says
 
+pub fn Stretch.text(self) -> Text { "{@first}–{@last}" }
+
+// This goes between the two stretches, as in "9–16 are 2 × 1–8".
 pub fn Repeat.relation_text(self) -> Text {
   if @factor == 1 { "repeat" } else { "are {@factor} ×" }
 }
 
-pub fn Repeat.source_text(self) -> Text { "{@source + 1}–{@source + @length}" }
+spec fn read_stretch(text: Str) -> Stretch? {
+  (first, some(last)) = text.cut_text("–") else return none
+  Stretch { first: try first.to_int(), last: try last.to_int() }
+}
+
+spec fn read_factor(text: Str) -> Int? {
+  if text == "repeat" { return 1 }
+  (try (try text.strip_prefix("are ")).strip_suffix(" ×")).to_int()
+}
+
+// What someone would find who checked a button against the counts, where generation 1 is the first.
+spec fn is_true(echo: Stretch, factor: Int, source: Stretch, births: [Size]) -> Bool {
+  1 <= source.first <= source.last < echo.first <= echo.last <= births.size
+    and echo.last - echo.first == source.last - source.first
+    and every generation in echo.first..=echo.last {
+      births[generation - 1] == factor * births[generation - echo.first + source.first - 1]
+    }
+}
+
+proof fn reads_back(stretch: Stretch) { claim read_stretch(stretch.text()) == some(stretch) }
+
+// The numbers on a repeat's button can be read back from its words, and are true of the counts.
+pub proof fn words_are_true(skyline: Skyline, repeat: Repeat) {
+  require skyline.repeats.has(repeat)
+  claim read_stretch(repeat.echo_stretch().text()) == some(repeat.echo_stretch())
+  claim read_factor(repeat.relation_text()) == some(repeat.factor)
+  claim read_stretch(repeat.source_stretch().text()) == some(repeat.source_stretch())
+  claim is_true(repeat.echo_stretch(), repeat.factor, repeat.source_stretch(), skyline.births)
+
+  reads_back(repeat.echo_stretch())
+  reads_back(repeat.source_stretch())
+  prove is_exact(repeat, skyline.births)
+  prove every at in repeat.start + 1..=repeat.start + repeat.length {
+    skyline.births[at - 1] == repeat.factor * skyline.births[at - 1 - repeat.start + repeat.source]
+  }
+}

@@ -2,7 +2,7 @@ fn pointed_out(births: [Size]) -> List<Text> {
   var skyline = Skyline()
   for count in births { skyline.record(count) }
   skyline.repeats.map(
-    repeat => "{repeat.echo_text()} {repeat.relation_text()} {repeat.source_text()}"
+    repeat => "{repeat.echo_stretch().text()} {repeat.relation_text()} {repeat.source_stretch().text()}"
   )
 }
 

@@ -1,7 +1,7 @@
 // The chart of births under the figure, and the repeats that have been found in it.
 import ./chart
 import ./session
-import ./skyline { Repeat }
+import ./skyline { Repeat, Stretch }
 import ./spotlight
 
 live births = session.world.experiment.skyline.births
@@ -23,9 +23,9 @@ pub view Repeats() {
         on.pointerleave={spotlight.hover_repeat(none)}
         on.click={spotlight.toggle_pin(repeat.start)}
       >
-        <span class="echo">{repeat.echo_text()}</span>
+        <span class="echo">{repeat.echo_stretch().text()}</span>
         " {repeat.relation_text()} "
-        <span class="source">{repeat.source_text()}</span>
+        <span class="source">{repeat.source_stretch().text()}</span>
       </button>
     }
   </div>
@@ -58,10 +58,10 @@ pub view Skyline() {
       on.pointerleave={spotlight.hover_generation(none)}
       on.click={if generation_under(event) is some(generation) { session.rewind(generation) }}
     >
-      <path class="all" d={chart.bars(@births, 0, @births.size)}/>
+      <path class="all" d={chart.path(@births, Stretch { first: 1, last: @births.size })}/>
       if @featured is some(repeat) {
-        <path class="source" d={chart.bars(@births, repeat.source, repeat.length)}/>
-        <path class="echo" d={chart.bars(@births, repeat.start, repeat.length)}/>
+        <path class="source" d={chart.path(@births, repeat.source_stretch())}/>
+        <path class="echo" d={chart.path(@births, repeat.echo_stretch())}/>
       }
       for generation in breaks() { <path class="break" d="M{generation - 1} 0v-{@peak}"/> }
       if spotlight.generation is some(generation) {

@@ -1,5 +1,6 @@
-import test_tabs { css }
+import test_tabs { BrowserTab, css }
 import ./driving { figures, lay, open_paused }
+import ./samples { numbers_in }
 
 with test_tabs
 
@@ -22,6 +23,41 @@ test "a stretch that's scaled up gives its factor" {
   lay(tab, 15)
   expect tab.texts(css(".repeats button")) == ["9–16 are 2 × 1–8", "5–8 are 2 × 1–4"]
   expect tab.texts(css(".swags span")) == ["× 2"]
+}
+
+// The generation and the height of each bar in a path.
+fn bars_of(tab: BrowserTab, target: Str) -> List<(Int, Int)> {
+  numbers = numbers_in(tab.attribute(css(target), "d") else "")
+  numbers.chunks(5).list().map(bar => (bar[0] + 1, bar[2]))
+}
+
+// The counts come from the readout, so that nothing here relies on the skyline.
+test "each button's numbers are true of the pieces that were laid, and its bars are colored" {
+  set_time_limit(2m)
+  tab = open_paused(each("Toothpick", "Snowflake", "Star", "Quilt", "Rose"))
+  var counts = List<(Int, Int)>(), total = 0
+  for generation in 1..=40 {
+    if generation > 1 { lay(tab, 1) }
+    laid = figures(tab)[1].replace(",", "").to_int() else panic("it's a number")
+    counts.push((generation, laid - total))
+    total = laid
+  }
+
+  expect bars_of(tab, "path.all") == counts
+  buttons = tab.texts(css(".repeats button"))
+  expect not buttons.is_empty()
+  for words in buttons {
+    numbers = numbers_in(words)
+    factor = if numbers.size == 5 { numbers[2] } else { 1 }
+    echo = counts[numbers[0] - 1..numbers[1]]
+    source = counts[numbers[numbers.size - 2] - 1..numbers[numbers.size - 1]]
+    expect echo.map(bar => bar.1) == source.map(bar => bar.1 * factor)
+
+    tab.click(css(".repeats button", text: words))
+    expect bars_of(tab, "path.echo") == echo and bars_of(tab, "path.source") == source
+    expect tab.texts(css(".swags span"))
+      == [if factor == 1 { "the same again" } else { "× {factor}" }]
+  }
 }
 
 test "a bar says what it counts, and a click on it goes back there" {

@@ -1,6 +1,6 @@
 // The generations that someone has picked out on the skyline, which the figure then shows too.
 import ./session
-import ./skyline { Repeat }
+import ./skyline { Repeat, Stretch }
 import ./tint { Band, Highlight }
 
 pub var generation: Size? = none
@@ -16,16 +16,14 @@ pub live repeat: Repeat? = @repeats.first_where(
 )
 
 pub live highlight = if @generation is some(one) {
-  Highlight { echo: band(one - 1, 1) }
+  Highlight { echo: Band { first: F32(one), last: F32(one) } }
 } else if @repeat is some(one) {
-  Highlight { source: band(one.source, one.length), echo: band(one.start, one.length) }
+  Highlight { source: band(one.source_stretch()), echo: band(one.echo_stretch()) }
 } else {
   Highlight {}
 }
 
-fn band(position: Int, length: Size) -> Band {
-  Band { first: F32(position + 1), last: F32(position + length) }
-}
+fn band(stretch: Stretch) -> Band { Band { first: F32(stretch.first), last: F32(stretch.last) } }
 
 pub fn hover_generation(found: Size?) { @generation = found }
 

@@ -33,8 +33,8 @@ pub fn Symmetry.inverse(self, lattice: Lattice) -> Symmetry {
 
 const flip = Symmetry { is_mirror: true, turn: 0 }
 
-// Copies are never flipped over, so a figure is only sure to keep a mirror if its piece has one that
-// runs through the root, along the way that it faces.
+// Copies are never flipped over, so a figure is only sure to keep a mirror if its piece has one
+// that runs through the root, along the way that it faces.
 pub spec fn is_own_mirror_image(piece: Piece) -> Bool {
   (every point in piece.points { piece.points.has(flip.of_point(piece.lattice, point)) })
     and (every end in piece.ends { piece.ends.has(flip.of_pose(piece.lattice, end)) })
