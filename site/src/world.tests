@@ -1,6 +1,7 @@
 import ./experiment { Seed }
 import ./lattice { Pose, origin }
 import ./piece { Piece }
+import ./samples { Doodle }
 
 fn toothpicks(supply: Size = 100_000) -> World {
   seeds: List<Seed> = [Seed { pose: Pose { at: origin, turn: 0 } }]
@@ -74,4 +75,114 @@ test "a wall across the lace takes the figure back to before it got there" {
   expect world.experiment.generation() == 9
   for _ in 0..30 { world.step() }
   expect world.experiment.figure.laid.all(laid => laid.pose.at.y < 5)
+}
+
+// ## Going back
+
+// Lone toothpicks number 55 after 10 generations, 207 after 20 and 571 after 30.
+test "a rival that's brought forward by going back has longer to grow" {
+  var world = grown(20)
+  expect world.plant(shading.vec2(80, 0))
+  for (back_to, pieces) in [
+    (20, 571 + 55),
+    (25, 571 + 55),
+    (10, 571 + 207),
+    (20, 571 + 207),
+    (0, 571 + 571),
+  ] {
+    world.rewind(back_to)
+    while world.experiment.generation() < 30 { world.step() }
+    expect world.experiment.figure.laid.size == pieces
+  }
+}
+
+type Near = i32 where -14 <= it <= 14
+
+type Move =
+  | grow
+  | refill(u8)
+  | plant(Near, Near)
+  | wall(Near, Near, Near, Near)
+  | go_back(u8)
+  | change_piece
+
+// All that the page shows or will grow from, in the order that it's drawn in.
+fn expect_alike(one: World, other: World) {
+  (figure, again) = (one.experiment.figure, other.experiment.figure)
+  expect figure.laid == again.laid and figure.births == again.births and figure.box == again.box
+  expect figure.frontier == again.frontier and figure.walls == again.walls
+  expect figure.frontier.sprouts.keys() == again.frontier.sprouts.keys()
+  expect one.experiment.plan == other.experiment.plan and one.lineage == other.lineage
+  expect one.experiment.skyline == other.experiment.skyline
+  expect one.experiment.balance == other.experiment.balance
+}
+
+// Returns the world as each generation was laid, with the empty table first.
+fn played(edit world: World, moves: [Move], pieces: [Piece; 2]) -> List<World> {
+  var past: List<World> = [world]
+  for move in moves {
+    match move {
+      :grow => {}
+      :refill(count) => world.refill(count)
+      :plant(x, y) => {
+        before = copy world
+        if not world.plant(plane.position(pieces[0].lattice, Point { x, y })) {
+          expect_alike(before, world)
+        }
+      }
+      :wall(x, y, to_x, to_y) => {
+        world.build_wall(Point { x, y }, Point { x: to_x, y: to_y })
+        world.heed_walls()
+      }
+      :go_back(count) => world.rewind(max(world.experiment.generation() - count % 4, 0))
+      :change_piece => {
+        piece = pieces[if world.experiment.plan.piece == pieces[0] { 1 } else { 0 }]
+        world.replace(Plan { ..world.experiment.plan, piece }, 0)
+      }
+    }
+
+    // This is how Undo comes back to a moment, which may have seeds waiting.
+    var undone = copy world
+    undone.replace(world.experiment.plan, world.experiment.generation())
+    expect_alike(world, undone)
+
+    past.truncate(world.experiment.generation() + 1)
+    for _ in 0..if move == :grow { 3 } else { 1 } {
+      world.step()
+      if world.experiment.generation() == past.size { past.push(world) }
+    }
+  }
+
+  past
+}
+
+test "Undo and going back show the figure as it was, whatever the piece and whatever was done" (
+  doodle: Doodle,
+  other: Doodle,
+  moves: [Move; 7],
+  supply: u8,
+) {
+  set_time_limit(3m)
+  pieces = [doodle.piece(), other.piece_on(doodle.lattice)]
+  var world = World(Plan { ..toothpicks(20 + Size(supply)).experiment.plan, piece: pieces[0] })
+  var script: List<Move> = [:grow]
+  script.extend(moves)
+  past = played(edit world, script, pieces)
+  plan = world.experiment.plan
+  for generation, then in past {
+    var back = copy world
+    back.rewind(generation)
+    expect back.experiment.figure.laid == then.experiment.figure.laid
+      and back.lineage == then.lineage
+    expect back.experiment.skyline == then.experiment.skyline
+    expect back.experiment.balance == then.experiment.balance
+    expect back.experiment.figure.box == plan.supply - then.experiment.figure.laid.size
+
+    // Growing on gives the same figure too, unless a seed or a wall has been brought forward.
+    if plan.seeds.all(seed => seed.after <= generation)
+        and plan.walls.all(one => one.after <= generation) {
+      for _ in generation..world.experiment.generation() { back.step() }
+      expect_alike(world, back)
+    }
+  }
 }
