@@ -45,3 +45,38 @@ test "a wall across the figure takes it back, and the whole wall is undone at on
   tab.click("Undo")
   expect figures(tab) == ["16", "171", "99,829", "2-fold, 2 mirrors"]
 }
+
+test "a wall that's still being drawn is finished before the figure is replaced" {
+  tab = open_paused("Toothpick")
+  lay(tab, 15)
+  wait(5s)
+  tab.click("Wall")
+  tab.point_at(css("canvas"), 500.0, 100.0)
+  tab.pointer_down()
+  tab.point_at(css("canvas"), 500.0, 500.0)
+  for key in ["r", "p"] { tab.press(key) }
+  tab.pointer_up()
+
+  // Undo mustn't bring back generation 16, with its lace through the wall.
+  tab.click("Undo")
+  expect figures(tab)[..2] == ["7", "35"]
+  tab.click("Undo")
+  expect figures(tab)[..2] == ["16", "171"]
+}
+
+test "what's drawn after an Undo in the middle of a wall can be undone by itself" {
+  tab = open_paused("Toothpick")
+  lay(tab, 15)
+  wait(5s)
+  tab.click("Wall")
+  tab.point_at(css("canvas"), 500.0, 100.0)
+  tab.pointer_down()
+  tab.point_at(css("canvas"), 500.0, 150.0)
+  tab.press("ctrl+z")
+  tab.point_at(css("canvas"), 500.0, 500.0)
+  tab.pointer_up()
+  expect figures(tab)[0] == "7"
+
+  tab.click("Undo")
+  expect figures(tab)[..2] == ["16", "171"]
+}

@@ -28,6 +28,9 @@ var is_camera_held = false
 // Where the wall that's being drawn has got to.
 var wall_end: Point? = none
 
+// Once a wall has been drawn, no piece is left that it would have stopped.
+tested claim @wall_end is not none or @world.has_heeded_walls()
+
 // A moment to go back to. The figure is grown again from its plan, so this takes little room.
 data Bookmark { plan: Plan, generation: Size, scene: Scene? }
 
@@ -140,7 +143,10 @@ fn mention_rewinding(before: Size, reason: Str) {
 
 // ## Going back
 
+// A key can be pressed in the middle of a drag, so this ends any wall that's being drawn. Otherwise
+// Undo could bring back lace that runs through it.
 fn bookmark() -> Bookmark {
+  if @wall_end.take() is not none { @world.heed_walls() }
   Bookmark {
     plan: @world.experiment.plan,
     generation: @world.experiment.generation(),
@@ -156,7 +162,7 @@ fn remember(moment: Bookmark) {
 
 pub fn rewind(to: Size) {
   remember(bookmark())
-  @world.rewind(to)
+  @world.rewind(min(to, @world.experiment.generation()))
 }
 
 pub fn undo() {

@@ -156,15 +156,20 @@ pub fn World.build_wall(edit self, from: Point, to: Point) {
   @experiment.build_wall(from, to)
 }
 
+// Whether every piece but the seeds has its root clear of the walls.
+pub fn World.has_heeded_walls(self) -> Bool {
+  figure = @experiment.figure
+  figure.walls.is_empty()
+    or figure.laid.all(laid => laid.parent is none or not figure.walls.has(laid.pose.at))
+}
+
 // Goes back to just before the first piece that the walls would have stopped, if there is one.
 pub fn World.heed_walls(edit self) {
   spec before = old @experiment
-  claim if before.figure.laid.any(
-    laid => laid.parent is not none and before.figure.walls.has(laid.pose.at)
-  ) {
-    @experiment.generation() < before.generation()
-  } else {
+  claim if (old self).has_heeded_walls() {
     identical(self, old self)
+  } else {
+    @experiment.generation() < before.generation()
   }
 
   figure = @experiment.figure
