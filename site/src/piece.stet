@@ -63,17 +63,14 @@ fn points_joined_to_root(sticks: [Stick]) -> List<Point> {
 
   var points: List<Point> = [origin], next = 0
   while points.get(next) is some(point) {
-    invariant 0 <= next <= points.size
     invariant every done in points[..next] {
       every stick in sticks {
         if stick.has(done) { points.has(stick.from) and points.has(stick.to) }
       }
     }
 
-    spec before = points
     touching = sticks.filter(stick => stick.has(point))
     for at, stick in touching {
-      invariant before.is_prefix_of(points)
       invariant every done in touching[..at] { points.has(done.from) and points.has(done.to) }
 
       if not points.has(stick.from) { points.push(stick.from) }

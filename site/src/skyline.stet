@@ -142,9 +142,6 @@ pub proof fn words_are_true(skyline: Skyline, repeat: Repeat) {
   claim is_true(repeat.echo_stretch(), repeat.factor, repeat.source_stretch(), skyline.births)
 
   reads_back(repeat.echo_stretch())
-  reads_back(repeat.source_stretch())
+  reads_back(repeat.source_stretch())  // It's written in the same way.
   prove is_exact(repeat, skyline.births)
-  prove every at in repeat.start + 1..=repeat.start + repeat.length {
-    skyline.births[at - 1] == repeat.factor * skyline.births[at - 1 - repeat.start + repeat.source]
-  }
 }

@@ -93,6 +93,8 @@ pub proof fn growth_keeps_symmetry(
   back = symmetry.inverse(piece.lattice)
   inverse_undoes(piece.lattice, symmetry)
   maps_next_into_itself(piece, symmetry, back, before, after)
+
+  // The same goes for the way back.
   maps_next_into_itself(piece, back, symmetry, before, after)
 }
 

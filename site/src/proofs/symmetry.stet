@@ -165,6 +165,8 @@ proof fn keeps_free_end(
     if covers(piece, other, end_image.at) { other == laid_image }
   } by {
     keeps_covering(piece, back, other, end_image.at)
+
+    // Only one copy touches a free end.
     prove back.of_pose(piece.lattice, other) == laid
   }
 }
@@ -231,7 +233,6 @@ proof fn maps_next_figure(before: Figure, after: Figure, there: Symmetry, back: 
       }
     }
   } by {
-    prove covers(piece, laid, end.at)
     prove not after.walls.has(there.of_point(lattice, end.at))
     prove back.of_point(lattice, there.of_point(lattice, end.at)) == end.at
     keeps_free_end(piece, there, back, before.frontier, laid, end)
