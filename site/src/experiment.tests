@@ -44,3 +44,12 @@ test "the plan grows the same figure again, whatever was done along the way" (mo
   expect Set.of(again.figure.frontier.sprouts.keys())
     == Set.of(experiment.figure.frontier.sprouts.keys())
 }
+
+// One stick grows a straight line. The time limit is what's being tested.
+test "a thin figure goes back twenty times without a long wait" {
+  set_time_limit(30s)
+  for generation in reverse 3980..4000 {
+    experiment = Experiment(toothpicks(100_000, walks: "0"), generation)
+    expect experiment.figure.laid.size == 2 * generation - 1
+  }
+}
