@@ -1,4 +1,5 @@
 // The births of each generation, and the stretches of them that repeat or scale up earlier ones.
+import cost
 
 // Anything shorter is too often a coincidence.
 pub const shortest_repeat = 4
@@ -47,6 +48,9 @@ pub fn Skyline.new() -> Skyline { Skyline {} }
 // Adds a generation, and points out the longest repeat that ends with it.
 pub fn Skyline.record(edit self, count: Size) {
   claim @births == old @births + [count]
+
+  // Going back records every generation again, so no rhythm may make this slow.
+  claim cost.steps() <= 20 * (old @births.size + old @repeats.size + 1)
 
   @births.push(count)
   found = longest_repeat(@births) else return

@@ -44,3 +44,55 @@ test "a scaled copy of any stretch is noticed" (
     expect skyline.repeats[i - 1].end() <= skyline.repeats[i].start
   }
 }
+
+// Tries every length, source and factor for the stretch that ends with the latest count.
+fn slow_longest(births: [Size]) -> Repeat? {
+  for length in reverse 4..=births.size / 2 {
+    start = births.size - length
+    for source in 0..=start - length {
+      for factor in 1..=births[start] {
+        if births[source..source + length].map(count => Size(count * factor)) == births[start..] {
+          return Repeat { source, start, length, factor }
+        }
+      }
+    }
+  }
+
+  none
+}
+
+type Few = Size where 1 <= it <= 4
+
+// The first `period` counts of the tune, scaled up and played a few times.
+data Verse { period: Few, factor: Few, times: Few }
+
+test "the longest repeat is pointed out, less any part that an earlier one has" (
+  tune: [Few; 4],
+  verses: [Verse; 5],
+) {
+  var skyline = Skyline(), expected = List<Repeat>()
+  for verse in verses {
+    for beat in 0..verse.period * verse.times {
+      skyline.record(tune[beat % verse.period] * verse.factor)
+      if slow_longest(skyline.births) is some(found) {
+        expected.retain(repeat => repeat.start < found.start)
+        start = max(found.start, expected.last()?.end() else 0)
+        (source, length) = (found.source + start - found.start, skyline.births.size - start)
+        if length >= 4 {
+          expected.push(Repeat { source, start, length, factor: found.factor })
+        }
+      }
+
+      expect skyline.repeats == expected
+    }
+  }
+}
+
+test "a repeat is found 2,048 generations after its source, and no later" {
+  for (distance, found) in [(2048, true), (2049, false)] {
+    tune: List<Size> = [1, 5, 2, 7]
+    filler = List.filled_by(distance - 4, i => Size(100 + i))
+    expect pointed_out(tune + filler + tune).has("{distance + 1}–{distance + 4} repeat 1–4")
+      == found
+  }
+}
