@@ -31,7 +31,17 @@ pub spec fn is_exact(repeat: Repeat, births: [Size]) -> Bool {
     }
 }
 
-pub type Skyline { pub readonly births: List<Size> = [], pub readonly repeats: List<Repeat> = [] }
+spec fn is_candidate(repeat: Repeat, births: [Size], end: Int) -> Bool {
+  is_exact(repeat, births) and repeat.source < repeat.start and repeat.end() == end
+}
+
+// For each distance that a source can be at, nearest first, `candidates` has the longest repeat
+// that ends with the latest generation. Most of them are empty.
+pub type Skyline {
+  pub readonly births: List<Size> = [],
+  pub readonly repeats: List<Repeat> = [],
+  candidates: List<Repeat> = [],
+}
   // Every repeat that's pointed out matches the recorded counts exactly.
   claim every repeat in @repeats {
     is_exact(repeat, @births) and repeat.length >= shortest_repeat
@@ -42,6 +52,8 @@ pub type Skyline { pub readonly births: List<Size> = [], pub readonly repeats: L
       @repeats[earlier].start + @repeats[earlier].length <= @repeats[later].start
     }
   }
+  claim every one in @candidates { is_candidate(one, @births, @births.size) }
+  claim @candidates.size <= @births.size
 
 pub fn Skyline.new() -> Skyline { Skyline {} }
 
@@ -53,7 +65,8 @@ pub fn Skyline.record(edit self, count: Size) {
   claim cost.steps() <= 20 * (old @births.size + old @repeats.size + 1)
 
   @births.push(count)
-  found = longest_repeat(@births) else return
+  carry_on(edit @candidates, @births)
+  found = longest_of(@candidates) else return
 
   // It takes the place of those that lie inside it, and leaves an earlier one its own generations.
   @repeats.retain(repeat => repeat.start < found.start)
@@ -69,38 +82,48 @@ fn Repeat.skip(self, births: [Size], count: Size) -> Repeat {
   Repeat { ..self, source: @source + count, start: @start + count, length: @length - count }
 }
 
+// Takes in the last of the counts, and adds the distance that has just become possible.
+fn carry_on(edit candidates: List<Repeat>, births: [Size]) {
+  proved require not births.is_empty()
+  proved require every one in candidates { is_candidate(one, births, births.size - 1) }
+  claim every one in candidates { is_candidate(one, births, births.size) }
+
+  for edit one in candidates { one = one.carried_on(births) }
+  if candidates.size < memory {
+    candidates.push(Repeat { source: 0, start: births.size, length: 0, factor: 1 })
+  }
+}
+
+// The longest repeat at the same distance that ends one generation later.
+fn Repeat.carried_on(self, births: [Size]) -> Repeat {
+  require @end() < births.size
+  claim if is_candidate(self, births, @end()) { is_candidate(result, births, @end() + 1) }
+
+  (source, start) = (@source + @length, @end())
+  (count, earlier) = (births[start], births[source])
+  if is_multiple(count, earlier, @factor) {
+    // Once the two stretches meet, they can only move along.
+    if source < @start { return Repeat { ..self, length: @length + 1 } }
+    return Repeat { ..self, source: @source + 1, start: @start + 1 }
+  }
+
+  if 0 < earlier <= count and is_multiple(count, earlier, count / earlier) {
+    Repeat { source, start, length: 1, factor: count / earlier }
+  } else {
+    Repeat { source: source + 1, start: start + 1, length: 0, factor: 1 }
+  }
+}
+
 // Of those that are equally long, this finds the one with the earliest source.
-fn longest_repeat(births: [Size]) -> Repeat? {
-  claim if result is some(repeat) { is_exact(repeat, births) }
+fn longest_of(candidates: [Repeat]) -> Repeat? {
+  claim if result is some(repeat) { candidates.has(repeat) }
 
   var best: Repeat? = none
-  for source_end in max(births.size - memory, 1)..births.size {
-    to_beat = best?.length else shortest_repeat - 1
-    if min(source_end, births.size - source_end) <= to_beat { continue }
-    repeat = repeat_of(births, source_end) else continue
-    if repeat.length > to_beat { best = repeat }
+  for one in candidates {
+    if one.length >= (best?.length else shortest_repeat) { best = one }
   }
 
   best
-}
-
-// Compares the latest counts with those before `source_end`, going back for as long as they agree.
-fn repeat_of(births: [Size], source_end: Size) -> Repeat? {
-  require 0 < source_end < births.size
-  claim if result is some(repeat) { is_exact(repeat, births) }
-
-  (latest, earlier) = (births[births.size - 1], births[source_end - 1])
-  if not (0 < earlier <= latest) { return none }
-  factor = latest / earlier
-  var source = source_end, start = births.size
-  while source > 0
-      and start > source_end
-      and is_multiple(births[start - 1], births[source - 1], factor) {
-    source -= 1
-    start -= 1
-  }
-
-  Repeat { source, start, length: births.size - start, factor }
 }
 
 fn is_multiple(count: Size, earlier: Size, factor: Size) -> Bool {
