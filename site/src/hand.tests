@@ -80,3 +80,18 @@ test "what's drawn after an Undo in the middle of a wall can be undone by itself
   tab.click("Undo")
   expect figures(tab)[..2] == ["16", "171"]
 }
+
+test "the finger that's left at the end of a pinch builds no wall" {
+  set_time_limit(3m)
+  tab = open_paused("Toothpick")
+  lay(tab, 15)
+  wait(5s)
+  tab.click("Wall")
+  tab.finger_down(css("canvas"), 300.0, 300.0, finger: 1)
+  tab.finger_down(css("canvas"), 480.0, 400.0, finger: 2)
+  tab.finger_move(css("canvas"), 500.0, 400.0, finger: 2)
+  tab.finger_up(finger: 1)
+  tab.finger_move(css("canvas"), 502.0, 400.0, finger: 2)
+  tab.finger_up(finger: 2)
+  expect figures(tab)[..2] == ["16", "171"]
+}

@@ -41,3 +41,20 @@ test "the keyboard can draw too, and Undo brings back the scene" {
   tab.click("Undo")
   expect tab.attribute("Toothpick", "aria-pressed") == "true" and tab.count(css(".end")) == 2
 }
+
+test "a right click leaves the piece alone" {
+  tab = open_paused("Toothpick")
+  tab.point_at(css(".pad svg"), 0.5, 0.0)
+  tab.right_click(css(".pad svg"))
+  expect tab.count(css("line[aria-checked=true]")) == 2
+}
+
+test "no stick is drawn between two fingers" {
+  set_time_limit(3m)
+  tab = open_paused("Toothpick")
+  tab.finger_down(css(".pad svg"), 1.0, 0.0, finger: 1)
+  tab.finger_down(css(".pad svg"), 1.0, -1.0, finger: 2)
+  tab.finger_move(css(".pad svg"), 1.1, 0.1, finger: 1)
+  for finger in [1, 2] { tab.finger_up(finger: finger) }
+  expect tab.count(css("line[aria-checked=true]")) == 2
+}
