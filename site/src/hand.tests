@@ -1,4 +1,4 @@
-import test_tabs { css, wait }
+import test_tabs { css, open_tab, wait }
 import ./driving { click_at, drag_over, figures, lay, open_paused }
 
 with test_tabs
@@ -94,4 +94,35 @@ test "the finger that's left at the end of a pinch builds no wall" {
   tab.finger_move(css("canvas"), 502.0, 400.0, finger: 2)
   tab.finger_up(finger: 2)
   expect figures(tab)[..2] == ["16", "171"]
+}
+
+// Any seed or wall would leave a step to undo.
+test "a touch of two fingers only moves the table, with any tool and however it ends" {
+  set_time_limit(5m)
+  tab = open_tab("/")
+  tab.set_frame_rate(4)
+  tab.click("Pause")
+  tab.click(each(Tool.all).label)
+  for (first, last, slips) in [(1, 2, false), (2, 1, false), (1, 2, true), (2, 1, true)] {
+    for finger in [1, 2] {
+      tab.finger_down(css("canvas"), 300.0 * F64(finger), 500.0, finger: finger)
+    }
+
+    tab.finger_up(finger: first)
+    if slips {
+      tab.finger_move(css("canvas"), 300.0 * F64(last), 480.0, finger: last)
+    }
+
+    tab.finger_up(finger: last)
+    expect tab.is_disabled("Undo") and tab.is_enabled("Show the whole figure") == slips
+  }
+
+  // The next touch has the tool again.
+  tab.finger_down(css("canvas"), 700.0, 500.0)
+  if tab.attribute("Wall", "aria-pressed") == "true" {
+    tab.finger_move(css("canvas"), 700.0, 400.0)
+  }
+
+  tab.finger_up()
+  expect tab.is_enabled("Undo")
 }

@@ -58,3 +58,20 @@ test "no stick is drawn between two fingers" {
   for finger in [1, 2] { tab.finger_up(finger: finger) }
   expect tab.count(css("line[aria-checked=true]")) == 2
 }
+
+test "one finger draws the same stick, wherever a second one taps meanwhile" {
+  set_time_limit(5m)
+  tab = open_paused("Toothpick")
+  tab.finger_down(css(".pad svg"), 0.0, 0.0, finger: 1)
+
+  // These are a stick, a loose end, a slot, a dot and a bare place.
+  for (x, y) in [(0.5, 0.0), (1.0, 0.0), (1.5, 0.0), (1.0, 1.0), (1.5, 1.5)] {
+    tab.finger_down(css(".pad svg"), x, y, finger: 2)
+    tab.finger_up(finger: 2)
+    expect tab.attribute("Toothpick", "aria-pressed") == "true"
+  }
+
+  tab.finger_move(css(".pad svg"), 0.0, -1.0, finger: 1)
+  tab.finger_up(finger: 1)
+  expect laid_after(tab, 4) == "18"
+}
