@@ -11,18 +11,22 @@ pub var tool = Tool.seed
 
 var pointers = gestures.Pointers.new()
 
+// Fingers never lift at quite the same time, so a pinch lasts until the next touch.
+var is_pinching = false
+
 pub fn pick(chosen: Tool) { @tool = chosen }
 
 pub fn press(event: PointerEvent) {
   if event.button != 0 { return }
   @pointers.press(event)
+  @is_pinching = @pointers.count() > 1
   session.hold_camera(true)
 }
 
 // Two fingers move the table, whatever the tool is.
 pub fn move(event: PointerEvent) {
   motion = @pointers.move(event) else return
-  if @tool == :wall and motion.pointer_count == 1 {
+  if @tool == :wall and not @is_pinching {
     session.extend_wall(motion.x - motion.dx, motion.y - motion.dy, motion.x, motion.y)
   } else {
     session.move_camera(motion)

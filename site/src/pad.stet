@@ -14,8 +14,9 @@ const half_size = 3.5
 
 live piece = session.world.experiment.plan.piece
 
-// `last_point` is the latest that the pointer has passed over.
-data Stroke { last_point: Point?, has_drawn: Bool = false }
+// A stroke belongs to the pointer that began it. `last_point` is the latest that it has passed
+// over.
+data Stroke { pointer: Int, last_point: Point?, has_drawn: Bool = false }
 
 var stroke: Stroke? = none
 
@@ -24,22 +25,31 @@ fn place_of(event: PointerEvent) -> Vec2 {
   vec2(F32(event.x * scale - half_size), F32(event.y * scale - half_size))
 }
 
+fn stroke_of(event: PointerEvent) -> Stroke? {
+  if @stroke?.pointer == event.id { @stroke } else { none }
+}
+
 fn press(event: PointerEvent) {
-  @stroke = Stroke { last_point: sketch.point_at(@piece.lattice, place_of(event)) }
+  is_other_finger = @stroke is not none and stroke_of(event) is none
+  if event.button != 0 or is_other_finger { return }
+  @stroke = Stroke {
+    pointer: event.id,
+    last_point: sketch.point_at(@piece.lattice, place_of(event)),
+  }
 }
 
 fn drag(event: PointerEvent) {
-  before = @stroke else return
+  before = stroke_of(event) else return
   to = sketch.point_at(@piece.lattice, place_of(event)) else return
   from = before.last_point else to
-  @stroke = Stroke { last_point: to, has_drawn: before.has_drawn or from != to }
+  @stroke = Stroke { ..before, last_point: to, has_drawn: before.has_drawn or from != to }
   stick = Stick { from, to }
   is_slot = from != to and sketch.slots(@piece).any(slot => slot.is_same(stick))
   if is_slot and not sketch.has_stick(@piece, stick) { toggle_stick(stick) }
 }
 
 fn lift(event: PointerEvent) {
-  if @stroke.take()?.has_drawn != some(false) { return }
+  if stroke_of(event) is none or @stroke.take()?.has_drawn != some(false) { return }
   at = place_of(event)
   if sketch.point_at(@piece.lattice, at) is some(point) {
     if @piece.loose_ends().any(end => end.at == point) { toggle_end(point) }
