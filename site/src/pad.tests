@@ -75,3 +75,10 @@ test "one finger draws the same stick, wherever a second one taps meanwhile" {
   tab.finger_up(finger: 1)
   expect laid_after(tab, 4) == "18"
 }
+
+test "a quick drag draws the stick to a dot that it passed between two moves" {
+  tab = open_paused("Toothpick")
+  tab.click("Clear")
+  drag_over(tab, ".pad svg", [(0.0, 0.0), (0.0, -0.65), (0.0, -1.35), (0.0, -2.0), (1.0, -2.0)])
+  expect tab.count(css("line[aria-checked=true]")) == 3
+}
