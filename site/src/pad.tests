@@ -82,3 +82,20 @@ test "a quick drag draws the stick to a dot that it passed between two moves" {
   drag_over(tab, ".pad svg", [(0.0, 0.0), (0.0, -0.65), (0.0, -1.35), (0.0, -2.0), (1.0, -2.0)])
   expect tab.count(css("line[aria-checked=true]")) == 3
 }
+
+test "a straight drag draws the same three sticks in any direction and at any speed" {
+  set_time_limit(5m)
+  (tab, lattice) = (open_paused("Toothpick"), each(Lattice.all))
+  tab.click(lattice.label)
+  for turn in 0..lattice.ways {
+    tip = lattice.rotate(Point { x: 3, y: 0 }, turn)
+    at = plane.position(lattice, tip)
+    for moves in [1, 2, 4] {
+      tab.click("Clear")
+      places = List.filled_by(moves + 1, k => at * (F32(k) / F32(moves)))
+      drag_over(tab, ".pad svg", places.map(place => (F64(place.x), F64(place.y))))
+      expect tab.count(css("line[aria-checked=true]")) == 3
+      expect tab.attribute("Sprout at {tip.x}, {tip.y}", "aria-checked") == "true"
+    }
+  }
+}
