@@ -14,9 +14,9 @@ const half_size = 3.5
 
 live piece = session.world.experiment.plan.piece
 
-// A stroke belongs to the pointer that began it. `last_point` is the latest that it has passed
-// over.
-data Stroke { pointer: Int, last_point: Point?, has_drawn: Bool = false }
+// A stroke belongs to the pointer that began it, which is now `at` a place. `last_point` is the
+// latest that it has passed over.
+data Stroke { pointer: Int, at: Vec2, last_point: Point?, has_drawn: Bool = false }
 
 var stroke: Stroke? = none
 
@@ -32,15 +32,20 @@ fn stroke_of(event: PointerEvent) -> Stroke? {
 fn press(event: PointerEvent) {
   is_other_finger = @stroke is not none and stroke_of(event) is none
   if event.button != 0 or is_other_finger { return }
-  @stroke = Stroke {
-    pointer: event.id,
-    last_point: sketch.point_at(@piece.lattice, place_of(event)),
-  }
+  at = place_of(event)
+  @stroke = Stroke { pointer: event.id, at, last_point: sketch.point_at(@piece.lattice, at) }
 }
 
+// A quick hand can pass several points between two events.
 fn drag(event: PointerEvent) {
   before = stroke_of(event) else return
-  to = sketch.point_at(@piece.lattice, place_of(event)) else return
+  at = place_of(event)
+  @stroke = Stroke { ..before, at }
+  for point in sketch.points_along(@piece.lattice, before.at, at) { draw_to(point) }
+}
+
+fn draw_to(to: Point) {
+  before = @stroke else panic("a stroke is under way")
   from = before.last_point else to
   @stroke = Stroke { ..before, last_point: to, has_drawn: before.has_drawn or from != to }
   stick = Stick { from, to }

@@ -61,6 +61,18 @@ pub fn point_at(lattice: Lattice, at: Vec2) -> Point? {
   if is_close and is_on_pad(lattice, point) { point } else { none }
 }
 
+// The points that a straight move passes close to, in order.
+pub fn points_along(lattice: Lattice, from: Vec2, to: Vec2) -> List<Point> {
+  steps = ((to - from).length() * 10).to_int_clamped() + 1
+  var points = List<Point>()
+  for step in 1..=steps {
+    point = point_at(lattice, from.mix(to, F32(step) / F32(steps))) else continue
+    if points.last() != point { points.push(point) }
+  }
+
+  points
+}
+
 pub fn slot_at(piece: Piece, at: Vec2) -> Stick? {
   slots(piece)
     .filter(stick => distance(piece.lattice, stick, at) < 0.3)
