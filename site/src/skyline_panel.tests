@@ -1,4 +1,4 @@
-import test_tabs { BrowserTab, css }
+import test_tabs { BrowserTab, css, wait }
 import ./driving { figures, lay, open_paused }
 import ./samples { numbers_in }
 
@@ -77,4 +77,21 @@ test "the arrow keys and Enter do the same" {
   expect tab.texts(css(".legend")) == ["Generation 7 laid 12 pieces. Click to go back to it."]
   tab.press("enter")
   expect figures(tab)[..2] == ["7", "35"]
+}
+
+test "a pinned repeat keeps its button, however many come after it" {
+  set_time_limit(2m)
+  tab = open_paused("Toothpick")
+  lay(tab, 19)
+  tab.click(css(".repeats button"))
+  tab.type("Speed", "3")
+  tab.click("Play")
+  wait(10s)
+  tab.click("Add 50,000")
+  wait(3s)
+  expect tab.texts(css(".repeats [aria-pressed=true]")) == ["17–23 repeat 9–15"]
+
+  tab.click(css(".repeats [aria-pressed=true]"))
+  expect tab.count(css(".repeats button")) == 12
+  expect tab.texts(css(".repeats .featured")) == ["481–492 repeat 241–252"]
 }
