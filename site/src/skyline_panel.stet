@@ -11,6 +11,9 @@ live span = chart.span(@births.size)
 live recent = spotlight.repeats[max(spotlight.repeats.size - 12, 0)..]
 live featured = if spotlight.repeat is none { @recent.last() } else { spotlight.repeat }
 
+// A repeat that's picked out in the figure has a button, which names it and lets it go.
+tested claim if spotlight.repeat is some(one) { @recent.has(one) }
+
 pub view Repeats() {
   <div class="repeats" role="group" aria-label="Repeats">
     if @recent.is_empty() { <span class="muted">"No stretch has repeated yet."</span> }
