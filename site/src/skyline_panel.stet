@@ -7,17 +7,15 @@ import ./spotlight
 live births = session.world.experiment.skyline.births
 live span = chart.span(@births.size)
 
-// Older repeats are still true, but there's no room for them.
-live recent = spotlight.repeats[max(spotlight.repeats.size - 12, 0)..]
-live featured = if spotlight.repeat is none { @recent.last() } else { spotlight.repeat }
+live featured = if spotlight.repeat is none { spotlight.listed.last() } else { spotlight.repeat }
 
 // A repeat that's picked out in the figure has a button, which names it and lets it go.
-tested claim if spotlight.repeat is some(one) { @recent.has(one) }
+tested claim if spotlight.repeat is some(one) { spotlight.listed.has(one) }
 
 pub view Repeats() {
   <div class="repeats" role="group" aria-label="Repeats">
-    if @recent.is_empty() { <span class="muted">"No stretch has repeated yet."</span> }
-    for repeat in @recent.reversed() key repeat.start {
+    if spotlight.listed.is_empty() { <span class="muted">"No stretch has repeated yet."</span> }
+    for repeat in spotlight.listed.reversed() key repeat.start {
       <button
         class="plain"
         class.featured={@featured == repeat}
@@ -98,7 +96,7 @@ view Legend() {
 view Swags() {
   <div class="swags" aria-hidden="true">
     <svg viewBox="0 0 {@span} 10" preserveAspectRatio="none">
-      for repeat in @recent key repeat.start {
+      for repeat in spotlight.listed key repeat.start {
         <path class.featured={@featured == repeat} d={chart.swag(repeat)}/>
       }
     </svg>

@@ -9,11 +9,15 @@ pub var generation: Size? = none
 var hovered: Size? = none
 pub var pinned: Size? = none
 
-pub live repeats = session.world.experiment.skyline.repeats
+live repeats = session.world.experiment.skyline.repeats
 
-pub live repeat: Repeat? = @repeats.first_where(
-  one => some(one.start) == (if @hovered is none { @pinned } else { @hovered })
-)
+// Older repeats are still true, but there's only room for one that's pinned.
+live older = max(@repeats.size - 12, 0)
+pub live listed = @repeats[..@older].filter(one => @pinned == one.start) + @repeats[@older..]
+
+// A button that goes from under the pointer never hears it leave, so `hovered` may be out of date.
+live chosen = if @listed.any(one => @hovered == one.start) { @hovered } else { @pinned }
+pub live repeat: Repeat? = @listed.first_where(one => @chosen == one.start)
 
 pub live highlight = if @generation is some(one) {
   Highlight { echo: Band { first: F32(one), last: F32(one) } }
