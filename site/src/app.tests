@@ -174,3 +174,14 @@ test "a repeat's two stretches are picked out in the figure, and each look has i
 test "a browser without WebGPU is told so" {
   expect open_tab("/").is_visible("The figure can't be drawn, because this browser has no WebGPU.")
 }
+
+test "a waiting seed's ring goes when a wall buries it" {
+  set_time_limit(6m)
+  still = still_of("Toothpick", 3, height: 2.0)
+  for (tool, hue) in [("Seed", Hue.blue), ("Wall", Hue.pale)] {
+    still.tab.click(tool)
+    click_at(still.tab, still.pixel(4.0, 3.0).0, still.pixel(4.0, 3.0).1)
+    still.draw()
+    expect still.hue(4.0, 3.0) == hue
+  }
+}
