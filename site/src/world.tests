@@ -193,3 +193,33 @@ test "a seed that's buried under a wall leaves room for another beside it" {
   world.rewind(0)
   expect world.experiment.status() == :no_free_ends and world.plant(shading.vec2(2, 0))
 }
+
+type Close = i32 where -4 <= it <= 4
+
+test "a seed is refused just when a wall or a seed that's on the table is in its way" (
+  doodle: Doodle,
+  moves: [(Close, Close, Bool, Bool); 8],
+) {
+  piece = doodle.piece()
+  var world = World(Plan { piece, seeds: [], supply: 60 })
+  for (x, y, grows, is_walled_over) in moves {
+    (point, figure) = (Point { x, y }, world.experiment.figure)
+    at = plane.position(piece.lattice, point)
+    var seeds = figure.laid.filter(laid => laid.parent is none).map(laid => laid.pose)
+    for pose, parent in figure.frontier.sprouts {
+      if parent is none { seeds.push(pose) }
+    }
+
+    is_clear = not figure.walls.has(point)
+      and seeds.all(
+        seed => (plane.position(piece.lattice, seed.at) - at).length() >= plane.reach(piece) + 1.5
+      )
+    expect world.plant(at) == is_clear
+
+    if grows { world.step() }
+    if is_walled_over {
+      world.build_wall(point, point)
+      world.heed_walls()
+    }
+  }
+}
