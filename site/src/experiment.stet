@@ -1,6 +1,6 @@
 // One run from a plan: the figure, and all that's been noticed about it.
 import ./balance { Balance, Loss }
-import ./figure { Figure, has_grown, has_planted, has_refilled, has_walled }
+import ./figure { Figure, Laid, has_grown, has_planted, has_refilled, has_walled }
 import ./lattice { Point, Pose }
 import ./piece { Piece }
 import ./skyline { Skyline }
@@ -85,6 +85,11 @@ pub fn Experiment.new(plan: Plan, generation: Size = 0) -> Experiment {
 }
 
 pub fn Experiment.generation(self) -> Size { @figure.generation() }
+
+// A seed that a wall covered before it was laid stays in the plan, but isn't on the table.
+pub fn Experiment.has_buried(self, seed: Seed) -> Bool {
+  @figure.walls.has(seed.pose.at) and not @figure.laid.has(Laid { pose: seed.pose, parent: none })
+}
 
 pub fn Experiment.status(self) -> Status {
   claim (result == :no_free_ends) == @figure.frontier.sprouts.is_empty()
