@@ -1,4 +1,5 @@
 import test_tabs { css, open_tab, wait }
+import ./driving { figures }
 
 with test_tabs
 
@@ -28,4 +29,28 @@ test "a surprise is a new figure that grows" {
   tab.click("Surprise me")
   wait(10s)
   expect tab.is_visible("A figure of your own.") and tab.texts(css("#generation")) == ["26"]
+}
+
+test "the tour leaves a figure that has been refilled, or brought back by Undo" {
+  set_time_limit(2m)
+  (button, after) = each(("Add 50,000", 10s), ("Undo", 20s))
+  tab = open_tab("/")
+  tab.set_frame_rate(4)
+  tab.type("Speed", "3")
+  wait(after)
+  tab.click(button)
+  wait(14s)
+  expect tab.texts(css(".gallery [aria-pressed=true]")) == ["Toothpick"]
+}
+
+test "Undo after a refill keeps the piece that was drawn before it" {
+  set_time_limit(2m)
+  tab = open_tab("/")
+  tab.set_frame_rate(4)
+  tab.type("Speed", "3")
+  tab.press_in("Stick from 0, 0 to 1, 0", "space")
+  wait(10s)
+  before = figures(tab)
+  for button in ["Add 50,000", "Undo"] { tab.click(button) }
+  expect tab.is_visible("A figure of your own.") and figures(tab) == before
 }
