@@ -1,0 +1,59 @@
+// Each way to change what's on the table is tried against each way that it could be lost.
+import test_tabs { BrowserTab, css, open_tab, wait }
+import ./driving { click_at, figures }
+
+with test_tabs
+
+type Change =
+  | scene
+  | start_over
+  | go_back
+  | refill
+  | stick
+  | end
+  | lattice
+  | surprise
+  | clear
+  | seed
+  | wall
+
+fn make(tab: BrowserTab, change: Change) {
+  match change {
+    :scene => tab.click("Star")
+    :start_over => tab.click("Start over")
+    :go_back => for key in ["left", "enter"] { tab.press_in(css(".bars"), key) }
+    :refill => tab.click("Add 50,000")
+    :stick => tab.press_in("Stick from -1, 0 to 0, 0", "space")
+    :end => tab.press_in("Sprout at 1, 0", "space")
+    :lattice => tab.click("Squares")
+    :surprise => tab.click("Surprise me")
+    :clear => tab.click("Clear")
+    :seed | :wall => {
+      tab.click(if change == :seed { "Seed" } else { "Wall" })
+      click_at(tab, 450.0, 400.0)
+    }
+  }
+}
+
+// It's paused, with its box run short and the tour switched on.
+fn open_finished_snowflake() -> BrowserTab {
+  tab = open_tab("/")
+  tab.set_frame_rate(4)
+  tab.click("Snowflake")
+  tab.type("Speed", "3")
+  wait(7s)
+  for target in ["Pause", "Tour them all"] { tab.click(target) }
+  expect tab.is_checked("Tour them all")
+  tab
+}
+
+test "each change is one step of Undo, and both it and Undo end the tour" {
+  set_time_limit(5m)
+  tab = open_finished_snowflake()
+  before = figures(tab)
+  make(tab, each(Change.all))
+  expect not tab.is_checked("Tour them all")
+
+  for target in ["Tour them all", "Undo"] { tab.click(target) }
+  expect figures(tab) == before and not tab.is_checked("Tour them all")
+}
