@@ -108,7 +108,9 @@ pub fn step() {
 }
 
 pub fn refill() {
-  if @can_refill { @world.refill(refill_size) }
+  if not @can_refill { return }
+  remember(bookmark())
+  @world.refill(refill_size)
 }
 
 // ## Seeds and walls
@@ -169,7 +171,7 @@ pub fn undo() {
   var moment = bookmark()
   if not @history.undo(edit moment) { return }
   @world.replace(moment.plan, moment.generation)
-  @scene = moment.scene
+  (@scene, @is_touring) = (moment.scene, false)
 }
 
 // ## Looking
