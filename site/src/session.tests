@@ -57,3 +57,23 @@ test "each change is one step of Undo, and both it and Undo end the tour" {
   for target in ["Tour them all", "Undo"] { tab.click(target) }
   expect figures(tab) == before and not tab.is_checked("Tour them all")
 }
+
+// Returns false if Undo runs out first.
+fn undo_to_own_figure(tab: BrowserTab) -> Bool {
+  while not tab.is_visible("A figure of your own.") {
+    if tab.is_disabled("Undo") { return false }
+    tab.click("Undo")
+  }
+
+  true
+}
+
+test "holding R for four seconds doesn't push a drawn piece out of Undo" {
+  tab = open_tab("/")
+  make(tab, :stick)
+  make(tab, :scene)
+  tab.key_down("r")
+  for _ in 0..120 { tab.key_repeat("r") }
+  tab.key_up("r")
+  expect undo_to_own_figure(tab)
+}
