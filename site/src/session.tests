@@ -77,3 +77,17 @@ test "holding R for four seconds doesn't push a drawn piece out of Undo" {
   tab.key_up("r")
   expect undo_to_own_figure(tab)
 }
+
+// A key repeats about 30 times a second. The tour takes a day or so to make as many steps.
+test "Undo still reaches a drawn piece after a key has been held for a minute" {
+  set_time_limit(5m)
+  (target, key) = each(("Start over", "r"), ("Start over", "enter"), ("Hook", "enter"))
+  tab = open_tab("/")
+  make(tab, :stick)
+  make(tab, :scene)
+  tab.focus(target)
+  tab.key_down(key)
+  for _ in 0..1800 { tab.key_repeat(key) }
+  tab.key_up(key)
+  expect undo_to_own_figure(tab) and tab.count(css("line[aria-checked=true]")) == 3
+}
