@@ -34,7 +34,8 @@ tested claim @wall_end is not none or @world.has_heeded_walls()
 // A moment to go back to. The figure is grown again from its plan, so this takes little room.
 data Bookmark { plan: Plan, generation: Size, scene: Scene? }
 
-var history = History<Bookmark>.new(max_steps: 100)
+// A held key and the tour both pile up steps, which mustn't crowd out someone's work.
+var history = History<Bookmark>.new(max_steps: 10_000)
 
 pub live can_undo = @history.can_undo()
 pub live generation = @world.experiment.generation()
