@@ -91,3 +91,10 @@ test "Undo still reaches a drawn piece after a key has been held for a minute" {
   tab.key_up(key)
   expect undo_to_own_figure(tab) and tab.count(css("line[aria-checked=true]")) == 3
 }
+
+test "a reload doesn't throw away a drawn piece unasked" {
+  tab = open_tab("/")
+  make(tab, :stick)
+  tab.reload()
+  expect tab.browser_messages() == ["Leave site?"]
+}
