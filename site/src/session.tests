@@ -98,3 +98,12 @@ test "a reload doesn't throw away a drawn piece unasked" {
   tab.reload()
   expect tab.browser_messages() == ["Leave site?"]
 }
+
+test "leaving is questioned just when someone has made something, even if only Undo has it" {
+  set_time_limit(5m)
+  (tab, change) = (open_finished_snowflake(), each(Change.all))
+  make(tab, change)
+  tab.click("Hook")
+  tab.reload()
+  expect tab.browser_messages().is_empty() == (change is :scene | :start_over | :go_back)
+}
