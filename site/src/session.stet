@@ -1,4 +1,5 @@
 // The page's state, and each thing that a person can do to it.
+import router
 import extra/gestures { Motion }
 import extra/undo as undoing { History }
 import widgets/toasts
@@ -173,6 +174,25 @@ pub fn undo() {
   if not @history.undo(edit moment) { return }
   @world.replace(moment.plan, moment.generation)
   (@scene, @is_touring) = (moment.scene, false)
+}
+
+// ## Leaving
+
+live scene_plan = @scene?.plan()
+
+// Once there's been a figure that the gallery doesn't have, Undo may still hold it.
+var has_made_something = false
+
+task notice_work {
+  run while not @has_made_something and @scene_plan != @world.experiment.plan
+
+  @has_made_something = true
+}
+
+task guard_work {
+  run while @has_made_something
+
+  await router.ask_before_leaving("Leave, and lose the figures that you've made?")
 }
 
 // ## Looking
