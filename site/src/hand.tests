@@ -126,3 +126,9 @@ test "a touch of two fingers only moves the table, with any tool and however it 
   tab.finger_up()
   expect tab.is_enabled("Undo")
 }
+
+test "the keyboard can plant a rival" {
+  tab = open_paused("Toothpick")
+  for key in ["right", "right", "right", "right", "enter", "n"] { tab.press_in(css("canvas"), key) }
+  expect figures(tab)[..2] == ["2", "4"]
+}
