@@ -1,4 +1,4 @@
-import test_tabs { css, open_tab, wait }
+import test_tabs { BrowserTab, css, open_tab, wait }
 import ./driving { click_at, drag_over, figures, lay, open_paused }
 
 with test_tabs
@@ -131,4 +131,49 @@ test "the keyboard can plant a rival" {
   tab = open_paused("Toothpick")
   for key in ["right", "right", "right", "right", "enter", "n"] { tab.press_in(css("canvas"), key) }
   expect figures(tab)[..2] == ["2", "4"]
+}
+
+// Each press of an arrow moves the view by a tenth of its size.
+fn press_arrows(tab: BrowserTab, across: Int, down: Int) {
+  for _ in 0..across.abs() {
+    tab.press_in(css("canvas"), if across > 0 { "right" } else { "left" })
+  }
+
+  for _ in 0..down.abs() {
+    tab.press_in(css("canvas"), if down > 0 { "down" } else { "up" })
+  }
+}
+
+// What the page says now, after some more growth, and after an Undo.
+fn outcome(tab: BrowserTab) -> List<Text> {
+  var seen = figures(tab)
+  lay(tab, 10)
+  seen += figures(tab)
+  tab.click("Undo")
+  seen + figures(tab)
+}
+
+test "each tool does the same by the keys as by the pointer" {
+  set_time_limit(5m)
+  (chosen, (x, y)) = (each(Tool.all), each((1, -2), (-2, 1), (4, 3)))
+  tab = open_paused("Toothpick")
+  lay(tab, 15)
+  wait(8s)
+  tab.click(chosen.label)
+  stops: List<(Int, Int)> = match chosen {
+    :seed => [(x, y)]
+    :wall => [(x, y), (x - 1, y - 2)]
+  }
+
+  drag_over(tab, "canvas", stops.map(stop => (F64(400 + stop.0 * 80), F64(300 + stop.1 * 60))))
+  by_pointer = outcome(tab)
+
+  var middle = (0, 0)
+  for stop in stops {
+    press_arrows(tab, stop.0 - middle.0, stop.1 - middle.1)
+    tab.press("enter")
+    middle = stop
+  }
+
+  expect outcome(tab) == by_pointer and figures(tab)[..2] == ["16", "171"]
 }
