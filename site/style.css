@@ -27,6 +27,7 @@ main { display: grid; grid-template: "aside stage" minmax(0, 1fr) "aside footer"
 aside { grid-area: aside; display: flex; flex-direction: column; gap: 14px; padding: 16px 18px; overflow-y: auto; border-right: 1px solid var(--line); }
 aside header p { margin: 4px 0 0; font-size: 13px; }
 aside > button { margin-top: auto; }
+dialog { width: min(44rem, 100vw - 2rem); max-width: none; }
 dialog p { margin: 0; }
 h1 { margin: 0; font: 21px/1.2 var(--font-heading); color: var(--gold); }
 h2 { margin: 0; font: 16px/1.3 var(--font-heading); }
@@ -35,6 +36,9 @@ footer { grid-area: footer; padding: 8px 14px 6px; border-top: 1px solid var(--l
 
 .stage { grid-area: stage; position: relative; overflow: hidden; background: #080b16; }
 canvas { position: absolute; inset: 0; width: 100%; height: 100%; touch-action: none; cursor: crosshair; outline-offset: -2px; }
+.sight { display: none; position: absolute; top: 50%; left: 50%; width: 18px; height: 18px; translate: -50% -50%; border: 2px solid white; border-radius: 50%; box-shadow: 0 0 0 2px var(--panel); pointer-events: none; }
+.sight span { position: absolute; top: 26px; left: 50%; translate: -50%; padding: 2px 8px; border-radius: 8px; background: var(--glass); font-size: 12px; white-space: nowrap; }
+canvas:focus-visible + .sight { display: block; }
 .toasts { --toasts-inset: 118px 12px auto auto; }
 .no-gpu { pointer-events: none; position: absolute; inset: 45% 20% auto; text-align: center; }
 

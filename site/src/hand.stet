@@ -1,4 +1,4 @@
-// What the pointer does on the canvas: it pans and zooms, plants seeds, and draws walls.
+// What the pointer and the keys do on the canvas: they pan and zoom, plant seeds, and draw walls.
 import extra/gestures
 import ./session
 
@@ -14,10 +14,14 @@ var pointers = gestures.Pointers.new()
 // Fingers never lift at quite the same time, so a pinch lasts until the next touch.
 var is_pinching = false
 
-pub fn pick(chosen: Tool) { @tool = chosen }
+pub fn pick(chosen: Tool) {
+  if chosen != @tool { finish_keyed_wall() }
+  @tool = chosen
+}
 
 pub fn press(event: PointerEvent) {
   if event.button != 0 { return }
+  finish_keyed_wall()
   @pointers.press(event)
   @is_pinching = @pointers.count() > 1
   session.hold_camera(true)
@@ -34,14 +38,15 @@ pub fn move(event: PointerEvent) {
 }
 
 pub fn lift(event: PointerEvent) {
-  if @pointers.lift(event) {
-    match @tool {
-      :seed => session.plant(event.x, event.y)
-      :wall => session.extend_wall(event.x, event.y, event.x, event.y)
-    }
-  }
-
+  if @pointers.lift(event) { use_tool(event.x, event.y) }
   let_go()
+}
+
+fn use_tool(x: F64, y: F64) {
+  match @tool {
+    :seed => session.plant(x, y)
+    :wall => session.extend_wall(x, y, x, y)
+  }
 }
 
 pub fn cancel(event: PointerEvent) {
@@ -59,7 +64,28 @@ pub fn scroll(event: PointerEvent) {
   session.move_camera(gestures.wheel(event, always_zooms: true))
 }
 
+// ## The keys
+
+// What Enter will do in the middle of the window.
+pub live key_hint: Text = match @tool {
+  :seed => "Enter plants a seed"
+  :wall if session.is_building_wall => "Enter ends the wall"
+  :wall => "Enter begins a wall"
+}
+
+fn press_enter() {
+  (middle, is_wall_end) = (session.world.camera.size / 2, session.is_building_wall)
+  use_tool(middle.x, middle.y)
+  if is_wall_end { session.finish_wall() }
+}
+
+// A wall that Enter began is left as a single post if the person turns to something else.
+pub fn finish_keyed_wall() {
+  if @pointers.count() == 0 { session.finish_wall() }
+}
+
 pub fn press_key(event: KeyEvent) {
+  if event.key == "Enter" and not event.repeat and @pointers.count() == 0 { press_enter() }
   size = session.world.camera.size
   motion = gestures.key(event, size.x, size.y) else return
   event.prevent_default()

@@ -177,3 +177,18 @@ test "each tool does the same by the keys as by the pointer" {
 
   expect outcome(tab) == by_pointer and figures(tab)[..2] == ["16", "171"]
 }
+
+test "a wall that Enter began is heeded when the person turns to something else" {
+  tab = open_paused("Toothpick")
+  lay(tab, 15)
+  wait(5s)
+  tab.press("w")
+  press_arrows(tab, 1, 1)
+  tab.key_down("enter")
+  tab.key_repeat("enter")
+  tab.key_up("enter")
+  expect figures(tab)[0] == "16" and tab.is_visible("Arrows move, and Enter ends the wall.")
+
+  tab.press(each("s", "tab"))
+  expect tab.has_text(css(".toasts"), "before the figure reached your wall")
+}

@@ -49,6 +49,9 @@ pub view Help() {
         <p>
           "The skyline counts each generation's births. Point at a repeat, or at a bar, to see those generations in the figure."
         </p>
+        <p>
+          "With the keyboard, Tab to the figure. The arrows move it, + and − zoom, and Enter plants a seed in the middle, or begins or ends a wall there. On the skyline, the arrows pick a bar and Enter goes back to it."
+        </p>
         <shortcuts.Sheet commands={commands}/>
         <button on.click={@is_open = false}>"Close"</button>
       </div>

@@ -38,6 +38,7 @@ data Bookmark { plan: Plan, generation: Size, scene: Scene? }
 // A held key and the tour both pile up steps, which mustn't crowd out someone's work.
 var history = History<Bookmark>.new(max_steps: 10_000)
 
+pub live is_building_wall = @wall_end is not none
 pub live can_undo = @history.can_undo()
 pub live generation = @world.experiment.generation()
 pub live status = @world.experiment.status()

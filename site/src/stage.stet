@@ -41,7 +41,7 @@ task paint {
 pub view Stage() {
   <canvas
     role="img"
-    aria-label="A lacy figure of toothpicks, which grows from its free ends. The arrow keys move it, and plus and minus zoom."
+    aria-label="A lacy figure of toothpicks, which grows from its free ends. The arrow keys move it, plus and minus zoom, and Enter uses the tool in the middle."
     tabindex="0"
     on.mount={@screen = element}
     on.pointerdown={hand.press(event)}
@@ -50,7 +50,9 @@ pub view Stage() {
     on.pointercancel={hand.cancel(event)}
     on.wheel={hand.scroll(event)}
     on.keydown={hand.press_key(event)}
+    on.blur={hand.finish_keyed_wall()}
   ></canvas>
+  <div class="sight"><span>"Arrows move, and {hand.key_hint}."</span></div>
   if @has_gpu == false {
     <p class="no-gpu" role="alert">
       "The figure can't be drawn, because this browser has no WebGPU."
