@@ -185,3 +185,22 @@ test "a waiting seed's ring goes when a wall buries it" {
     expect still.hue(4.0, 3.0) == hue
   }
 }
+
+// The color in the middle, 7 seconds after the last picture, when the pulse is where it was then.
+fn Still.green_a_pulse_later(self) -> Int {
+  wait(6600ms)
+  @draw()
+  @color(0.0, 0.0).1
+}
+
+test "a piece dims when walls take its last free ends" {
+  set_time_limit(6m)
+  still = still_of("Toothpick", 1, height: 0.0)
+  lit = still.green_a_pulse_later()
+  still.tab.click("Wall")
+  for x in [-1.0, 1.0] {
+    click_at(still.tab, still.pixel(x, 0.0).0, still.pixel(x, 0.0).1)
+  }
+
+  expect still.green_a_pulse_later() < lit - 15
+}
