@@ -204,3 +204,21 @@ test "a piece dims when walls take its last free ends" {
 
   expect still.green_a_pulse_later() < lit - 15
 }
+
+// Losing the GPU makes the page build its whole picture again from the world.
+test "after each kind of step, the picture that's kept is the one that would be made afresh" {
+  set_time_limit(6m)
+  still = still_of("Toothpick", 1, height: 0.0)
+  for key in ["left", "right"] { still.tab.press_in(css("canvas"), key) }
+  steps: List<(Text, List<F64>)> = [("w", [-1.0, 1.0]), ("ctrl+z", []), ("s", [4.0]), ("n", [])]
+  for (key, clicks) in steps {
+    still.tab.press(key)
+    for x in clicks {
+      click_at(still.tab, still.pixel(x, 0.0).0, still.pixel(x, 0.0).1)
+    }
+
+    kept = still.green_a_pulse_later()
+    still.tab.lose_gpu(missing_for: 0s)
+    expect (still.green_a_pulse_later() - kept).abs() <= 1
+  }
+}
