@@ -9,14 +9,17 @@ import ./plane
 import ./tint { Lighting, Sprig }
 import ./world { World }
 
-pub type Lace { sprigs: gpu.Buffer<Sprig>, edition: Int = -1, generation: Size = 0 }
+pub type Lace { sprigs: gpu.Buffer<Sprig>, edition: Int = -1, generation: Size = 0, walls: Size = 0 }
 
 pub fn Lace.new() -> Lace { Lace { sprigs: gpu.Buffer.of(List<Sprig>()) } }
 
 // Only the new pieces and the branches' sizes are sent, since the rest is on the GPU already.
 pub fn Lace.catch_up(edit self, world: World) {
   if @edition != world.edition { self = Lace { ..Lace(), edition: world.edition } }
-  if @generation == world.experiment.generation() { return }
+
+  // A wall can take a branch's last free end.
+  walls = world.experiment.plan.walls.size
+  if @generation == world.experiment.generation() and @walls == walls { return }
 
   kept = @sprigs.size
   added = gpu.Buffer.of(sprigs_since(world, @generation, kept))
@@ -26,7 +29,7 @@ pub fn Lace.catch_up(edit self, world: World) {
     Sprig { ..sprig, branch: branches.items()[k] }
   })
 
-  @generation = world.experiment.generation()
+  (@generation, @walls) = (world.experiment.generation(), walls)
 }
 
 fn sprigs_since(world: World, generation: Size, first: Size) -> List<Sprig> {
