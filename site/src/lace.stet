@@ -9,7 +9,12 @@ import ./plane
 import ./tint { Lighting, Sprig }
 import ./world { World }
 
-pub type Lace { sprigs: gpu.Buffer<Sprig>, edition: Int = -1, generation: Size = 0, walls: Size = 0 }
+pub type Lace {
+  sprigs: gpu.Buffer<Sprig>,
+  edition: Int = -1,
+  generation: Size = 0,
+  walls: Size = 0,
+}
 
 pub fn Lace.new() -> Lace { Lace { sprigs: gpu.Buffer.of(List<Sprig>()) } }
 
