@@ -96,3 +96,16 @@ test "a repeat is found 2,048 generations after its source, and no later" {
       == found
   }
 }
+
+// The time limit is what's being tested.
+test "no rhythm makes the search slow, whatever its period and whenever it sets in" {
+  set_time_limit(30s)
+  for period in 1..=4 {
+    for onset in [0, 1, 10, 100, 500, 1000] {
+      var skyline = Skyline()
+      for at in 0..onset { skyline.record(5000 + at) }
+      for at in 0..4200 { skyline.record(1 + at % period) }
+      expect skyline.repeats.any(repeat => repeat.length > 1000)
+    }
+  }
+}
