@@ -1,0 +1,70 @@
+// What becomes of the seeds, as the page shows and says it. Places are in sticks from the first
+// seed, to the right and down.
+import test_tabs { BrowserTab, css }
+import ./driving { drag_over, figures, lay, open_paused }
+
+with test_tabs
+
+// Each press of the minus key halves the camera's first scale, of 70 pixels to a stick.
+fn open_toothpick(generation: Int) -> BrowserTab {
+  tab = open_paused("Toothpick")
+  for _ in 0..6 { tab.press_in(css("canvas"), "-") }
+  grow_to(tab, generation)
+  tab
+}
+
+fn use_tool(tab: BrowserTab, tool: Str, places: [(Int, Int)]) {
+  scale = 70.0 / 64.0
+  tab.click(tool)
+  drag_over(tab, "canvas", places.map(((x, y)) => (400.0 + F64(x) * scale, 300.0 + F64(y) * scale)))
+}
+
+fn plant(tab: BrowserTab, right: Int) { use_tool(tab, "Seed", [(right, 0)]) }
+
+fn put_post(tab: BrowserTab, right: Int) { use_tool(tab, "Wall", [(right, 0)]) }
+
+fn generation(tab: BrowserTab) -> Int { figures(tab)[0].to_int() else panic("it's a number") }
+
+// Returns how many pieces are then on the table.
+fn grow_to(tab: BrowserTab, wanted: Int) -> ignorable Text {
+  lay(tab, wanted - generation(tab))
+  expect generation(tab) == wanted
+  figures(tab)[1]
+}
+
+fn start_over(tab: BrowserTab) {
+  for button in ["Start over", "Pause"] { tab.click(button) }
+}
+
+fn has_said(tab: BrowserTab, words: Str) -> Bool { tab.has_text(css(".stage"), words) }
+
+// A rival is planted 80 to the right after generation 20, and both grow to generation 30.
+fn open_race() -> BrowserTab {
+  tab = open_toothpick(20)
+  plant(tab, 80)
+  expect grow_to(tab, 30) == "626"
+  tab
+}
+
+// ## Walls
+
+test "a wall across the first seed takes it, and one Undo brings back the figure" {
+  set_time_limit(4m)
+  tab = open_toothpick(8)
+  use_tool(tab, "Wall", [(0, -40), (0, 40)])
+  expect figures(tab)[..3] == ["0", "0", "100,000"] and has_said(tab, "Your wall took 1 seed.")
+
+  tab.click("Undo")
+  expect figures(tab)[..2] == ["8", "43"] and grow_to(tab, 20) == "207"
+}
+
+test "a post on a rival takes it for good, and goes back to just before it was laid" {
+  set_time_limit(4m)
+  tab = open_race()
+  put_post(tab, 80)
+  expect figures(tab)[..2] == ["20", "207"] and has_said(tab, "Your wall took 1 seed.")
+  expect grow_to(tab, 30) == "571"
+
+  start_over(tab)
+  expect grow_to(tab, 30) == "571"
+}
