@@ -61,17 +61,11 @@ fn crosses(root: Point, tip: Point, from: Point, to: Point) -> Bool {
     and side(root, tip, from) * side(root, tip, to) <= 0
 }
 
-// No piece has grown from a point on a wall, or reaches out of a wall's far side. Only a seed that
-// was laid before the wall came may stand in it.
+// No piece has its root on a wall, not even a seed, or reaches out of a wall's far side.
 fn expect_held(world: World) {
   (plan, figure) = (world.experiment.plan, world.experiment.figure)
   for laid in figure.laid {
-    if figure.walls.has(laid.pose.at) {
-      expect laid.parent is none
-      expect plan.walls.any(one => one.after > 0)
-      continue
-    }
-
+    expect not figure.walls.has(laid.pose.at)
     for own in plan.piece.points {
       tip = plan.piece.lattice.place(laid.pose, own)
       expect figure.walls.has(tip)

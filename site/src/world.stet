@@ -150,18 +150,24 @@ pub fn World.point_near(self, at: Vec2) -> Point {
 pub fn World.build_wall(edit self, from: Point, to: Point) {
   spec before = old @experiment
   claim has_walled(before.figure, @experiment.figure, wall.points(before.plan.piece, from, to))
-  claim @experiment.plan == Plan { ..before.plan, walls: @experiment.plan.walls }
+  claim @experiment.plan.piece == before.plan.piece
+    and @experiment.plan.supply == before.plan.supply
+
+  // The seeds under it are gone for good, and the others are as they were.
+  claim @experiment.plan.seeds
+    == before.plan.seeds.filter(
+      seed => not wall.points(before.plan.piece, from, to).has(seed.pose.at)
+    )
   claim @experiment.plan.walls
     == before.plan.walls + [Wall { from, to, after: before.generation() }]
 
   @experiment.build_wall(from, to)
 }
 
-// Whether every piece but the seeds has its root clear of the walls.
+// Whether every piece has its root clear of the walls.
 pub fn World.has_heeded_walls(self) -> Bool {
   figure = @experiment.figure
-  figure.walls.is_empty()
-    or figure.laid.all(laid => laid.parent is none or not figure.walls.has(laid.pose.at))
+  figure.walls.is_empty() or figure.laid.all(laid => not figure.walls.has(laid.pose.at))
 }
 
 // Goes back to just before the first piece that the walls would have stopped, if there is one.
