@@ -1,6 +1,6 @@
 // One run from a plan: the figure, and all that's been noticed about it.
 import ./balance { Balance, Loss }
-import ./figure { Figure, Laid, has_grown, has_planted, has_refilled, has_walled }
+import ./figure { Figure, has_grown, has_planted, has_refilled, has_walled }
 import ./lattice { Point, Pose }
 import ./piece { Piece }
 import ./skyline { Skyline }
@@ -17,9 +17,11 @@ pub data Plan { piece: Piece, seeds: List<Seed>, walls: List<Wall> = [], supply:
 
 pub type Status = growing | short_of_pieces | no_free_ends
 
+// `sown` has each seed that has been put down on this figure, even if a wall has taken it since.
 pub type Experiment {
   pub readonly plan: Plan,
   pub readonly figure: Figure,
+  pub readonly sown: Set<Seed> = Set(),
   pub readonly skyline: Skyline = Skyline(),
   pub readonly balance: Balance = Balance(),
 }
@@ -31,13 +33,13 @@ pub type Experiment {
   claim every one in @balance.kept { looks_symmetric(@figure.piece, @figure.laid, one) }
   // It can only be lost to a seed that came after the first ones, or to a wall that a piece
   // touches.
-  claim if is_undisturbed(@plan, @figure) {
+  claim if is_undisturbed(@sown, @figure) {
     @balance.lost.is_empty() and every one in @balance.kept { is_balanced(@figure, one) }
   }
   claim if @figure.births.is_empty() { @balance.kept.is_empty() }
 
-pub spec fn is_undisturbed(plan: Plan, figure: Figure) -> Bool {
-  plan.seeds.all(seed => seed.after == 0) and is_clear_of_walls(figure)
+pub spec fn is_undisturbed(sown: Set<Seed>, figure: Figure) -> Bool {
+  (every seed in sown { seed.after == 0 }) and is_clear_of_walls(figure)
 }
 
 // The plan, with each seed and wall that came after this generation brought forward to it.
@@ -71,11 +73,11 @@ pub fn Experiment.new(plan: Plan, generation: Size = 0) -> Experiment {
     invariant experiment.generation() <= now and experiment.plan == brought
 
     for one in brought.walls {
-      if one.after == now { experiment.raise(one.from, one.to) }
+      if one.after == now { experiment.raise(wall.points(plan.piece, one.from, one.to)) }
     }
 
     for seed in brought.seeds {
-      if seed.after == now { experiment.figure.plant(seed.pose) }
+      if seed.after == now and experiment.figure.plant(seed.pose) { experiment.sown.add(seed) }
     }
 
     if now < generation { experiment.grow() }
@@ -86,10 +88,8 @@ pub fn Experiment.new(plan: Plan, generation: Size = 0) -> Experiment {
 
 pub fn Experiment.generation(self) -> Size { @figure.generation() }
 
-// A seed that a wall covered before it was laid stays in the plan, but isn't on the table.
-pub fn Experiment.has_buried(self, seed: Seed) -> Bool {
-  @figure.walls.has(seed.pose.at) and not @figure.laid.has(Laid { pose: seed.pose, parent: none })
-}
+// A wall that has thickened for a longer piece may cover a seed, which stays in the plan.
+pub fn Experiment.has_buried(self, seed: Seed) -> Bool { @figure.walls.has(seed.pose.at) }
 
 pub fn Experiment.status(self) -> Status {
   claim (result == :no_free_ends) == @figure.frontier.sprouts.is_empty()
@@ -119,12 +119,12 @@ pub fn Experiment.grow(edit self) -> ignorable Bool {
   count = @figure.needed()
   if not @figure.grow() { return false }
   proof figure.growth_adds_copies(before, @figure)
-  prove if is_undisturbed(@plan, @figure) {
+  prove if is_undisturbed(@sown, @figure) {
     every one in @balance.kept {
       is_balanced(@figure, one) and looks_symmetric(@figure.piece, @figure.newest(), one)
     }
   } by {
-    prove is_undisturbed(@plan, before)
+    prove is_undisturbed(@sown, before)
     prove every one in @balance.kept {
       is_balanced(@figure, one) and looks_symmetric(@figure.piece, @figure.newest(), one)
     } by {
@@ -148,26 +148,32 @@ pub fn Experiment.plant(edit self, pose: Pose, dye: Size = 0) -> ignorable Bool 
   claim @skyline == old @skyline and identical(@balance, old @balance)
 
   if not @figure.plant(pose) { return false }
-  @plan.seeds.push(Seed { pose, after: @figure.generation(), dye })
+  planted = Seed { pose, after: @generation(), dye }
+  @plan.seeds.push(planted)
+  @sown.add(planted)
   true
 }
 
+// The seeds under the wall leave the plan. One that's been laid stays in the figure until that's
+// grown again.
 pub fn Experiment.build_wall(edit self, from: Point, to: Point) {
-  claim has_walled(old @figure, @figure, wall.points(@plan.piece, from, to))
+  spec under = wall.points(old @plan.piece, from, to)
+  claim has_walled(old @figure, @figure, under)
   claim @plan.walls == old @plan.walls + [Wall { from, to, after: @generation() }]
-  claim @plan.seeds == old @plan.seeds
+  claim @plan.seeds == (old @plan.seeds).filter(seed => not under.has(seed.pose.at))
   claim @skyline == old @skyline and identical(@balance, old @balance)
 
-  @raise(from, to)
+  points = wall.points(@plan.piece, from, to)
+  @raise(points)
+  @plan.seeds.retain(seed => not points.has(seed.pose.at))
   @plan.walls.push(Wall { from, to, after: @generation() })
 }
 
-fn Experiment.raise(edit self, from: Point, to: Point) {
-  claim has_walled(old @figure, @figure, wall.points(@plan.piece, from, to))
+fn Experiment.raise(edit self, points: Set<Point>) {
+  claim has_walled(old @figure, @figure, points)
   claim identical(self, Experiment { ..old self, figure: @figure })
 
   spec before = @figure
-  points = wall.points(@plan.piece, from, to)
   @figure.build_wall(points)
   proof symmetry.clear_wall_keeps_balance(before, @figure, points)
 }

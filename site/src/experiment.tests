@@ -34,7 +34,16 @@ test "the plan grows the same figure again, whatever was done along the way" (mo
       :grow => experiment.grow()
       :refill(count) => experiment.refill(count)
       :plant(x, y) => experiment.plant(Pose { at: Point { x, y }, turn: 1 })
-      :wall(x, y, to_x, to_y) => experiment.build_wall(Point { x, y }, Point { x: to_x, y: to_y })
+      :wall(x, y, to_x, to_y) => {
+        experiment.build_wall(Point { x, y }, Point { x: to_x, y: to_y })
+
+        // A wall that takes a laid seed sends the figure back to before it.
+        figure = copy experiment.figure
+        taken_in = figure.first_generation_with(
+          laid => laid.parent is none and figure.walls.has(laid.pose.at)
+        )
+        if taken_in is some(generation) { experiment = Experiment(experiment.plan, generation - 1) }
+      }
     }
   }
 

@@ -1,7 +1,7 @@
 // What becomes of the seeds, as the page shows and says it. Places are in sticks from the first
 // seed, to the right and down.
 import test_tabs { BrowserTab, css }
-import ./driving { drag_over, figures, lay, open_paused }
+import ./driving { figures, lay, open_paused }
 
 with test_tabs
 
@@ -13,10 +13,19 @@ fn open_toothpick(generation: Int) -> BrowserTab {
   tab
 }
 
-fn use_tool(tab: BrowserTab, tool: Str, places: [(Int, Int)]) {
+fn point_at(tab: BrowserTab, right: Int, down: Int) {
   scale = 70.0 / 64.0
+  tab.point_at(css("canvas"), 400.0 + F64(right) * scale, 300.0 + F64(down) * scale)
+}
+
+fn use_tool(tab: BrowserTab, tool: Str, places: [(Int, Int)]) {
   tab.click(tool)
-  drag_over(tab, "canvas", places.map(((x, y)) => (400.0 + F64(x) * scale, 300.0 + F64(y) * scale)))
+  for i, (right, down) in places {
+    point_at(tab, right, down)
+    if i == 0 { tab.pointer_down() }
+  }
+
+  tab.pointer_up()
 }
 
 fn plant(tab: BrowserTab, right: Int) { use_tool(tab, "Seed", [(right, 0)]) }
@@ -67,4 +76,30 @@ test "a post on a rival takes it for good, and goes back to just before it was l
 
   start_over(tab)
   expect grow_to(tab, 30) == "571"
+}
+
+test "a wall counts the seeds that it takes once it's finished, even if a key finishes it" {
+  set_time_limit(4m)
+  tab = open_toothpick(2)
+  plant(tab, 30)
+  grow_to(tab, 3)
+  plant(tab, 60)
+  tab.click("Wall")
+  for right in [20, 40, 70] {
+    point_at(tab, right, 0)
+    if right == 20 { tab.pointer_down() }
+  }
+
+  expect not has_said(tab, "took")
+  for key in ["r", "p"] { tab.press(key) }
+  tab.pointer_up()
+  expect has_said(tab, "Your wall took 2 seeds.") and grow_to(tab, 3) == "7"
+}
+
+test "another figure and Undo take seeds away unremarked, since they were asked to" {
+  set_time_limit(4m)
+  tab = open_toothpick(2)
+  plant(tab, 30)
+  tab.click(each("Undo", "Rivals", "Clear"))
+  expect tab.count(css(".toast")) == 0
 }

@@ -3,8 +3,9 @@ import router
 import extra/gestures { Motion }
 import extra/undo as undoing { History }
 import widgets/toasts
-import ./experiment { Plan }
+import ./experiment { Plan, Seed }
 import ./lattice { Point }
+import ./news { News }
 import ./piece { Piece }
 import ./scenes { Scene }
 import ./tint { Look }
@@ -82,7 +83,7 @@ fn begin(plan: Plan) {
 }
 
 pub fn choose(chosen: Scene) {
-  begin(chosen.plan())
+  start_afresh(chosen.plan())
   @scene = chosen
 }
 
@@ -96,7 +97,7 @@ pub fn use_piece(piece: Piece) {
 
 pub fn start_afresh(plan: Plan) {
   begin(plan)
-  @scene = none
+  (@scene, @known_seeds) = (none, @world.experiment.plan.seeds)
 }
 
 // ## Growing
@@ -146,6 +147,17 @@ fn mention_rewinding(before: Size, reason: Str) {
   if now < before { toasts.show("Back to generation {now}, {reason}.") }
 }
 
+// The seeds as the person last knew them. Asking for another figure, or for Undo, makes no news.
+var known_seeds: List<Seed> = Scene.toothpick.plan().seeds
+
+task mention_seeds {
+  run while @wall_end is none and @known_seeds != @world.experiment.plan.seeds
+
+  seeds = @world.experiment.plan.seeds
+  for sentence in News.between(@known_seeds, seeds).sentences() { toasts.show(sentence) }
+  @known_seeds = seeds
+}
+
 // ## Going back
 
 // A key can be pressed in the middle of a drag, so this ends any wall that's being drawn. Otherwise
@@ -174,7 +186,7 @@ pub fn undo() {
   var moment = bookmark()
   if not @history.undo(edit moment) { return }
   @world.replace(moment.plan, moment.generation)
-  (@scene, @is_touring) = (moment.scene, false)
+  (@scene, @is_touring, @known_seeds) = (moment.scene, false, moment.plan.seeds)
 }
 
 // ## Leaving

@@ -1,3 +1,4 @@
+import shading
 import ./figure { Figure }
 import ./experiment { Plan, Seed }
 import ./lattice { Lattice, Pose, Turn, origin }
@@ -151,14 +152,15 @@ test "a figure that's ringed by a wall stays inside, with a short piece and then
   }
 }
 
-test "a seed that a wall is drawn over stays and sprouts, but isn't laid again" {
-  var world = lone_seed(Piece.of_walks(:square, "1 3"), 100)
-  grow(edit world, 6)
-  world.build_wall(Point { x: -9, y: 0 }, Point { x: 9, y: 0 })
-  world.heed_walls()
-  grow(edit world, 3)
-  expect world.experiment.figure.births[..3] == [1, 2, 4]
+test "a wall over a seed goes back further if it has to stop an earlier piece" {
+  var world = lone_seed(Piece.of_walks(:square, "1 3"), 1000)
+  grow(edit world, 20)
+  expect world.plant(shading.vec2(80, 0))
+  grow(edit world, 10)
 
-  world.rewind(0)
-  expect world.experiment.status() == :no_free_ends
+  // The corner piece at (5, 5) is laid in generation 11.
+  world.build_wall(Point { x: 0, y: 80 }, Point { x: 5, y: 80 })
+  world.build_wall(Point { x: 5, y: 80 }, Point { x: 5, y: 5 })
+  world.heed_walls()
+  expect world.experiment.generation() == 10 and world.experiment.plan.seeds.size == 1
 }

@@ -154,10 +154,9 @@ pub fn World.build_wall(edit self, from: Point, to: Point) {
     and @experiment.plan.supply == before.plan.supply
 
   // The seeds under it are gone for good, and the others are as they were.
-  claim @experiment.plan.seeds
-    == before.plan.seeds.filter(
-      seed => not wall.points(before.plan.piece, from, to).has(seed.pose.at)
-    )
+  claim @experiment.plan.seeds == before.plan.seeds.filter(
+    seed => not wall.points(before.plan.piece, from, to).has(seed.pose.at)
+  )
   claim @experiment.plan.walls
     == before.plan.walls + [Wall { from, to, after: before.generation() }]
 
@@ -170,7 +169,8 @@ pub fn World.has_heeded_walls(self) -> Bool {
   figure.walls.is_empty() or figure.laid.all(laid => not figure.walls.has(laid.pose.at))
 }
 
-// Goes back to just before the first piece that the walls would have stopped, if there is one.
+// Goes back to just before the first piece or seed that the walls would have stopped, if there is
+// one.
 pub fn World.heed_walls(edit self) {
   spec before = old @experiment
   claim if (old self).has_heeded_walls() {
@@ -180,7 +180,6 @@ pub fn World.heed_walls(edit self) {
   }
 
   figure = @experiment.figure
-  stopped_in =
-    figure.first_generation_with(laid => laid.parent is not none and figure.walls.has(laid.pose.at))
+  stopped_in = figure.first_generation_with(laid => figure.walls.has(laid.pose.at))
   if stopped_in is some(generation) { @rewind(generation - 1) }
 }

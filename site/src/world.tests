@@ -189,8 +189,8 @@ test "Undo and going back show the figure as it was, whatever the piece and what
 
 test "a seed that's buried under a wall leaves room for another beside it" {
   var world = grown(8)
-  world.build_wall(origin, origin)
-  world.rewind(0)
+  world.build_wall(Point { x: 0, y: -1 }, Point { x: 0, y: -1 })
+  world.replace(Plan { ..world.experiment.plan, piece: Piece.of_walks(:square, "11 33") }, 0)
   expect world.experiment.status() == :no_free_ends and world.plant(shading.vec2(2, 0))
 }
 
