@@ -1,6 +1,6 @@
 // What becomes of the seeds, as the page shows and says it. Places are in sticks from the first
 // seed, to the right and down.
-import test_tabs { BrowserTab, css }
+import test_tabs { BrowserTab, css, wait }
 import ./driving { figures, lay, open_paused }
 
 with test_tabs
@@ -102,4 +102,22 @@ test "another figure and Undo take seeds away unremarked, since they were asked 
   plant(tab, 30)
   tab.click(each("Undo", "Rivals", "Clear"))
   expect tab.count(css(".toast")) == 0
+}
+
+test "a wall that thickens over a seed keeps it off the table, says so, and gives it back" {
+  set_time_limit(4m)
+  words = "1 seed couldn't be laid, because this piece thickens a wall over it."
+  tab = open_toothpick(2)
+  put_post(tab, -1)
+  tab.press_in("Stick from 0, 1 to 0, 2", "space")
+  expect figures(tab)[..2] == ["0", "0"] and has_said(tab, words)
+
+  // It's still said long afterward, and a wall that's drawn elsewhere doesn't take it.
+  wait(10s)
+  put_post(tab, 40)
+  start_over(tab)
+  expect has_said(tab, words) and not has_said(tab, "took")
+
+  tab.press_in("Stick from 0, 1 to 0, 2", "space")
+  expect figures(tab)[..2] == ["1", "1"] and not has_said(tab, "couldn't be laid")
 }
