@@ -1,4 +1,4 @@
-// The numbers that float over the figure, and the notice that says why it has stopped.
+// The numbers that float over the figure, and the notices of what couldn't be laid, and why.
 import ./dyes { dyes }
 import ./session
 
@@ -46,8 +46,10 @@ view Families() {
 pub view Notice() {
   live needed = session.world.experiment.figure.needed()
   live box = session.world.experiment.figure.box
+  live buried = session.world.experiment.plan.seeds.count(seed => session.world.experiment.has_buried(seed))
 
   <div class="notice" role="status">
+    <Unlaid count={@buried} reason="this piece thickens a wall over"/>
     match session.status {
       :growing => {}
       :no_free_ends => <p>"No end is free. Plant a seed, or change the piece."</p>
@@ -63,4 +65,11 @@ pub view Notice() {
       </p>
     }
   </div>
+}
+
+view Unlaid(count: Int, reason: Str) {
+  if count > 0 {
+    them = if count == 1 { "it" } else { "them" }
+    <p class="unlaid">"{count.with_noun("seed", "seeds")} couldn't be laid, because {reason} {them}."</p>
+  }
 }
