@@ -55,6 +55,45 @@ fn open_race() -> BrowserTab {
   tab
 }
 
+fn click_bar(tab: BrowserTab, bar: Int) {
+  tab.point_at(css(".bars"), F64(bar) - 0.5, -4.0)
+  tab.pointer_down()
+  tab.pointer_up()
+  expect generation(tab) == bar
+}
+
+// ## Going back
+
+test "going back leaves a rival in its own generation" {
+  set_time_limit(4m)
+  tab = open_race()
+  click_bar(tab, 10)
+  expect figures(tab) == ["10", "55", "99,945", "2-fold, 2 mirrors"]
+  expect grow_to(tab, 20) == "207" and grow_to(tab, 21) == "224" and grow_to(tab, 30) == "626"
+}
+
+test "starting over moves the rival to the start and says so, and Undo gives back its generation" {
+  set_time_limit(4m)
+  tab = open_race()
+  start_over(tab)
+  expect has_said(tab, "1 seed was moved to the start.") and grow_to(tab, 30) == "1,142"
+
+  tab.click("Undo")
+  click_bar(tab, 10)
+  expect grow_to(tab, 30) == "626"
+}
+
+test "a rival keeps its generation while another is planted, and no click beside it is taken" {
+  set_time_limit(4m)
+  tab = open_race()
+  click_bar(tab, 10)
+  plant(tab, 82)
+  expect has_said(tab, "There's no room for a seed there.")
+
+  plant(tab, -80)
+  expect grow_to(tab, 30) == "833"
+}
+
 // ## Walls
 
 test "a wall across the first seed takes it, and one Undo brings back the figure" {
