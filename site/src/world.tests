@@ -107,14 +107,19 @@ type Move =
   | change_piece
 
 // All that the page shows or will grow from, in the order that it's drawn in.
-fn expect_alike(one: World, other: World) {
+fn expect_same_figure(one: World, other: World) {
   (figure, again) = (one.experiment.figure, other.experiment.figure)
   expect figure.laid == again.laid and figure.births == again.births and figure.box == again.box
   expect figure.frontier == again.frontier and figure.walls == again.walls
   expect figure.frontier.sprouts.keys() == again.frontier.sprouts.keys()
-  expect one.experiment.plan == other.experiment.plan and one.lineage == other.lineage
+  expect one.lineage == other.lineage
   expect one.experiment.skyline == other.experiment.skyline
   expect one.experiment.balance == other.experiment.balance
+}
+
+fn expect_alike(one: World, other: World) {
+  expect_same_figure(one, other)
+  expect one.experiment.plan == other.experiment.plan
 }
 
 // Returns the world as each generation was laid, with the empty table first.
@@ -156,7 +161,7 @@ fn played(edit world: World, moves: [Move], pieces: [Piece; 2]) -> List<World> {
   past
 }
 
-test "Undo and going back show the figure as it was, whatever the piece and whatever was done" (
+test "Undo and going back show the figure as it was, and it grows on the same, whatever was done" (
   doodle: Doodle,
   other: Doodle,
   moves: [Move; 7],
@@ -178,12 +183,10 @@ test "Undo and going back show the figure as it was, whatever the piece and what
     expect back.experiment.balance == then.experiment.balance
     expect back.experiment.figure.box == plan.supply - then.experiment.figure.laid.size
 
-    // Growing on gives the same figure too, unless a seed or a wall has been brought forward.
-    if plan.seeds.all(seed => seed.after <= generation)
-        and plan.walls.all(one => one.after <= generation) {
-      for _ in generation..world.experiment.generation() { back.step() }
-      expect_alike(world, back)
-    }
+    // Growing on gives the same figure too. Only the walls have been brought forward.
+    for _ in generation..world.experiment.generation() { back.step() }
+    expect_same_figure(world, back)
+    expect back.experiment.plan == Plan { ..plan, walls: back.experiment.plan.walls }
   }
 }
 
