@@ -7,8 +7,8 @@ import ./skyline { Skyline }
 import ./symmetry { is_balanced, is_clear_of_walls, looks_symmetric }
 import ./wall
 
-// `after` is how many generations had been laid when it was put on the table. All that grows from
-// a seed takes its `dye`.
+// `after` is how many generations are laid before it's put on the table. All that grows from a seed
+// takes its `dye`.
 pub data Seed { pose: Pose, after: Size = 0, dye: Size = 0 }
 pub data Wall { from: Point, to: Point, after: Size = 0 }
 
@@ -42,27 +42,26 @@ pub spec fn is_undisturbed(sown: Set<Seed>, figure: Figure) -> Bool {
   (every seed in sown { seed.after == 0 }) and is_clear_of_walls(figure)
 }
 
-// The plan, with each seed and wall that came after this generation brought forward to it.
+// The plan, with each wall that came after this generation brought forward to it.
 pub fn Plan.brought_to(self, generation: Size) -> Plan {
-  claim result.piece == @piece and result.supply == @supply
-  claim result.seeds.size == @seeds.size and result.walls.size == @walls.size
-  claim every i, seed in @seeds {
-    result.seeds[i]
-      == if seed.after <= generation { seed } else { Seed { ..seed, after: generation } }
-  }
-
+  claim result == Plan { ..self, walls: result.walls } and result.walls.size == @walls.size
   claim every i, one in @walls {
     result.walls[i] == if one.after <= generation { one } else { Wall { ..one, after: generation } }
   }
 
-  Plan {
-    ..self,
-    seeds: @seeds.map(seed => Seed { ..seed, after: min(seed.after, generation) }),
-    walls: @walls.map(one => Wall { ..one, after: min(one.after, generation) }),
-  }
+  Plan { ..self, walls: @walls.map(one => Wall { ..one, after: min(one.after, generation) }) }
 }
 
-// Grows the plan to this generation. Seeds and walls that came later are put down at that point.
+// The plan for a fair race, in which every seed is laid in the first generation.
+pub fn Plan.with_even_start(self) -> Plan {
+  claim result == Plan { ..self, seeds: result.seeds } and result.seeds.size == @seeds.size
+  claim every i, seed in @seeds { result.seeds[i] == Seed { ..seed, after: 0 } }
+
+  Plan { ..self, seeds: @seeds.map(seed => Seed { ..seed, after: 0 }) }
+}
+
+// Grows the plan to this generation. Walls that came later go up at that point, and later seeds
+// are still to come.
 pub fn Experiment.new(plan: Plan, generation: Size = 0) -> Experiment {
   claim result.plan == plan.brought_to(generation)
   claim result.generation() <= generation
@@ -76,11 +75,8 @@ pub fn Experiment.new(plan: Plan, generation: Size = 0) -> Experiment {
       if one.after == now { experiment.raise(wall.points(plan.piece, one.from, one.to)) }
     }
 
-    for seed in brought.seeds {
-      if seed.after == now and experiment.figure.plant(seed.pose) { experiment.sown.add(seed) }
-    }
-
-    if now < generation { experiment.grow() }
+    experiment.sow()
+    if now < generation { _ = experiment.lay() }
   }
 
   experiment
@@ -99,7 +95,21 @@ pub fn Experiment.status(self) -> Status {
   if @figure.needed() == 0 { :no_free_ends } else { :short_of_pieces }
 }
 
+// Lays a generation, and puts down the seeds for the next.
 pub fn Experiment.grow(edit self) -> ignorable Bool {
+  if not @lay() { return false }
+  @sow()
+  true
+}
+
+// Puts down each seed whose time has come, unless something touches its point.
+fn Experiment.sow(edit self) {
+  for seed in @plan.seeds {
+    if seed.after == @figure.generation() and @figure.plant(seed.pose) { @sown.add(seed) }
+  }
+}
+
+fn Experiment.lay(edit self) -> Bool {
   claim result == (old @status() == :growing)
   claim if result { has_grown(old @figure, @figure) } else { identical(self, old self) }
   claim @plan == old @plan

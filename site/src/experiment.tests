@@ -14,14 +14,14 @@ test "an experiment says why it has stopped" {
   expect Experiment(toothpicks(22, walks: "0123"), 1).status() == :no_free_ends
 }
 
-test "going back brings a later seed along, to be laid next" {
+test "going back leaves a later seed to be laid in its own generation" {
   var experiment = Experiment(toothpicks(1000), 6)
   expect experiment.plant(Pose { at: Point { x: 20, y: 0 }, turn: 0 })
   expect Experiment(experiment.plan, 7).figure.births == [1, 2, 4, 4, 4, 8, 13]
 
   var earlier = Experiment(experiment.plan, 2)
-  earlier.grow()
-  expect earlier.figure.births == [1, 2, 5]
+  for _ in 2..7 { earlier.grow() }
+  expect earlier.figure.births == [1, 2, 4, 4, 4, 8, 13]
 }
 
 type Near = i32 where -8 <= it <= 8

@@ -76,7 +76,7 @@ pub fn set_touring(is_wanted: Bool) { @is_touring = is_wanted }
 
 fn begin(plan: Plan) {
   remember(bookmark())
-  @world.replace(plan, 0)
+  @world.replace(plan.with_even_start(), 0)
   @world.step()
   @world.camera.follow()
   @is_playing = true
@@ -89,7 +89,7 @@ pub fn choose(chosen: Scene) {
 
 pub fn restart() { begin(copy @world.experiment.plan) }
 
-// The seeds and walls stay, so that one piece can be compared with another.
+// The seeds and walls stay where they are, so that one piece can be compared with another.
 pub fn use_piece(piece: Piece) {
   begin(Plan { ..@world.experiment.plan, piece })
   @scene = none

@@ -80,20 +80,29 @@ test "a wall across the lace takes the figure back to before it got there" {
 // ## Going back
 
 // Lone toothpicks number 55 after 10 generations, 207 after 20 and 571 after 30.
-test "a rival that's brought forward by going back has longer to grow" {
+test "a rival has as long to grow however far the figure goes back" {
   var world = grown(20)
   expect world.plant(shading.vec2(80, 0))
-  for (back_to, pieces) in [
-    (20, 571 + 55),
-    (25, 571 + 55),
-    (10, 571 + 207),
-    (20, 571 + 207),
-    (0, 571 + 571),
-  ] {
+  for back_to in [20, 25, 10, 20, 0] {
     world.rewind(back_to)
     while world.experiment.generation() < 30 { world.step() }
-    expect world.experiment.figure.laid.size == pieces
+    expect world.experiment.figure.laid.size == 571 + 55
   }
+}
+
+test "a seed or a wall that comes too late leaves a later rival in its own generation" {
+  var world = grown(20)
+  expect world.plant(shading.vec2(80, 0))
+  if each(true, false) {
+    expect world.plant(shading.vec2(5, 5))
+  } else {
+    world.build_wall(Point { x: 5, y: 5 }, Point { x: 5, y: 5 })
+    world.heed_walls()
+  }
+
+  expect world.experiment.generation() <= 10
+  while world.experiment.generation() < 30 { world.step() }
+  expect world.experiment.figure.first_generation_with(laid => laid.pose.at.y == 80) == 21
 }
 
 type Near = i32 where -14 <= it <= 14
@@ -114,12 +123,12 @@ fn expect_same_figure(one: World, other: World) {
   expect figure.frontier.sprouts.keys() == again.frontier.sprouts.keys()
   expect one.lineage == other.lineage
   expect one.experiment.skyline == other.experiment.skyline
-  expect one.experiment.balance == other.experiment.balance
 }
 
 fn expect_alike(one: World, other: World) {
   expect_same_figure(one, other)
   expect one.experiment.plan == other.experiment.plan
+  expect one.experiment.balance == other.experiment.balance
 }
 
 // Returns the world as each generation was laid, with the empty table first.
@@ -142,7 +151,7 @@ fn played(edit world: World, moves: [Move], pieces: [Piece; 2]) -> List<World> {
       :go_back(count) => world.rewind(max(world.experiment.generation() - count % 4, 0))
       :change_piece => {
         piece = pieces[if world.experiment.plan.piece == pieces[0] { 1 } else { 0 }]
-        world.replace(Plan { ..world.experiment.plan, piece }, 0)
+        world.replace(Plan { ..world.experiment.plan, piece }.with_even_start(), 0)
       }
     }
 
@@ -187,6 +196,11 @@ test "Undo and going back show the figure as it was, and it grows on the same, w
     for _ in generation..world.experiment.generation() { back.step() }
     expect_same_figure(world, back)
     expect back.experiment.plan == Plan { ..plan, walls: back.experiment.plan.walls }
+
+    // A wall that's brought to the very start can keep a symmetry from ever being named.
+    if generation > 0 or plan.walls.all(one => one.after == 0) {
+      expect back.experiment.balance == world.experiment.balance
+    }
   }
 }
 
@@ -199,26 +213,23 @@ test "a seed that's buried under a wall leaves room for another beside it" {
 
 type Close = i32 where -4 <= it <= 4
 
-test "a seed is refused just when a wall or a seed that's on the table is in its way" (
+test "a seed is refused just when a wall is in its way, or a seed that no wall has taken" (
   doodle: Doodle,
   moves: [(Close, Close, Bool, Bool); 8],
 ) {
   piece = doodle.piece()
-  var world = World(Plan { piece, seeds: [], supply: 60 })
+  var world = World(Plan { piece, seeds: [], supply: 60 }), seeds = List<Point>()
   for (x, y, grows, is_walled_over) in moves {
     (point, figure) = (Point { x, y }, world.experiment.figure)
     at = plane.position(piece.lattice, point)
-    var seeds = figure.laid.filter(laid => laid.parent is none).map(laid => laid.pose)
-    for pose, parent in figure.frontier.sprouts {
-      if parent is none { seeds.push(pose) }
-    }
-
+    seeds.retain(seed => not figure.walls.has(seed))
     is_clear = not figure.walls.has(point)
       and seeds.all(
-        seed => (plane.position(piece.lattice, seed.at) - at).length() >= plane.reach(piece) + 1.5
+        seed => (plane.position(piece.lattice, seed) - at).length() >= plane.reach(piece) + 1.5
       )
     expect world.plant(at) == is_clear
 
+    if is_clear { seeds.push(point) }
     if grows { world.step() }
     if is_walled_over {
       world.build_wall(point, point)
