@@ -17,6 +17,10 @@ pub data Plan { piece: Piece, seeds: List<Seed>, walls: List<Wall> = [], supply:
 
 pub type Status = growing | short_of_pieces | no_free_ends
 
+// A seed that's waiting is laid next. It's crowded out if a piece touched its point when its time
+// came, and buried if a wall has thickened over it. Both of those stay in the plan.
+pub type Fate = to_come | waiting | laid | crowded_out | buried
+
 // `sown` has each seed that has been put down on this figure, even if a wall has taken it since.
 pub type Experiment {
   pub readonly plan: Plan,
@@ -84,8 +88,13 @@ pub fn Experiment.new(plan: Plan, generation: Size = 0) -> Experiment {
 
 pub fn Experiment.generation(self) -> Size { @figure.generation() }
 
-// A wall that has thickened for a longer piece may cover a seed, which stays in the plan.
-pub fn Experiment.has_buried(self, seed: Seed) -> Bool { @figure.walls.has(seed.pose.at) }
+// What has become of one of the plan's seeds.
+pub fn Experiment.fate(self, seed: Seed) -> Fate {
+  if @figure.walls.has(seed.pose.at) { return :buried }
+  if seed.after > @generation() { return :to_come }
+  if not @sown.has(seed) { return :crowded_out }
+  if seed.after == @generation() { :waiting } else { :laid }
+}
 
 pub fn Experiment.status(self) -> Status {
   claim (result == :no_free_ends) == @figure.frontier.sprouts.is_empty()

@@ -123,7 +123,7 @@ pub fn draw_seeds(edit pass: RenderPass, world: World, pixel: F32) {
   var buds = List<Bud>()
   for seed in world.experiment.plan.seeds {
     fade = 1 - F32(world.experiment.generation() - seed.after) / ringed_generations
-    if seed.after == 0 or not (0 < fade <= 1) or world.experiment.has_buried(seed) { continue }
+    if seed.after == 0 or fade <= 0 or world.experiment.fate(seed) is not (:waiting | :laid) { continue }
     at = plane.position(world.experiment.plan.piece.lattice, seed.pose.at)
     buds.push(Bud { at, color: dyes[seed.dye].body * (2 * fade) })
   }

@@ -1,5 +1,6 @@
 // The numbers that float over the figure, and the notices of what couldn't be laid, and why.
 import ./dyes { dyes }
+import ./experiment { Fate }
 import ./session
 
 pub view Readout() {
@@ -46,10 +47,10 @@ view Families() {
 pub view Notice() {
   live needed = session.world.experiment.figure.needed()
   live box = session.world.experiment.figure.box
-  live buried = session.world.experiment.plan.seeds.count(seed => session.world.experiment.has_buried(seed))
 
   <div class="notice" role="status">
-    <Unlaid count={@buried} reason="this piece thickens a wall over"/>
+    <Unlaid fate={:crowded_out} reason="the figure had grown over"/>
+    <Unlaid fate={:buried} reason="this piece thickens a wall over"/>
     match session.status {
       :growing => {}
       :no_free_ends => <p>"No end is free. Plant a seed, or change the piece."</p>
@@ -67,9 +68,11 @@ pub view Notice() {
   </div>
 }
 
-view Unlaid(count: Int, reason: Str) {
-  if count > 0 {
-    them = if count == 1 { "it" } else { "them" }
-    <p class="unlaid">"{count.with_noun("seed", "seeds")} couldn't be laid, because {reason} {them}."</p>
+view Unlaid(fate: Fate, reason: Str) {
+  live count = session.world.experiment.plan.seeds.count(seed => session.world.experiment.fate(seed) == fate)
+
+  if @count > 0 {
+    them = if @count == 1 { "it" } else { "them" }
+    <p class="unlaid">"{@count.with_noun("seed", "seeds")} couldn't be laid, because {reason} {them}."</p>
   }
 }

@@ -94,6 +94,23 @@ test "a rival keeps its generation while another is planted, and no click beside
   expect grow_to(tab, 30) == "833"
 }
 
+test "a rival whose point is touched when its time comes isn't laid, and the page says so" {
+  set_time_limit(4m)
+  words = "1 seed couldn't be laid, because the figure had grown over it."
+  tab = open_race()
+  click_bar(tab, 10)
+  plant(tab, 84)
+  grow_to(tab, 19)
+  expect not has_said(tab, words)
+  grow_to(tab, 20)
+  expect has_said(tab, words) and grow_to(tab, 30) == "778"
+
+  // It's still in the plan, for a fair race.
+  start_over(tab)
+  expect figures(tab)[1] == "3" and has_said(tab, "2 seeds were moved to the start.")
+  expect not has_said(tab, words)
+}
+
 // ## Walls
 
 test "a wall across the first seed takes it, and one Undo brings back the figure" {

@@ -118,7 +118,7 @@ pub fn World.plant(edit self, at: Vec2) -> Bool {
   (point, lattice) = (@point_near(at), @experiment.plan.piece.lattice)
   is_taken = @experiment.plan.seeds.any(
     seed => (plane.position(lattice, seed.pose.at) - at).length() < @room()
-      and not @experiment.has_buried(seed)
+      and @experiment.fate(seed) != :buried
   )
   if is_taken or @experiment.figure.walls.has(point) { return false }
 
