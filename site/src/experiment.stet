@@ -80,6 +80,7 @@ pub fn Experiment.new(plan: Plan, generation: Size = 0) -> Experiment {
     }
 
     experiment.sow()
+    experiment.hasten_seeds()
     if now < generation { _ = experiment.lay() }
   }
 
@@ -108,6 +109,7 @@ pub fn Experiment.status(self) -> Status {
 pub fn Experiment.grow(edit self) -> ignorable Bool {
   if not @lay() { return false }
   @sow()
+  @hasten_seeds()
   true
 }
 
@@ -115,6 +117,23 @@ pub fn Experiment.grow(edit self) -> ignorable Bool {
 fn Experiment.sow(edit self) {
   for seed in @plan.seeds {
     if seed.after == @figure.generation() and @figure.plant(seed.pose) { @sown.add(seed) }
+  }
+}
+
+// Time stands still while there's nothing to lay, so the earliest of the seeds that are still to
+// come join the next generation, and keep that one from then on.
+pub fn Experiment.hasten_seeds(edit self) {
+  now = @generation()
+  while @figure.needed() == 0 {
+    earliest =
+      @plan.seeds.filter(seed => seed.after > now).min_by(seed => seed.after)?.after else return
+    @plan.seeds = @plan.seeds.map(seed => if seed.after == earliest {
+      Seed { ..seed, after: now }
+    } else {
+      seed
+    })
+
+    @sow()
   }
 }
 

@@ -24,6 +24,20 @@ test "going back leaves a later seed to be laid in its own generation" {
   expect earlier.figure.births == [1, 2, 4, 4, 4, 8, 13]
 }
 
+// These pieces have no end that sprouts, so each generation has only seeds.
+test "only the earliest seeds come early, and one that's crowded out holds up no other" {
+  seeds = [(0, 0), (10, 9), (20, 5), (1, 3), (30, 5), (40, 30)].map(((x, after)) => Seed {
+    pose: Pose { at: Point { x: i32(x), y: 0 }, turn: 0 },
+    after,
+  })
+
+  var experiment = Experiment(Plan { ..toothpicks(100, walks: "0123"), seeds })
+  while experiment.grow() {}
+  expect experiment.figure.births == [1, 2, 1, 1]
+  expect experiment.plan.seeds.map(seed => seed.after) == [0, 2, 1, 1, 1, 3]
+  expect experiment.fate(experiment.plan.seeds[3]) == :crowded_out
+}
+
 type Near = i32 where -8 <= it <= 8
 type Move = grow | refill(u8) | plant(Near, Near) | wall(Near, Near, Near, Near)
 

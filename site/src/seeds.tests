@@ -111,6 +111,17 @@ test "a rival whose point is touched when its time comes isn't laid, and the pag
   expect not has_said(tab, words)
 }
 
+test "a rival comes early when no end is free, and the page says so" {
+  set_time_limit(4m)
+  words = "No end was free, so 1 seed was brought forward."
+  tab = open_race()
+  click_bar(tab, 1)
+  put_post(tab, -1)
+  expect not has_said(tab, words)
+  put_post(tab, 1)
+  expect has_said(tab, words) and grow_to(tab, 2) == "2" and grow_to(tab, 11) == "56"
+}
+
 // ## Walls
 
 test "a wall across the first seed takes it, and one Undo brings back the figure" {

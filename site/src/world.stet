@@ -170,7 +170,7 @@ pub fn World.has_heeded_walls(self) -> Bool {
 }
 
 // Goes back to just before the first piece or seed that the walls would have stopped, if there is
-// one.
+// one. Only then is it known whether they've left any end free.
 pub fn World.heed_walls(edit self) {
   spec before = old @experiment
   claim if (old self).has_heeded_walls() {
@@ -181,5 +181,5 @@ pub fn World.heed_walls(edit self) {
 
   figure = @experiment.figure
   stopped_in = figure.first_generation_with(laid => figure.walls.has(laid.pose.at))
-  if stopped_in is some(generation) { @rewind(generation - 1) }
+  if stopped_in is some(generation) { @rewind(generation - 1) } else { @experiment.hasten_seeds() }
 }

@@ -105,6 +105,19 @@ test "a seed or a wall that comes too late leaves a later rival in its own gener
   expect world.experiment.figure.first_generation_with(laid => laid.pose.at.y == 80) == 21
 }
 
+test "a wall that covers the last free ends moves no seed if going back frees others" {
+  var world = grown(20)
+  expect world.plant(shading.vec2(80, 0))
+  world.rewind(2)
+  for (x, y) in [(1, 1), (1, -1), (-1, 1), (-1, -1), (0, 1)] {
+    post = Point { x: i32(x), y: i32(y) }
+    world.build_wall(post, post)
+  }
+
+  world.heed_walls()
+  expect world.experiment.generation() == 1 and world.experiment.plan.seeds[1].after == 20
+}
+
 type Near = i32 where -14 <= it <= 14
 
 type Move =
