@@ -186,6 +186,32 @@ test "a waiting seed's ring goes when a wall buries it" {
   }
 }
 
+// How many of 16 places round a seed's ring are lit. Dashes light every other one.
+fn Still.lit_round(self, x: F64, y: F64) -> Int {
+  List
+    .filled_by(16, k => (F64(k) + 0.5) * 0.3927)
+    .count(
+      angle => [14.0, 15.0, 16.0].any(
+        pixels => @color(x + angle.cos() * pixels / @scale, y + angle.sin() * pixels / @scale).2
+          > 150
+      )
+    )
+}
+
+test "a seed that's still to come has a dashed and empty ring, until it's the next to be laid" {
+  set_time_limit(6m)
+  still = still_of("Toothpick", 3, height: 2.0)
+  for key in ["left", "right"] { still.tab.press_in(css("canvas"), key) }
+  click_at(still.tab, still.pixel(4.0, 3.0).0, still.pixel(4.0, 3.0).1)
+  for key in ["left", "enter"] { still.tab.press_in(css(".bars"), key) }
+  still.draw()
+  expect still.lit_round(4.0, 3.0) == 8 and still.hue(4.0, 3.0) != :blue
+
+  lay(still.tab, 1)
+  still.draw()
+  expect still.lit_round(4.0, 3.0) == 16 and still.hue(4.0, 3.0) == :blue
+}
+
 // The color in the middle, 7 seconds after the last picture, when the pulse is where it was then.
 fn Still.green_a_pulse_later(self) -> Int {
   wait(6600ms)

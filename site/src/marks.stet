@@ -1,9 +1,10 @@
-// All that's on the table besides the pieces: mirror lines, walls, free ends and waiting seeds.
+// All that's on the table besides the pieces: mirror lines, walls, free ends and seeds.
 import gpu
 import graphics { RenderPass }
 import math { pi }
 import shading { Quad, Rgb, Vec2, abs, direction, fract, noise, saturate, sin, smoothstep, srgb }
 import ./dyes { dyes }
+import ./experiment { Experiment, Seed }
 import ./lace { coverage }
 import ./plane { distance_to_segment }
 import ./symmetry { Symmetry }
@@ -119,27 +120,37 @@ pub fn draw_free_ends(edit pass: RenderPass, world: World, pixel: F32) {
 // A seed that was planted by hand is ringed until it's large enough to be seen.
 const ringed_generations = 14
 
-pub fn draw_seeds(edit pass: RenderPass, world: World, pixel: F32) {
-  var buds = List<Bud>()
-  for seed in world.experiment.plan.seeds {
-    fade = 1 - F32(world.experiment.generation() - seed.after) / ringed_generations
-    if seed.after == 0 or fade <= 0 or world.experiment.fate(seed) is not (:waiting | :laid) { continue }
-    at = plane.position(world.experiment.plan.piece.lattice, seed.pose.at)
-    buds.push(Bud { at, color: dyes[seed.dye].body * (2 * fade) })
+// The ring of a seed that's still to come is dashed, and has no dot in it.
+data Ring { at: Vec2, color: Rgb, is_to_come: Bool }
+
+fn ring_of(experiment: Experiment, seed: Seed) -> Ring? {
+  fate = experiment.fate(seed)
+  fade: F32 = match fate {
+    :to_come | :waiting => 1
+    :laid if seed.after > 0 => 1 - F32(experiment.generation() - seed.after) / ringed_generations
+    else => 0
   }
+
+  if fade <= 0 { return none }
+  at = plane.position(experiment.plan.piece.lattice, seed.pose.at)
+  Ring { at, color: dyes[seed.dye].body * (2 * fade), is_to_come: fate == :to_come }
+}
+
+pub fn draw_seeds(edit pass: RenderPass, world: World, pixel: F32) {
+  rings = world.experiment.plan.seeds.filter_map(seed => ring_of(world.experiment, seed))
 
   // A ring is the same size on the screen at any zoom.
   radius = (15 + sin(F32(world.time % 100.0) * F32(pi) * 2) * 1.5) / world.camera.scale
   pass.draw_quads(
-    gpu.Buffer.of(buds),
+    gpu.Buffer.of(rings),
     :add,
-    bud => Quad.square(bud.at, radius * 1.3),
-    (fragment, bud) => {
-      distance = (fragment.position_2d() - bud.at).length()
-      bud.color.with_alpha(
-        coverage(abs(distance - radius), radius * 0.05, pixel)
-          + smoothstep(radius * 0.25, radius * 0.1, distance)
-      )
+    ring => Quad.square(ring.at, radius * 1.3),
+    (fragment, ring) => {
+      offset = fragment.position_2d() - ring.at
+      line = coverage(abs(offset.length() - radius), radius * 0.05, pixel)
+      dash = smoothstep(-0.2, 0.2, sin(offset.y.atan2(offset.x) * 8))
+      dot = smoothstep(radius * 0.25, radius * 0.1, offset.length())
+      ring.color.with_alpha(if ring.is_to_come { line * dash } else { line + dot })
     },
   )
 }

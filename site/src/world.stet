@@ -10,7 +10,8 @@ import ./plane
 import ./wall
 
 // `unfolded` goes from 0 to 1 as the newest generation opens out. `edition` changes whenever the
-// figure is replaced, so that the picture knows to begin again.
+// figure is replaced, so that the picture knows to begin again. `awaited` has the places of the
+// seeds that were then still to come, which the camera keeps in view.
 pub type World {
   pub readonly experiment: Experiment,
   pub readonly lineage: Lineage = Lineage(),
@@ -18,6 +19,7 @@ pub type World {
   pub readonly edition: Int = 0,
   pub readonly time: F64 = 0.0,
   pub camera: Camera = Camera(),
+  awaited: List<Vec2> = [],
 }
   // The picture has a dye for each piece that's on the table.
   claim @lineage.dyes.size == @experiment.figure.laid.size
@@ -54,7 +56,9 @@ pub fn World.pass_time(edit self, seconds: F32, pace: F32 = 1) {
 pub fn World.aim_camera(edit self, seconds: F32) {
   claim identical(self, World { ..old self, camera: @camera })
 
-  if @lineage.bounds is some(bounds) { @camera.drift(bounds, seconds) }
+  var bounds = @lineage.bounds else return
+  for at in @awaited { bounds = bounds.including(at) }
+  @camera.drift(bounds, seconds)
 }
 
 pub fn World.step(edit self) {
@@ -77,6 +81,9 @@ pub fn World.replace(edit self, plan: Plan, generation: Size) {
   (@experiment, @lineage, @unfolded) = (Experiment(plan, generation), Lineage(), 1)
   @lineage.catch_up(@experiment)
   @edition += 1
+  @awaited = plan.seeds
+    .filter(seed => seed.after > generation)
+    .map(seed => plane.position(plan.piece.lattice, seed.pose.at))
 }
 
 pub fn World.refill(edit self, count: Size) {

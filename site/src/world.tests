@@ -90,6 +90,14 @@ test "a rival has as long to grow however far the figure goes back" {
   }
 }
 
+test "the camera keeps a seed that's still to come in view" {
+  var world = grown(20)
+  expect world.plant(shading.vec2(80, 0))
+  world.rewind(10)
+  world.aim_camera(10)
+  expect world.camera.place_under(0.0, 0.0).x < -5 and world.camera.place_under(800.0, 0.0).x > 80
+}
+
 test "a seed or a wall that comes too late leaves a later rival in its own generation" {
   var world = grown(20)
   expect world.plant(shading.vec2(80, 0))
