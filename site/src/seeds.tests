@@ -188,3 +188,14 @@ test "a wall that thickens over a seed keeps it off the table, says so, and give
   tab.press_in("Stick from 0, 1 to 0, 2", "space")
   expect figures(tab)[..2] == ["1", "1"] and not has_said(tab, "couldn't be laid")
 }
+
+// ## Families
+
+fn counts(tab: BrowserTab) -> List<Text> { tab.texts(css(".families dd")) }
+
+test "six rivals and the first seed are seven families" {
+  set_time_limit(4m)
+  tab = open_toothpick(8)
+  for right in 30..=180 by 30 { plant(tab, right) }
+  expect grow_to(tab, 18) == "513" and counts(tab) == ["183", "55", "55", "55", "55", "55", "55"]
+}
