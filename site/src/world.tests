@@ -258,3 +258,31 @@ test "a seed is refused just when a wall is in its way, or a seed that no wall h
     }
   }
 }
+
+// ## Families
+
+// Follows a piece's parents back to its seed.
+fn root_of(world: World, number: Size) -> Pose {
+  laid = world.experiment.figure.laid[number]
+  if laid.parent is some(parent) { root_of(world, parent) } else { laid.pose }
+}
+
+test "each planted seed has a count of just what grew from it" (doodle: Doodle, moves: [Move; 5]) {
+  set_time_limit(3m)
+  piece = doodle.piece()
+  var world = World(Plan { piece, seeds: [], supply: 200 })
+  for k in 0..8 {
+    expect world.plant(plane.position(piece.lattice, Point {
+      x: i32(k / 2 * 8 - 12),
+      y: i32(k % 2 * 12 - 6),
+    }))
+  }
+
+  var script: List<Move> = [:grow]
+  script.extend(moves)
+  _ = played(edit world, script, [piece, piece])
+  roots = List.filled_by(world.experiment.figure.laid.size, number => root_of(world, number))
+  counts = world.experiment.plan.seeds.map(seed => roots.count(root => root == seed.pose))
+  expect world.lineage.populations.values().sorted() == counts.filter(count => count > 0).sorted()
+  expect counts.sum() == roots.size
+}
