@@ -1,7 +1,6 @@
 // The colors of the families. Each runs from a pale heart, through its own hue, to a deep rim.
 import shading { Rgb, smoothstep, srgb }
 
-// The dyes are used in turn, so a seventh family shares the first one's.
 pub data Dye { heart: Rgb, body: Rgb, rim: Rgb }
 
 pub const dyes: [Dye; _] = [

@@ -1,5 +1,6 @@
 // One run from a plan: the figure, and all that's been noticed about it.
 import ./balance { Balance, Loss }
+import ./dyes { dyes }
 import ./figure { Figure, has_grown, has_planted, has_refilled, has_walled }
 import ./lattice { Point, Pose }
 import ./piece { Piece }
@@ -7,13 +8,27 @@ import ./skyline { Skyline }
 import ./symmetry { is_balanced, is_clear_of_walls, looks_symmetric }
 import ./wall
 
+// Families are numbered in the order of planting. A figure may begin with several seeds of one.
+pub type Family = Int where it >= 1
+
 // `after` is how many generations are laid before it's put on the table. All that grows from a seed
-// takes its `dye`.
-pub data Seed { pose: Pose, after: Size = 0, dye: Size = 0 }
+// is of its `family`.
+pub data Seed { pose: Pose, after: Size = 0, family: Family = 1 }
 pub data Wall { from: Point, to: Point, after: Size = 0 }
 
 // Growth has no chance in it, so this is enough to grow the same figure again.
-pub data Plan { piece: Piece, seeds: List<Seed>, walls: List<Wall> = [], supply: Size }
+pub data Plan {
+  piece: Piece,
+  seeds: List<Seed>,
+  walls: List<Wall> = [],
+  supply: Size,
+  first_dye: Size = 0,
+}
+
+// The families take the dyes in turn, so the colors come round again.
+pub fn Plan.dye_of(self, family: Family) -> Size { (@first_dye + family - 1) % dyes.size }
+
+pub fn Plan.last_family(self) -> Family? { @seeds.map(seed => seed.family).max() }
 
 pub type Status = growing | short_of_pieces | no_free_ends
 
@@ -175,18 +190,23 @@ fn Experiment.lay(edit self) -> Bool {
   true
 }
 
-pub fn Experiment.plant(edit self, pose: Pose, dye: Size = 0) -> ignorable Bool {
-  spec seed = Seed { pose, after: old @generation(), dye }
+// The seed begins a family of its own.
+pub fn Experiment.plant(edit self, pose: Pose) -> ignorable Bool {
   claim result == not old @figure.frontier.touched.has(pose.at)
   claim if result { has_planted(old @figure, @figure, pose) } else { identical(self, old self) }
   claim if result {
-    @plan.seeds == old @plan.seeds + [seed] and @plan.walls == old @plan.walls
+    @plan.seeds.last() is some(seed)
+      and @plan == Plan { ..old @plan, seeds: @plan.seeds }
+      and @plan.seeds == old @plan.seeds + [seed]
+      and seed.pose == pose
+      and seed.after == @generation()
+      and every other in old @plan.seeds { other.family < seed.family }
   }
 
   claim @skyline == old @skyline and identical(@balance, old @balance)
 
   if not @figure.plant(pose) { return false }
-  planted = Seed { pose, after: @generation(), dye }
+  planted = Seed { pose, after: @generation(), family: (@plan.last_family() else 0) + 1 }
   @plan.seeds.push(planted)
   @sown.add(planted)
   true

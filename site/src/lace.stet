@@ -50,7 +50,7 @@ fn sprigs_since(world: World, generation: Size, first: Size) -> List<Sprig> {
         rotation: plane.rotation(lattice, pose.turn),
         born: F32(position + 1),
         surge: F32(figure.births[position]) / F32(peak),
-        dye: u32(world.lineage.dyes[number]),
+        dye: u32(world.experiment.plan.dye_of(world.lineage.families[number])),
       })
     }
   }

@@ -1,15 +1,15 @@
-// What the picture needs to know of each piece's descent: whose dye it has, and how much has grown
+// What the page needs to know of each piece's descent: whose family it's in, and how much has grown
 // from it.
 import ./camera { Bounds }
-import ./experiment { Experiment, Plan }
+import ./experiment { Experiment, Family, Plan }
 import ./figure { Figure }
 import ./lattice { Pose }
 import ./plane
 
-// `dyes` has an entry for each piece, and `populations` says how many pieces have each dye.
+// `families` has an entry for each piece, and `populations` says how many pieces each family has.
 pub type Lineage {
-  pub readonly dyes: List<Size> = [],
-  pub readonly populations: Map<Size, Int> = Map(),
+  pub readonly families: List<Family> = [],
+  pub readonly populations: Map<Family, Int> = Map(),
   pub readonly bounds: Bounds? = none,
 }
 
@@ -17,24 +17,34 @@ pub fn Lineage.new() -> Lineage { Lineage {} }
 
 // Takes in the pieces that have been laid since the last call.
 pub fn Lineage.catch_up(edit self, experiment: Experiment) {
-  claim @dyes.size == experiment.figure.laid.size
+  claim @families.size == experiment.figure.laid.size
 
-  for laid in experiment.figure.laid[@dyes.size..] {
+  for laid in experiment.figure.laid[@families.size..] {
     at = plane.position(experiment.plan.piece.lattice, laid.pose.at)
     @bounds = (@bounds else Bounds.around(at)).including(at)
-    dye = if laid.parent is some(parent) {
-      @dyes[parent]
+    family = if laid.parent is some(parent) {
+      @families[parent]
     } else {
-      dye_of_seed(experiment.plan, laid.pose)
+      family_of_seed(experiment.plan, laid.pose)
     }
 
-    @dyes.push(dye)
-    @populations.increment(dye)
+    @families.push(family)
+    @populations.increment(family)
   }
 }
 
-fn dye_of_seed(plan: Plan, pose: Pose) -> Size {
-  plan.seeds.last_where(seed => seed.pose == pose)?.dye else panic("every seed is in the plan")
+fn family_of_seed(plan: Plan, pose: Pose) -> Family {
+  plan.seeds.last_where(seed => seed.pose == pose)?.family else panic("every seed is in the plan")
+}
+
+// Each family and its count, in order. One whose seed hasn't been laid has a count of 0.
+pub fn Lineage.census(self, plan: Plan) -> List<(Family, Int)> {
+  var counts = @populations
+  for seed in plan.seeds {
+    if not counts.has(seed.family) { counts[seed.family] = 0 }
+  }
+
+  counts.into_list().sorted_by(((family, _)) => family)
 }
 
 // For each piece, how many pieces its branch has, counting itself. The count is negative if the

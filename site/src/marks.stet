@@ -99,7 +99,7 @@ pub fn draw_free_ends(edit pass: RenderPass, world: World, pixel: F32) {
   if brightness == 0 { return }
   var buds = List<Bud>()
   for pose, parent in world.experiment.figure.frontier.sprouts {
-    dye = world.lineage.dyes[parent else continue]
+    dye = world.experiment.plan.dye_of(world.lineage.families[parent else continue])
     buds.push(Bud {
       at: plane.position(world.experiment.plan.piece.lattice, pose.at),
       color: dyes[dye].heart,
@@ -133,7 +133,11 @@ fn ring_of(experiment: Experiment, seed: Seed) -> Ring? {
 
   if fade <= 0 { return none }
   at = plane.position(experiment.plan.piece.lattice, seed.pose.at)
-  Ring { at, color: dyes[seed.dye].body * (2 * fade), is_to_come: fate == :to_come }
+  Ring {
+    at,
+    color: dyes[experiment.plan.dye_of(seed.family)].body * (2 * fade),
+    is_to_come: fate == :to_come,
+  }
 }
 
 pub fn draw_seeds(edit pass: RenderPass, world: World, pixel: F32) {

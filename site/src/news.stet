@@ -17,13 +17,18 @@ pub fn News.between(before: [Seed], after: [Seed]) -> News {
 
 pub fn News.sentences(self) -> List<Text> {
   var said = List<Text>()
-  if @taken > 0 { said.push("Your wall took {@taken.with_noun("seed", "seeds")}.") }
+  if @taken > 0 {
+    said.push("Your wall took {@taken.with_noun("seed", "seeds")}.")
+  }
+
   if @moved_to_start > 0 {
     said.push("{@moved_to_start.with_noun("seed was", "seeds were")} moved to the start.")
   }
 
   if @hastened > 0 {
-    said.push("No end was free, so {@hastened.with_noun("seed was", "seeds were")} brought forward.")
+    said.push(
+      "No end was free, so {@hastened.with_noun("seed was", "seeds were")} brought forward."
+    )
   }
 
   said

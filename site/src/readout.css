@@ -3,8 +3,7 @@ dt { font-size: 10.5px; letter-spacing: 0.09em; text-transform: uppercase; color
 dd { margin: 0; font: 22px/1.15 var(--font-heading); font-variant-numeric: lining-nums tabular-nums; }
 dd.words { font-size: 16px; line-height: 1.4; }
 dd.broken { font: 12px/1.4 var(--font-sans); color: var(--rose); }
-.families dd { font-size: 15px; line-height: 1.35; }
-.families svg { width: 9px; margin-right: 7px; }
+.families dd { display: flex; align-items: center; gap: 7px; font-size: 15px; line-height: 1.35; }
 .notice { position: absolute; inset: auto 12px 12px 230px; display: grid; justify-items: end; gap: 6px; pointer-events: none; }
 .notice p { display: flex; align-items: center; gap: 12px; margin: 0; padding: 6px 14px; border: 1px solid var(--line); border-radius: 10px; background: var(--glass); font-size: 13px; pointer-events: auto; }
 .notice .unlaid { pointer-events: none; }

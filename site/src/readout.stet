@@ -1,7 +1,7 @@
 // The numbers that float over the figure, and the notices of what couldn't be laid, and why.
-import ./dyes { dyes }
 import ./experiment { Fate }
 import ./session
+import ./tags { FamilyNumber }
 
 pub view Readout() {
   live laid = session.world.experiment.figure.laid.size
@@ -24,21 +24,15 @@ pub view Readout() {
   </dl>
 }
 
-// How much of the table each dye has won, once there are rivals.
+// How much of the table each family has won, once there are rivals.
 view Families() {
-  live populations = session.world.lineage.populations
+  live census = session.world.lineage.census(session.world.experiment.plan)
 
-  if @populations.size > 1 {
+  if session.has_rivals {
     <div class="families">
       <dt>"Families"</dt>
-      for dye, count in @populations key dye {
-        (red, green, blue) = dyes[dye].body_bytes()
-        <dd>
-          <svg viewBox="0 0 2 2" aria-hidden="true">
-            <circle cx="1" cy="1" r="1" fill="rgb({red} {green} {blue})"/>
-          </svg>
-          {count.with_commas()}
-        </dd>
+      for (family, count) in @census key family {
+        <dd><FamilyNumber family={family}/><span class="count">{count.with_commas()}</span></dd>
       }
     </div>
   }
@@ -69,10 +63,13 @@ pub view Notice() {
 }
 
 view Unlaid(fate: Fate, reason: Str) {
-  live count = session.world.experiment.plan.seeds.count(seed => session.world.experiment.fate(seed) == fate)
+  live count =
+    session.world.experiment.plan.seeds.count(seed => session.world.experiment.fate(seed) == fate)
 
   if @count > 0 {
     them = if @count == 1 { "it" } else { "them" }
-    <p class="unlaid">"{@count.with_noun("seed", "seeds")} couldn't be laid, because {reason} {them}."</p>
+    <p class="unlaid">
+      "{@count.with_noun("seed", "seeds")} couldn't be laid, because {reason} {them}."
+    </p>
   }
 }

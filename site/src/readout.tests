@@ -34,11 +34,12 @@ test "starting over goes back to the seeds" {
   expect figures(tab)[..3] == ["1", "6", "99,994"]
 }
 
-test "each rival's pieces are counted, beside its color" {
+test "each rival's pieces are counted, beside its number and color" {
   tab = open_paused("Rivals")
   lay(tab, 3)
-  expect tab.texts(css(".families dd")) == ["18", "18", "18"]
-  expect tab.attribute(css(".families dd:first-of-type circle"), "fill") == "rgb(255 165 61)"
+  expect tab.texts(css(".families dd")) == ["Family 1 18", "Family 2 18", "Family 3 18"]
+  expect tab.attribute(css(".families dd:first-of-type .family"), "style")
+    == "background-color: rgb(255, 165, 61);"
 
   tab.click("Snowflake")
   expect tab.count(css(".families dd")) == 0

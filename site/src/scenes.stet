@@ -1,20 +1,20 @@
 // Figures to begin from.
-import ./experiment { Plan, Seed, Wall }
+import ./experiment { Family, Plan, Seed, Wall }
 import ./lattice { Lattice, Point, Pose, Turn }
 import ./piece { Piece }
 
 pub const full_box = 100_000
 
-pub table Scene | label: Str  | lattice: Lattice | walks: Str      | caption: Str {
-  toothpick     | "Toothpick" | :square          | "1 3"           | "One stick. It fills a square, and stalls, at each power of two."
-  snowflake     | "Snowflake" | :triangular      | "0 1 5"         | "Six bird's feet in a ring, which grow in perfect step."
-  rivals        | "Rivals"    | :square          | "0 1 3"         | "Three seeds race for the same table."
-  star          | "Star"      | :triangular      | "0 10 50"       | "Each surge is an exact multiple of an earlier one."
-  hook          | "Hook"      | :square          | "11 03"         | "A lopsided piece, whose figure leans as it grows."
-  garden        | "Garden"    | :triangular      | "01 05"         | "A fork finds the gaps in its walls, and loses its symmetry."
-  quilt         | "Quilt"     | :square          | "10 30"         | "Four cups that only ever grow outward."
-  rose          | "Rose"      | :triangular      | "10 150 50 510" | "Antlers that open in petals, in surges that triple earlier ones."
-  doily         | "Doily"     | :square          | "2 211 233"     | "An anchor that grows backward, in a rhythm that seldom repeats."
+pub table Scene | label: Str  | lattice: Lattice | walks: Str      | first_dye: Size | caption: Str {
+  toothpick     | "Toothpick" | :square          | "1 3"           | 0               | "One stick. It fills a square, and stalls, at each power of two."
+  snowflake     | "Snowflake" | :triangular      | "0 1 5"         | 1               | "Six bird's feet in a ring, which grow in perfect step."
+  rivals        | "Rivals"    | :square          | "0 1 3"         | 0               | "Three seeds race for the same table."
+  star          | "Star"      | :triangular      | "0 10 50"       | 5               | "Each surge is an exact multiple of an earlier one."
+  hook          | "Hook"      | :square          | "11 03"         | 2               | "A lopsided piece, whose figure leans as it grows."
+  garden        | "Garden"    | :triangular      | "01 05"         | 4               | "A fork finds the gaps in its walls, and loses its symmetry."
+  quilt         | "Quilt"     | :square          | "10 30"         | 0               | "Four cups that only ever grow outward."
+  rose          | "Rose"      | :triangular      | "10 150 50 510" | 3               | "Antlers that open in petals, in surges that triple earlier ones."
+  doily         | "Doily"     | :square          | "2 211 233"     | 1               | "An anchor that grows backward, in a rhythm that seldom repeats."
 }
 
 pub fn Scene.next(self) -> Scene { Scene.all[(Int(self) + 1) % Scene.all.size] }
@@ -23,15 +23,15 @@ pub fn Scene.piece(self) -> Piece { Piece.of_walks(@lattice, @walks) }
 
 pub fn Scene.plan(self) -> Plan {
   seeds: List<Seed> = match self {
-    :toothpick => [seed(0, 0, 0, dye: 0)]
-    :snowflake => ring(@lattice, 1, dye: 1)
-    :rivals => [seed(9, -14, 0, dye: 0), seed(4, 17, 1, dye: 1), seed(-16, -3, 2, dye: 2)]
-    :star => ring(@lattice, 3, dye: 5)
-    :hook => [seed(0, 0, 0, dye: 2)]
-    :garden => [seed(-1, 0, 0, dye: 4)]
-    :quilt => ring(@lattice, 2, dye: 0)
-    :rose => ring(@lattice, 2, dye: 3)
-    :doily => [seed(0, 0, 0, dye: 1)]
+    :toothpick => [seed(0, 0, 0)]
+    :snowflake => ring(@lattice, 1)
+    :rivals => [seed(9, -14, 0), seed(4, 17, 1, family: 2), seed(-16, -3, 2, family: 3)]
+    :star => ring(@lattice, 3)
+    :hook => [seed(0, 0, 0)]
+    :garden => [seed(-1, 0, 0)]
+    :quilt => ring(@lattice, 2)
+    :rose => ring(@lattice, 2)
+    :doily => [seed(0, 0, 0)]
   }
 
   Plan {
@@ -39,20 +39,20 @@ pub fn Scene.plan(self) -> Plan {
     seeds,
     walls: if self == :garden { garden_walls() } else { [] },
     supply: full_box,
+    first_dye: @first_dye,
   }
 }
 
 pub fn alone(piece: Piece) -> Plan { Plan { piece, seeds: [seed(0, 0, 0)], supply: full_box } }
 
-pub fn seed(x: i32, y: i32, turn: Turn, dye: Size = 0) -> Seed {
-  Seed { pose: Pose { at: Point { x, y }, turn }, dye }
+pub fn seed(x: i32, y: i32, turn: Turn, family: Family = 1) -> Seed {
+  Seed { pose: Pose { at: Point { x, y }, turn }, family }
 }
 
 // A seed in each direction, facing out.
-pub fn ring(lattice: Lattice, radius: i32, dye: Size = 0) -> List<Seed> {
+pub fn ring(lattice: Lattice, radius: i32) -> List<Seed> {
   List.filled_by(lattice.ways, turn => Seed {
     pose: Pose { at: lattice.rotate(Point { x: radius, y: 0 }, turn), turn },
-    dye,
   })
 }
 

@@ -92,6 +92,7 @@ test "a rival keeps its generation while another is planted, and no click beside
 
   plant(tab, -80)
   expect grow_to(tab, 30) == "833"
+  expect tab.texts(css(".families dd")) == ["Family 1 571", "Family 2 55", "Family 3 207"]
 }
 
 test "a rival whose point is touched when its time comes isn't laid, and the page says so" {
@@ -191,7 +192,7 @@ test "a wall that thickens over a seed keeps it off the table, says so, and give
 
 // ## Families
 
-fn counts(tab: BrowserTab) -> List<Text> { tab.texts(css(".families dd")) }
+fn counts(tab: BrowserTab) -> List<Text> { tab.texts(css(".families .count")) }
 
 test "six rivals and the first seed are seven families" {
   set_time_limit(4m)

@@ -43,6 +43,7 @@ pub live is_building_wall = @wall_end is not none
 pub live can_undo = @history.can_undo()
 pub live generation = @world.experiment.generation()
 pub live status = @world.experiment.status()
+pub live has_rivals = (@world.experiment.plan.last_family() else 1) > 1
 pub live can_refill = @world.experiment.plan.supply + refill_size <= largest_supply
 
 task keep_time {

@@ -15,14 +15,14 @@ pub fn plan(seed: Int) -> Plan {
   var rng = random.new(seed)
   for _ in 0..most_tries {
     piece = doodle(edit rng)
-    dye = rng.below(dyes.size)
+    first_dye = rng.below(dyes.size)
     seeds = if rng.chance(0.5) {
-      scenes.ring(piece.lattice, i32(rng.between(1, 3)), dye)
+      scenes.ring(piece.lattice, i32(rng.between(1, 3)))
     } else {
-      [scenes.seed(0, 0, 0, dye)]
+      [scenes.seed(0, 0, 0)]
     }
 
-    candidate = Plan { piece, seeds, supply: scenes.full_box }
+    candidate = Plan { piece, seeds, supply: scenes.full_box, first_dye }
     if fits_pad(piece) and is_lively(candidate) { return candidate }
   }
 

@@ -1,7 +1,6 @@
 // An experiment as it's watched: it grows in time, and the camera follows it.
 import shading { Vec2 }
 import ./camera { Camera }
-import ./dyes { dyes }
 import ./experiment { Experiment, Plan, Wall }
 import ./figure { has_grown, has_refilled, has_walled }
 import ./lattice { Point, Pose }
@@ -21,8 +20,8 @@ pub type World {
   pub camera: Camera = Camera(),
   awaited: List<Vec2> = [],
 }
-  // The picture has a dye for each piece that's on the table.
-  claim @lineage.dyes.size == @experiment.figure.laid.size
+  // Each piece that's on the table has a family.
+  claim @lineage.families.size == @experiment.figure.laid.size
 
 // Only growth has happened: all that was laid and counted is still there, and so is each wall.
 spec fn carries_on(before: Experiment, after: Experiment) -> Bool {
@@ -136,9 +135,7 @@ pub fn World.plant(edit self, at: Vec2) -> Bool {
     @rewind(@experiment.generation().ceil_div(2))
   }
 
-  (turn, dye) =
-    (@experiment.plan.seeds.size % lattice.ways, @experiment.plan.seeds.last()?.dye else 0)
-  @experiment.plant(Pose { at: point, turn }, (dye + 1) % dyes.size)
+  @experiment.plant(Pose { at: point, turn: @experiment.plan.seeds.size % lattice.ways })
 }
 
 fn World.room(self) -> F32 { plane.reach(@experiment.plan.piece) + elbow_room }

@@ -33,11 +33,11 @@ fn grown(generation: Size, supply: Size = 100_000) -> World {
   world
 }
 
-test "a seed in the open joins the next generation, in another dye" {
+test "a seed in the open joins the next generation, as another family" {
   var world = grown(8)
   expect world.plant(shading.vec2(20.2, -9.9))
   world.step()
-  expect world.experiment.generation() == 9 and world.lineage.populations.get(1) == 1
+  expect world.experiment.generation() == 9 and world.lineage.populations.get(2) == 1
   expect world.experiment.figure.laid.last()?.pose.at == Point { x: 10, y: 20 }
 }
 
@@ -282,7 +282,8 @@ test "each planted seed has a count of just what grew from it" (doodle: Doodle, 
   script.extend(moves)
   _ = played(edit world, script, [piece, piece])
   roots = List.filled_by(world.experiment.figure.laid.size, number => root_of(world, number))
-  counts = world.experiment.plan.seeds.map(seed => roots.count(root => root == seed.pose))
-  expect world.lineage.populations.values().sorted() == counts.filter(count => count > 0).sorted()
-  expect counts.sum() == roots.size
+  plan = world.experiment.plan
+  census = world.lineage.census(plan)
+  expect census == plan.seeds.map(seed => (seed.family, roots.count(root => root == seed.pose)))
+  expect census.sum(((_, count)) => count) == roots.size
 }
