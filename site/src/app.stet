@@ -7,6 +7,7 @@ import ./pad { Pad }
 import ./readout { Notice, Readout }
 import ./skyline_panel { Repeats, Skyline }
 import ./stage { Stage }
+import ./tags { Tags }
 import ./toolbar { Toolbar }
 import ./transport { Transport }
 
@@ -14,6 +15,7 @@ view Page() {
   <main class="dark" on.keydown={help.press_key(event)}>
     <div class="stage">
       <Stage/>
+      <Tags/>
       <Readout/>
       <Toolbar/>
       <Notice/>

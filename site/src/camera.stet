@@ -37,6 +37,8 @@ pub fn Camera.place_under(self, x: F64, y: F64) -> Vec2 {
   @view().top_left + vec2(F32(x), F32(y)) / @scale
 }
 
+pub fn Camera.pixel_of(self, at: Vec2) -> Vec2 { (at - @view().top_left) * @scale }
+
 // Moves a little of the way toward showing all of the bounds, with a margin to grow into.
 pub fn Camera.drift(edit self, bounds: Bounds, seconds: F32) {
   if not @is_following { return }

@@ -47,6 +47,10 @@ fn start_over(tab: BrowserTab) {
 
 fn has_said(tab: BrowserTab, words: Str) -> Bool { tab.has_text(css(".stage"), words) }
 
+fn counts(tab: BrowserTab) -> List<Text> { tab.texts(css(".families .count")) }
+
+fn tags(tab: BrowserTab) -> List<Text> { tab.texts(css(".tag")) }
+
 // A rival is planted 80 to the right after generation 20, and both grow to generation 30.
 fn open_race() -> BrowserTab {
   tab = open_toothpick(20)
@@ -69,7 +73,9 @@ test "going back leaves a rival in its own generation" {
   tab = open_race()
   click_bar(tab, 10)
   expect figures(tab) == ["10", "55", "99,945", "2-fold, 2 mirrors"]
-  expect grow_to(tab, 20) == "207" and grow_to(tab, 21) == "224" and grow_to(tab, 30) == "626"
+  expect tags(tab) == ["Family 1", "Family 2 to come in 21"] and counts(tab) == ["55", "0"]
+  expect grow_to(tab, 20) == "207" and tags(tab) == ["Family 1", "Family 2"]
+  expect grow_to(tab, 21) == "224" and grow_to(tab, 30) == "626"
 }
 
 test "starting over moves the rival to the start and says so, and Undo gives back its generation" {
@@ -105,6 +111,8 @@ test "a rival whose point is touched when its time comes isn't laid, and the pag
   expect not has_said(tab, words)
   grow_to(tab, 20)
   expect has_said(tab, words) and grow_to(tab, 30) == "778"
+  expect tags(tab) == ["Family 1", "Family 2 not laid", "Family 3"]
+  expect counts(tab) == ["571", "0", "207"]
 
   // It's still in the plan, for a fair race.
   start_over(tab)
@@ -192,11 +200,25 @@ test "a wall that thickens over a seed keeps it off the table, says so, and give
 
 // ## Families
 
-fn counts(tab: BrowserTab) -> List<Text> { tab.texts(css(".families .count")) }
-
 test "six rivals and the first seed are seven families" {
   set_time_limit(4m)
   tab = open_toothpick(8)
   for right in 30..=180 by 30 { plant(tab, right) }
   expect grow_to(tab, 18) == "513" and counts(tab) == ["183", "55", "55", "55", "55", "55", "55"]
+}
+
+test "each seed's number stands over it, and stays its own when a wall takes another" {
+  set_time_limit(4m)
+  tab = open_toothpick(2)
+  expect tags(tab).is_empty()
+  for right in [64, -128, 192] { plant(tab, right) }
+  put_post(tab, 64)
+  plant(tab, -64)
+  expect tags(tab) == ["Family 1", "Family 3", "Family 4", "Family 5"]
+
+  canvas = tab.bounding_box(css("canvas"))
+  boxes = tab.bounding_boxes(css(".tag"))
+  expect boxes.map(box => (box.x + box.width / 2.0 - canvas.x).round())
+    == [400.0, 260.0, 610.0, 330.0]
+  expect boxes.all(box => (box.y + box.height + 19.0 - canvas.y).round() == 300.0)
 }
