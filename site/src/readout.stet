@@ -29,7 +29,7 @@ view Families() {
   live census = session.world.lineage.census(session.world.experiment.plan)
 
   if session.has_rivals {
-    <div class="families">
+    <div class="families" tabindex="0">
       <dt>"Families"</dt>
       for (family, count) in @census key family {
         <dd><FamilyNumber family={family}/><span class="count">{count.with_commas()}</span></dd>

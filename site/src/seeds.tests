@@ -1,6 +1,6 @@
 // What becomes of the seeds, as the page shows and says it. Places are in sticks from the first
 // seed, to the right and down.
-import test_tabs { BrowserTab, css, wait }
+import test_tabs { BoundingBox, BrowserTab, css, wait }
 import ./driving { figures, lay, open_paused }
 
 with test_tabs
@@ -73,7 +73,7 @@ test "going back leaves a rival in its own generation" {
   tab = open_race()
   click_bar(tab, 10)
   expect figures(tab) == ["10", "55", "99,945", "2-fold, 2 mirrors"]
-  expect tags(tab) == ["Family 1", "Family 2 to come in 21"] and counts(tab) == ["55", "0"]
+  expect tags(tab) == ["Family 1", "Family 2 to come in gen. 21"] and counts(tab) == ["55", "0"]
   expect grow_to(tab, 20) == "207" and tags(tab) == ["Family 1", "Family 2"]
   expect grow_to(tab, 21) == "224" and grow_to(tab, 30) == "626"
 }
@@ -221,4 +221,46 @@ test "each seed's number stands over it, and stays its own when a wall takes ano
   expect boxes.map(box => (box.x + box.width / 2.0 - canvas.x).round())
     == [400.0, 260.0, 610.0, 330.0]
   expect boxes.all(box => (box.y + box.height + 19.0 - canvas.y).round() == 300.0)
+}
+
+fn overlaps(one: BoundingBox, other: BoundingBox) -> Bool {
+  one.x < other.x + other.width
+    and other.x < one.x + one.width
+    and one.y < other.y + other.height
+    and other.y < one.y + one.height
+}
+
+fn holds(outer: BoundingBox, inner: BoundingBox) -> Bool {
+  outer.x <= inner.x
+    and inner.x + inner.width <= outer.x + outer.width
+    and outer.y <= inner.y
+    and inner.y + inner.height <= outer.y + outer.height
+}
+
+test "twenty counts can all be reached at any size, and leave the figure and the controls clear" {
+  set_time_limit(4m)
+  tab = open_toothpick(1)
+  for k in 1..20 { plant(tab, k * 10) }
+  grow_to(tab, 7)
+  expect counts(tab).join(" ") == "35" + " 23".repeat(19)
+
+  for (width, height) in [(390, 800), (320, 568), (844, 390), (1000, 600)] {
+    tab.resize(width, height)
+    (list, stage) = (tab.bounding_box(css(".families")), tab.bounding_box(css(".stage")))
+    expect holds(stage, list) and list.width * list.height < stage.width * stage.height / 6.0
+    expect tab.bounding_boxes(css("button")).all(button => not overlaps(list, button))
+    expect not tab.overflows_horizontally(css("html"))
+
+    // The list scrolls across on a narrow screen, and down on a wide one.
+    var seen = Set<Int>()
+    for distance in [-2000.0] + List.filled(12, if width < 760 { 150.0 } else { 60.0 }) {
+      (across, down) = if width < 760 { (distance, 0.0) } else { (0.0, distance) }
+      tab.scroll_by(css(".families"), across, down)
+      for k, row in tab.bounding_boxes(css(".families dd")) {
+        if holds(list, row) { seen.add(k) }
+      }
+    }
+
+    expect seen.size == 20
+  }
 }

@@ -31,7 +31,7 @@ view Tag(seed: Seed) {
     <div class="tag" style.left="{@pixel.x}px" style.top="{@pixel.y}px">
       <FamilyNumber family={seed.family}/>
       match @fate {
-        :to_come => <small>"to come in {(seed.after + 1).with_commas()}"</small>
+        :to_come => <small>"to come in gen. {(seed.after + 1).with_commas()}"</small>
         :crowded_out => <small>"not laid"</small>
         else => {}
       }
