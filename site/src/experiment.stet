@@ -1,7 +1,9 @@
 // One run from a plan: the figure, and all that's been noticed about it.
 import ./balance { Balance, Loss }
 import ./dyes { dyes }
-import ./figure { Figure, has_grown, has_planted, has_refilled, has_walled }
+import ./figure {
+  Figure, differs_only_in_sprouts, has_grown, has_planted, has_refilled, has_walled,
+}
 import ./lattice { Point, Pose }
 import ./piece { Piece }
 import ./skyline { Skyline }
@@ -56,6 +58,8 @@ pub type Experiment {
     @balance.lost.is_empty() and every one in @balance.kept { is_balanced(@figure, one) }
   }
   claim if @figure.births.is_empty() { @balance.kept.is_empty() }
+  // No seed is put down before its time.
+  claim every seed in @sown { seed.after <= @figure.generation() }
 
 pub spec fn is_undisturbed(sown: Set<Seed>, figure: Figure) -> Bool {
   (every seed in sown { seed.after == 0 }) and is_clear_of_walls(figure)
@@ -79,16 +83,30 @@ pub fn Plan.with_even_start(self) -> Plan {
   Plan { ..self, seeds: @seeds.map(seed => Seed { ..seed, after: 0 }) }
 }
 
+// Nothing has changed, except that seeds which were to come after generation `now` may be earlier.
+pub spec fn has_kept_seeds(before: Plan, after: Plan, now: Size) -> Bool {
+  after == Plan { ..before, seeds: after.seeds }
+    and after.seeds.size == before.seeds.size
+    and every i, seed in before.seeds {
+      kept = after.seeds[i]
+      kept.pose == seed.pose
+        and kept.family == seed.family
+        and (kept.after == seed.after or now <= kept.after < seed.after)
+    }
+}
+
 // Grows the plan to this generation. Walls that came later go up at that point, and later seeds
 // are still to come.
 pub fn Experiment.new(plan: Plan, generation: Size = 0) -> Experiment {
-  claim result.plan == plan.brought_to(generation)
+  claim has_kept_seeds(plan.brought_to(generation), result.plan, 0)
   claim result.generation() <= generation
+  claim leaves_later_seeds(plan, result)
 
   brought = plan.brought_to(generation)
   var experiment = Experiment { plan: brought, figure: Figure(plan.piece, plan.supply) }
   for now in 0..=generation {
-    invariant experiment.generation() <= now and experiment.plan == brought
+    invariant experiment.generation() <= now and has_kept_seeds(brought, experiment.plan, 0)
+    invariant leaves_later_seeds(plan, experiment)
 
     for one in brought.walls {
       if one.after == now { experiment.raise(wall.points(plan.piece, one.from, one.to)) }
@@ -100,6 +118,17 @@ pub fn Experiment.new(plan: Plan, generation: Size = 0) -> Experiment {
   }
 
   experiment
+}
+
+// Each seed that's still to come has its own generation, and so has each that's waiting beside a
+// free end.
+spec fn leaves_later_seeds(plan: Plan, experiment: Experiment) -> Bool {
+  every i, seed in experiment.plan.seeds {
+    seed.after == plan.seeds[i].after
+      or seed.after < experiment.generation()
+      or (seed.after == experiment.generation()
+        and every _, parent in experiment.figure.frontier.sprouts { parent is none })
+  }
 }
 
 pub fn Experiment.generation(self) -> Size { @figure.generation() }
@@ -120,16 +149,72 @@ pub fn Experiment.status(self) -> Status {
   if @figure.needed() == 0 { :no_free_ends } else { :short_of_pieces }
 }
 
-// Lays a generation, and puts down the seeds for the next.
+// ## Growing
+
+// The time has come for a seed in this pose, and nothing touches its point.
+pub spec fn is_due(plan: Plan, figure: Figure, pose: Pose) -> Bool {
+  not figure.frontier.touched.has(pose.at)
+    and any seed in plan.seeds { seed.pose == pose and seed.after == figure.generation() }
+}
+
+// The seeds that are due are waiting now, and nothing else has changed.
+pub spec fn has_sown(before: Figure, after: Figure, plan: Plan) -> Bool {
+  differs_only_in_sprouts(before, after) and every pose: Pose {
+    after.frontier.sprouts.get(pose)
+      == if is_due(plan, before, pose) { some(none) } else { before.frontier.sprouts.get(pose) }
+  }
+}
+
+// A generation has been laid, and then the seeds for the next have been put down. None of them came
+// early if an end was free or a seed was due.
+pub spec fn has_advanced(before: Experiment, after: Experiment) -> Bool {
+  any grown: Figure {
+    has_grown(before.figure, grown)
+      and has_sown(grown, after.figure, after.plan)
+      and (after.plan == before.plan
+        or (grown.needed() == 0 and every pose: Pose { not is_due(before.plan, grown, pose) }))
+  }
+}
+
+// There's nothing to lay, and yet some seed is still to come.
+pub spec fn is_stalled(experiment: Experiment) -> Bool {
+  experiment.figure.needed() == 0
+    and experiment.plan.seeds.any(seed => seed.after > experiment.generation())
+}
+
 pub fn Experiment.grow(edit self) -> ignorable Bool {
+  claim result == (old @status() == :growing)
+  claim if result {
+    has_advanced(old self, self) and not is_stalled(self)
+  } else {
+    identical(self, old self)
+  }
+
+  claim has_kept_seeds(old @plan, @plan, @generation())
+
+  // The page goes on naming a symmetry for as long as the new sticks have it.
+  claim if result and @generation() > 1 {
+    every one in old @balance.kept {
+      if looks_symmetric(@figure.piece, @figure.newest(), one) {
+        @balance.kept.has(one)
+      } else {
+        @balance.lost.has(Loss { symmetry: one, generation: @generation() })
+      }
+    }
+  }
+
   if not @lay() { return false }
+  spec grown = @figure
   @sow()
   @hasten_seeds()
+  prove has_sown(grown, @figure, @plan)
   true
 }
 
-// Puts down each seed whose time has come, unless something touches its point.
 fn Experiment.sow(edit self) {
+  claim has_sown(old @figure, @figure, @plan)
+  claim identical(self, Experiment { ..old self, figure: @figure, sown: @sown })
+
   for seed in @plan.seeds {
     if seed.after == @figure.generation() and @figure.plant(seed.pose) { @sown.add(seed) }
   }
@@ -138,6 +223,24 @@ fn Experiment.sow(edit self) {
 // Time stands still while there's nothing to lay, so the earliest of the seeds that are still to
 // come join the next generation, and keep that one from then on.
 pub fn Experiment.hasten_seeds(edit self) {
+  claim not is_stalled(self)
+  claim if is_stalled(old self) {
+    has_sown(old @figure, @figure, @plan)
+  } else {
+    identical(self, old self)
+  }
+
+  claim identical(self, Experiment { ..old self, plan: @plan, figure: @figure, sown: @sown })
+  claim has_kept_seeds(old @plan, @plan, @generation())
+
+  // No seed overtakes another.
+  claim every i, seed in old @plan.seeds {
+    @plan.seeds[i] == seed
+      or (@plan.seeds[i].after == @generation() and every j, other in old @plan.seeds {
+        if other.after <= seed.after { @plan.seeds[j].after <= @generation() }
+      })
+  }
+
   now = @generation()
   while @figure.needed() == 0 {
     earliest =
@@ -190,6 +293,8 @@ fn Experiment.lay(edit self) -> Bool {
   true
 }
 
+// ## Seeds, walls and refills
+
 // The seed begins a family of its own.
 pub fn Experiment.plant(edit self, pose: Pose) -> ignorable Bool {
   claim result == not old @figure.frontier.touched.has(pose.at)
@@ -205,8 +310,8 @@ pub fn Experiment.plant(edit self, pose: Pose) -> ignorable Bool {
 
   claim @skyline == old @skyline and identical(@balance, old @balance)
 
-  if not @figure.plant(pose) { return false }
   planted = Seed { pose, after: @generation(), family: (@plan.last_family() else 0) + 1 }
+  if not @figure.plant(pose) { return false }
   @plan.seeds.push(planted)
   @sown.add(planted)
   true

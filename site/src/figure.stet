@@ -105,10 +105,14 @@ fn copies_at(sprouts: Map<Pose, Parent>) -> List<Laid> {
   sprouts.map((pose, parent) => Laid { pose, parent })
 }
 
-// There's one more sprout, which has no parent, and nothing else has changed.
-pub spec fn has_planted(before: Figure, after: Figure, seed: Pose) -> Bool {
+pub spec fn differs_only_in_sprouts(before: Figure, after: Figure) -> Bool {
   identical(after, Figure { ..before, frontier: after.frontier })
     and identical(after.frontier.touched, before.frontier.touched)
+}
+
+// There's one more sprout, which has no parent, and nothing else has changed.
+pub spec fn has_planted(before: Figure, after: Figure, seed: Pose) -> Bool {
+  differs_only_in_sprouts(before, after)
     and after.frontier.sprouts.get(seed) == some(none)
     and every pose: Pose {
       pose == seed or after.frontier.sprouts.get(pose) == before.frontier.sprouts.get(pose)

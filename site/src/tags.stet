@@ -25,7 +25,9 @@ pub view Tags() {
 
 view Tag(seed: Seed) {
   live fate = session.world.experiment.fate(seed)
-  live pixel = session.world.camera.pixel_of(plane.position(session.world.experiment.plan.piece.lattice, seed.pose.at))
+  live pixel = session.world.camera.pixel_of(
+    plane.position(session.world.experiment.plan.piece.lattice, seed.pose.at)
+  )
 
   if @fate != :buried {
     <div class="tag" style.left="{@pixel.x}px" style.top="{@pixel.y}px">

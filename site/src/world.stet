@@ -1,8 +1,8 @@
 // An experiment as it's watched: it grows in time, and the camera follows it.
 import shading { Vec2 }
 import ./camera { Camera }
-import ./experiment { Experiment, Plan, Wall }
-import ./figure { has_grown, has_refilled, has_walled }
+import ./experiment { Experiment, Plan, Wall, has_advanced, has_kept_seeds, is_stalled }
+import ./figure { has_refilled, has_walled }
 import ./lattice { Point, Pose }
 import ./lineage { Lineage }
 import ./plane
@@ -25,7 +25,7 @@ pub type World {
 
 // Only growth has happened: all that was laid and counted is still there, and so is each wall.
 spec fn carries_on(before: Experiment, after: Experiment) -> Bool {
-  after.plan == before.plan
+  has_kept_seeds(before.plan, after.plan, before.generation())
     and before.figure.laid.is_prefix_of(after.figure.laid)
     and before.figure.births.is_prefix_of(after.figure.births)
     and identical(after.figure.walls, before.figure.walls)
@@ -62,12 +62,12 @@ pub fn World.aim_camera(edit self, seconds: F32) {
 
 pub fn World.step(edit self) {
   claim if old @experiment.status() == :growing {
-    has_grown(old @experiment.figure, @experiment.figure)
+    has_advanced(old @experiment, @experiment)
   } else {
     identical(@experiment, old @experiment)
   }
 
-  claim @experiment.plan == old @experiment.plan and @edition == old @edition
+  claim carries_on(old @experiment, @experiment) and @edition == old @edition
 
   if @experiment.grow() { @unfolded = 0 }
   @lineage.catch_up(@experiment)
@@ -177,10 +177,12 @@ pub fn World.has_heeded_walls(self) -> Bool {
 // one. Only then is it known whether they've left any end free.
 pub fn World.heed_walls(edit self) {
   spec before = old @experiment
-  claim if (old self).has_heeded_walls() {
-    identical(self, old self)
-  } else {
+  claim if not (old self).has_heeded_walls() {
     @experiment.generation() < before.generation()
+  } else if is_stalled(before) {
+    carries_on(before, @experiment) and @experiment.generation() == before.generation()
+  } else {
+    identical(self, old self)
   }
 
   figure = @experiment.figure
