@@ -12,12 +12,29 @@ pub type Lineage {
   pub readonly populations: Map<Family, Int> = Map(),
   pub readonly bounds: Bounds? = none,
 }
+  claim @populations.values().sum() == @families.size
+  claim every family: Family {
+    (@populations.get(family) else 0) == @families.count(one => one == family)
+  }
 
 pub fn Lineage.new() -> Lineage { Lineage {} }
 
 // Takes in the pieces that have been laid since the last call.
 pub fn Lineage.catch_up(edit self, experiment: Experiment) {
   claim @families.size == experiment.figure.laid.size
+  claim (old @families).is_prefix_of(@families)
+
+  // A piece is in its parent's family, or else it's a seed, and in that seed's.
+  claim every number in (old @families.size)..@families.size {
+    laid = experiment.figure.laid[number]
+    if laid.parent is some(parent) {
+      parent < number and @families[number] == @families[parent]
+    } else {
+      any seed in experiment.plan.seeds {
+        seed.pose == laid.pose and seed.family == @families[number]
+      }
+    }
+  }
 
   for laid in experiment.figure.laid[@families.size..] {
     at = plane.position(experiment.plan.piece.lattice, laid.pose.at)
@@ -39,6 +56,10 @@ fn family_of_seed(plan: Plan, pose: Pose) -> Family {
 
 // Each family and its count, in order. One whose seed hasn't been laid has a count of 0.
 pub fn Lineage.census(self, plan: Plan) -> List<(Family, Int)> {
+  claim result.sum(((_, count)) => count) == @families.size
+  claim every (family, count) in result { count == @families.count(one => one == family) }
+  claim every seed in plan.seeds { result.any(((family, _)) => family == seed.family) }
+
   var counts = @populations
   for seed in plan.seeds {
     if not counts.has(seed.family) { counts[seed.family] = 0 }

@@ -6,6 +6,10 @@ pub data News { taken: Size, moved_to_start: Size, hastened: Size }
 
 // A seed is known by its pose.
 pub fn News.between(before: [Seed], after: [Seed]) -> News {
+  claim (result.taken + result.moved_to_start + result.hastened)
+    == before.count(seed => not after.has(seed))
+  claim result.taken == before.count(seed => after.all(other => other.pose != seed.pose))
+
   changed = before.filter(seed => not after.has(seed))
   moved = changed.filter_map(seed => after.first_where(other => other.pose == seed.pose))
   News {
@@ -16,6 +20,8 @@ pub fn News.between(before: [Seed], after: [Seed]) -> News {
 }
 
 pub fn News.sentences(self) -> List<Text> {
+  claim result.size == [@taken, @moved_to_start, @hastened].count(count => count > 0)
+
   var said = List<Text>()
   if @taken > 0 {
     said.push("Your wall took {@taken.with_noun("seed", "seeds")}.")
