@@ -89,6 +89,18 @@ test "starting over moves the rival to the start and says so, and Undo gives bac
   expect grow_to(tab, 30) == "626"
 }
 
+test "a change of piece moves a seed that's still to come to the start, and Undo moves it back" {
+  set_time_limit(4m)
+  tab = open_toothpick(4)
+  plant(tab, 80)
+  click_bar(tab, 2)
+  tab.press_in("Stick from 0, 1 to 0, 2", "space")
+  expect figures(tab)[..2] == ["1", "2"] and has_said(tab, "1 seed was moved to the start.")
+
+  tab.click("Undo")
+  expect tags(tab) == ["Family 1", "Family 2 to come in gen. 5"]
+}
+
 test "a rival keeps its generation while another is planted, and no click beside it is taken" {
   set_time_limit(4m)
   tab = open_race()
@@ -152,6 +164,16 @@ test "a post on a rival takes it for good, and goes back to just before it was l
 
   start_over(tab)
   expect grow_to(tab, 30) == "571"
+}
+
+test "a wall takes a seed that's still to come, and the figure stays where it is" {
+  set_time_limit(4m)
+  tab = open_toothpick(4)
+  plant(tab, 80)
+  click_bar(tab, 2)
+  put_post(tab, 80)
+  expect generation(tab) == 2 and has_said(tab, "Your wall took 1 seed.") and tags(tab).is_empty()
+  expect grow_to(tab, 5) == "15"
 }
 
 test "a wall counts the seeds that it takes once it's finished, even if a key finishes it" {
