@@ -39,7 +39,8 @@ pub view Help() {
   if @is_open {
     <dialog.Dialog aria-label="How it works" on.close={@is_open = false}>
       <div class="stack">
-        <h2>"How it works"</h2>
+        // With the focus on Close, a short window would open scrolled to the end.
+        <h2 tabindex="-1" autofocus>"How it works"</h2>
         <p>
           "In each generation, a copy of the piece is laid at every marked end that nothing else touches. The copy's root, which is ringed on the pad, goes on the end, and it faces the way that the end points."
         </p>
@@ -48,6 +49,9 @@ pub view Help() {
         </p>
         <p>
           "The skyline counts each generation's births. Point at a repeat, or at a bar, to see those generations in the figure."
+        </p>
+        <p>
+          "Each seed that you plant is a family, with its own number and count. Going back leaves later seeds in their own generations, in dashed rings. One isn't laid if a piece gets to its point first, and the earliest come sooner if no end is free. Starting over or changing the piece moves them all to the start. A wall takes away any seed that it's drawn over."
         </p>
         <p>
           "With the keyboard, Tab to the figure. The arrows move it, + and − zoom, and Enter plants a seed in the middle, or begins or ends a wall there. On the skyline, the arrows pick a bar and Enter goes back to it."
