@@ -214,6 +214,13 @@ pub fn Experiment.grow(edit self) -> ignorable Bool {
 fn Experiment.sow(edit self) {
   claim has_sown(old @figure, @figure, @plan)
   claim identical(self, Experiment { ..old self, figure: @figure, sown: @sown })
+  claim every seed: Seed {
+    @sown.has(seed)
+      == ((old @sown).has(seed)
+        or (@plan.seeds.has(seed)
+          and seed.after == @generation()
+          and not @figure.frontier.touched.has(seed.pose.at)))
+  }
 
   for seed in @plan.seeds {
     if seed.after == @figure.generation() and @figure.plant(seed.pose) { @sown.add(seed) }
@@ -233,12 +240,18 @@ pub fn Experiment.hasten_seeds(edit self) {
   claim identical(self, Experiment { ..old self, plan: @plan, figure: @figure, sown: @sown })
   claim has_kept_seeds(old @plan, @plan, @generation())
 
-  // No seed overtakes another.
+  // No seed overtakes another, or comes with an earlier one that could be laid.
   claim every i, seed in old @plan.seeds {
     @plan.seeds[i] == seed
       or (@plan.seeds[i].after == @generation() and every j, other in old @plan.seeds {
         if other.after <= seed.after { @plan.seeds[j].after <= @generation() }
       })
+  }
+
+  claim every i, seed in old @plan.seeds {
+    @plan.seeds[i] == seed or every other in old @plan.seeds {
+      if @generation() < other.after < seed.after { @figure.frontier.touched.has(other.pose.at) }
+    }
   }
 
   now = @generation()

@@ -154,8 +154,8 @@ pub fn World.point_near(self, at: Vec2) -> Point {
 pub fn World.build_wall(edit self, from: Point, to: Point) {
   spec before = old @experiment
   claim has_walled(before.figure, @experiment.figure, wall.points(before.plan.piece, from, to))
-  claim @experiment.plan.piece == before.plan.piece
-    and @experiment.plan.supply == before.plan.supply
+  claim @experiment.plan
+    == Plan { ..before.plan, seeds: @experiment.plan.seeds, walls: @experiment.plan.walls }
 
   // The seeds under it are gone for good, and the others are as they were.
   claim @experiment.plan.seeds == before.plan.seeds.filter(
