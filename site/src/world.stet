@@ -135,6 +135,7 @@ pub fn World.plant(edit self, at: Vec2) -> Bool {
     @rewind(@experiment.generation().ceil_div(2))
   }
 
+  prove @experiment.plan.seeds.size == before.plan.seeds.size
   @experiment.plant(Pose { at: point, turn: @experiment.plan.seeds.size % lattice.ways })
 }
 
