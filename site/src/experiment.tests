@@ -51,12 +51,17 @@ test "the plan grows the same figure again, whatever was done along the way" (mo
       :wall(x, y, to_x, to_y) => {
         experiment.build_wall(Point { x, y }, Point { x: to_x, y: to_y })
 
-        // A wall that takes a laid seed sends the figure back to before it.
+        // The wall is finished, by going back to before any seed that it took, or else by
+        // bringing seeds forward if it has left no end free.
         figure = copy experiment.figure
         taken_in = figure.first_generation_with(
           laid => laid.parent is none and figure.walls.has(laid.pose.at)
         )
-        if taken_in is some(generation) { experiment = Experiment(experiment.plan, generation - 1) }
+        if taken_in is some(generation) {
+          experiment = Experiment(experiment.plan, generation - 1)
+        } else {
+          experiment.hasten_seeds()
+        }
       }
     }
   }
