@@ -1,6 +1,7 @@
 // The page's layout.
 import widgets/toasts
 import widgets/tooltips
+import ./copying { BrowserCopier, Copier, CopyByHand }
 import ./gallery { Gallery }
 import ./help { Help }
 import ./pad { Pad }
@@ -10,6 +11,8 @@ import ./stage { Stage }
 import ./tags { Tags }
 import ./toolbar { Toolbar }
 import ./transport { Transport }
+
+with Copier = BrowserCopier {}
 
 view Page() {
   <main class="dark" on.keydown={help.press_key(event)}>
@@ -37,6 +40,7 @@ view Page() {
       <Pad/>
       <Help/>
     </aside>
+    <CopyByHand/>
     <tooltips.Tooltips/>
   </main>
 }

@@ -5,7 +5,8 @@ button[aria-pressed=true] { border-color: var(--gold); }
 .featured .echo { color: var(--gold); }
 .featured .source { color: var(--sky); }
 
-.legend { margin: 2px 0 0; font-size: 12px; color: var(--soft); }
+.heading { display: flex; flex-direction: row-reverse; align-items: center; gap: 0 12px; }
+.legend { flex: 1; margin: 2px 0 0; font-size: 12px; color: var(--soft); }
 .legend b { font-weight: 500; color: var(--ink); }
 svg { display: block; width: 100%; }
 path { vector-effect: non-scaling-stroke; }
@@ -24,4 +25,5 @@ path { vector-effect: non-scaling-stroke; }
 
 @media (max-width: 760px) {
   .repeats { flex-basis: 100%; }
+  .heading { flex-wrap: wrap; }
 }

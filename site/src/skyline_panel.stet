@@ -1,5 +1,6 @@
 // The chart of births under the figure, and the repeats that have been found in it.
 import ./chart
+import ./counts { Counts }
 import ./session
 import ./skyline { Repeat, Stretch }
 import ./spotlight
@@ -40,7 +41,10 @@ pub view Skyline() {
   }
 
   <div>
-    <p class="legend"><Legend/></p>
+    <div class="heading">
+      <Counts/>
+      <p class="legend"><Legend/></p>
+    </div>
     <svg
       class="bars"
       viewBox="0 -{@peak} {@span} {@peak}"
