@@ -47,6 +47,11 @@ pub fn Figure.needed(self) -> Size { @frontier.sprouts.size }
 
 pub fn Figure.can_grow(self) -> Bool { 0 < @needed() <= @box }
 
+// Whether every piece has its root clear of the walls.
+pub fn Figure.has_heeded_walls(self) -> Bool {
+  @walls.is_empty() or @laid.all(laid => not @walls.has(laid.pose.at))
+}
+
 // ## The steps
 // Each has a spec function that says all that it does, so that its callers can claim the same.
 

@@ -1,5 +1,6 @@
 // The numbers that float over the figure, and the notices of what couldn't be laid, and why.
 import ./experiment { Fate }
+import ./scenes
 import ./session
 import ./tags { FamilyNumber }
 
@@ -54,7 +55,7 @@ pub view Notice() {
         </span>
         if session.can_refill {
           <button class="primary small" on.click={session.refill()}>
-            "Add {session.refill_size.with_commas()}"
+            "Add {scenes.refill_size.with_commas()}"
           </button>
         }
       </p>

@@ -4,6 +4,10 @@ import ./lattice { Lattice, Point, Pose, Turn }
 import ./piece { Piece }
 
 pub const full_box = 100_000
+pub const refill_size = 50_000
+
+// Beyond this many pieces, a frame takes too long on an ordinary computer.
+pub const largest_supply = 300_000
 
 pub table Scene | label: Str  | lattice: Lattice | walks: Str      | first_dye: Size | caption: Str {
   toothpick     | "Toothpick" | :square          | "1 3"           | 0               | "One stick. It fills a square, and stalls, at each power of two."

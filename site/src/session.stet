@@ -7,13 +7,9 @@ import ./experiment { Plan, Seed }
 import ./lattice { Point }
 import ./news { News }
 import ./piece { Piece }
-import ./scenes { Scene }
+import ./scenes { Scene, largest_supply, refill_size }
 import ./tint { Look }
 import ./world { World }
-
-// Beyond this many pieces, a frame takes too long on an ordinary computer.
-pub const largest_supply = 300_000
-pub const refill_size = 50_000
 
 pub var world = World(Scene.toothpick.plan())
 pub var scene: Scene? = :toothpick

@@ -37,7 +37,7 @@ pub fn slots(piece: Piece) -> List<Stick> {
   found
 }
 
-fn capped_ends(piece: Piece) -> List<Point> {
+pub fn capped_ends(piece: Piece) -> List<Point> {
   piece.loose_ends().map(end => end.at).filter(point => not piece.sprouts_at(point))
 }
 

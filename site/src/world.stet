@@ -1,7 +1,7 @@
 // An experiment as it's watched: it grows in time, and the camera follows it.
 import shading { Vec2 }
 import ./camera { Camera }
-import ./experiment { Experiment, Plan, Wall, has_advanced, has_kept_seeds, is_stalled }
+import ./experiment { Experiment, Plan, Seed, Wall, has_advanced, has_kept_seeds, is_stalled }
 import ./figure { has_refilled, has_walled }
 import ./lattice { Point, Pose }
 import ./lineage { Lineage }
@@ -77,12 +77,23 @@ pub fn World.step(edit self) {
 pub fn World.replace(edit self, plan: Plan, generation: Size) {
   claim identical(@experiment, Experiment(plan, generation)) and @edition > old @edition
 
-  (@experiment, @lineage, @unfolded) = (Experiment(plan, generation), Lineage(), 1)
+  @show(Experiment(plan, generation), plan.seeds.filter(seed => seed.after > generation))
+}
+
+// Puts a figure that's already grown on the table, and looks at the whole of it.
+pub fn World.open(edit self, take experiment: Experiment) {
+  claim identical(@experiment, old experiment) and @edition > old @edition
+
+  unlaid = experiment.plan.seeds.filter(seed => seed.after >= experiment.generation())
+  @show(experiment, unlaid)
+  @camera.follow()
+}
+
+fn World.show(edit self, take experiment: Experiment, awaited: [Seed]) {
+  (@experiment, @lineage, @unfolded) = (experiment, Lineage(), 1)
   @lineage.catch_up(@experiment)
   @edition += 1
-  @awaited = plan.seeds
-    .filter(seed => seed.after > generation)
-    .map(seed => plane.position(plan.piece.lattice, seed.pose.at))
+  @awaited = awaited.map(seed => plane.position(@experiment.plan.piece.lattice, seed.pose.at))
 }
 
 pub fn World.refill(edit self, count: Size) {
@@ -168,11 +179,7 @@ pub fn World.build_wall(edit self, from: Point, to: Point) {
   @experiment.build_wall(from, to)
 }
 
-// Whether every piece has its root clear of the walls.
-pub fn World.has_heeded_walls(self) -> Bool {
-  figure = @experiment.figure
-  figure.walls.is_empty() or figure.laid.all(laid => not figure.walls.has(laid.pose.at))
-}
+pub fn World.has_heeded_walls(self) -> Bool { @experiment.figure.has_heeded_walls() }
 
 // Goes back to just before the first piece or seed that the walls would have stopped, if there is
 // one. Only then is it known whether they've left any end free.

@@ -1,4 +1,3 @@
-import ./experiment { Seed }
 import ./lattice { Pose, origin }
 import ./piece { Piece }
 import ./samples { Doodle }
