@@ -4,6 +4,7 @@ import widgets/tooltips
 import ./copying { BrowserCopier, Copier, CopyByHand }
 import ./gallery { Gallery }
 import ./help { Help }
+import ./notebook_panel { NotebookPanel }
 import ./pad { Pad }
 import ./readout { Notice, Readout }
 import ./skyline_panel { Repeats, Skyline }
@@ -16,7 +17,7 @@ with Copier = BrowserCopier {}
 
 view Page() {
   <main class="dark" on.keydown={help.press_key(event)}>
-    <div class="stage">
+    <div id="stage" class="stage">
       <Stage/>
       <Tags/>
       <Readout/>
@@ -36,6 +37,7 @@ view Page() {
         <h1>"The Toothpick Frontier"</h1>
         <p class="muted">"Every end that nothing else touches sprouts another piece."</p>
       </header>
+      <NotebookPanel/>
       <Gallery/>
       <Pad/>
       <Help/>

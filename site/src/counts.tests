@@ -1,6 +1,6 @@
 import test_tabs { css }
 import ./copying { Copier }
-import ./driving { open_paused }
+import ./driving { ShutCopier, open_paused }
 import ./racing { click_bar, open_race, open_toothpick, put_post }
 
 with test_tabs
@@ -40,12 +40,6 @@ test "all three are off while the table is empty" {
   expect tab.is_enabled(button)
   put_post(tab, 0)
   expect tab.is_disabled(button)
-}
-
-pub data ShutCopier {}
-
-pub ShutCopier is Copier {
-  fn write(self, text: Str) -> Copier.write { :refused }
 }
 
 test "the text is shown if the browser won't copy it" with Copier = ShutCopier {} {

@@ -1,5 +1,6 @@
 // Steps that the page's tests share.
 import test_tabs { BrowserTab, css, open_tab }
+import ./copying { Copier }
 
 // Chooses a scene, and pauses it with only its seeds laid.
 pub fn pause_at_start(tab: BrowserTab, scene: Str) {
@@ -37,4 +38,11 @@ pub fn drag_over(tab: BrowserTab, target: Str, path: [(F64, F64)]) {
   }
 
   tab.pointer_up()
+}
+
+// A browser that won't copy anything.
+pub data ShutCopier {}
+
+pub ShutCopier is Copier {
+  fn write(self, text: Str) -> Copier.write { :refused }
 }

@@ -4,7 +4,7 @@ p { margin: 0; font-size: 12px; }
 .buttons { display: flex; gap: 6px; }
 .buttons button { flex: 1; }
 
-svg { justify-self: center; width: clamp(190px, 100dvh - 525px, 250px); border-radius: 50%; background: radial-gradient(#1a2240, #10162a); cursor: pointer; touch-action: none; }
+svg { justify-self: center; width: clamp(190px, 100dvh - 570px, 250px); border-radius: 50%; background: radial-gradient(#1a2240, #10162a); cursor: pointer; touch-action: none; }
 .dot { fill: var(--faint); }
 .parent { fill: var(--faint); opacity: 0.6; }
 .root { fill: none; stroke: var(--ink); stroke-width: 0.04; pointer-events: none; }

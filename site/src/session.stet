@@ -3,10 +3,11 @@ import router
 import extra/gestures { Motion }
 import extra/undo as undoing { History }
 import widgets/toasts
-import ./experiment { Plan, Seed }
+import ./experiment { Experiment, Plan, Seed }
 import ./lattice { Point }
 import ./news { News }
 import ./piece { Piece }
+import ./recipe { Recipe }
 import ./scenes { Scene, largest_supply, refill_size }
 import ./tint { Look }
 import ./world { World }
@@ -184,6 +185,21 @@ pub fn undo() {
   if not @history.undo(edit moment) { return }
   @world.replace(moment.plan, moment.generation)
   (@scene, @is_touring, @known_seeds) = (moment.scene, false, moment.plan.seeds)
+}
+
+// ## Keeping and reopening
+
+// A wall that's still being drawn is finished first, since it may take the figure back.
+pub fn write_down() -> Recipe {
+  finish_wall()
+  Recipe.of(@world.experiment)
+}
+
+pub fn open(take experiment: Experiment) {
+  remember(bookmark())
+  @world.open(experiment)
+  (@scene, @is_playing, @known_seeds) = (none, false, @world.experiment.plan.seeds)
+  Window.scroll_into_view("stage")
 }
 
 // ## Leaving

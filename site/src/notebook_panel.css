@@ -1,0 +1,2 @@
+.buttons { display: flex; gap: 6px; }
+.buttons button { flex: auto; }
