@@ -103,21 +103,30 @@ pub fn Experiment.new(plan: Plan, generation: Size = 0) -> Experiment {
   claim leaves_later_seeds(plan, result)
 
   brought = plan.brought_to(generation)
+  walls = brought.walls_by_generation()
   var experiment = Experiment { plan: brought, figure: Figure(plan.piece, plan.supply) }
   for now in 0..=generation {
-    invariant experiment.generation() <= now and has_kept_seeds(brought, experiment.plan, 0)
+    invariant experiment.generation() <= now
+      and has_kept_seeds(plan.brought_to(generation), experiment.plan, 0)
     invariant leaves_later_seeds(plan, experiment)
 
-    for one in brought.walls {
-      if one.after == now { experiment.raise(wall.points(plan.piece, one.from, one.to)) }
-    }
-
+    if walls.get(now) is some(points) { experiment.raise(points) }
     experiment.sow()
     experiment.hasten_seeds()
     if now < generation { _ = experiment.lay() }
   }
 
   experiment
+}
+
+// Raising a wall looks at every sprout, so those of one generation go up together.
+fn Plan.walls_by_generation(self) -> Map<Size, Set<Point>> {
+  var found = Map<Size, Set<Point>>()
+  for one in @walls {
+    found.get_or_insert(one.after, Set()).add_all(wall.points(@piece, one.from, one.to))
+  }
+
+  found
 }
 
 // Each seed that's still to come has its own generation, and so has each that's waiting beside a

@@ -7,7 +7,7 @@ import ./seal
 
 // A link can come from anyone, so these bound the work of opening one.
 pub table Limit | most: Int | unit: Str {
-  generations   | 50_000    | "generations"
+  generations   | 20_000    | "generations"
   seeds         | 500       | "seeds"
   families      | 1_000_000 | "as a family's number"
   walls         | 5_000     | "straight stretches of wall"
@@ -55,7 +55,7 @@ pub fn read(text: Str) -> Experiment fails Refusal {
 
   claim if seal.unseal(text) is none { fails Refusal.damaged }
   claim if succeeds {
-    result.generation() <= 50_000
+    result.generation() <= 20_000
       and result.plan.seeds.size <= 500
       and result.plan.walls.size <= 5_000
   }

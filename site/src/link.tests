@@ -49,7 +49,7 @@ fn with_amount(limit: Limit, amount: Int) -> Recipe {
 test "a link opens at each of README.md's limits, and not beyond" {
   set_time_limit(3m)
   (limit, most) = each(
-    (Limit.generations, 50_000),
+    (Limit.generations, 20_000),
     (Limit.seeds, 500),
     (Limit.families, 1_000_000),
     (Limit.walls, 5_000),

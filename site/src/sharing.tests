@@ -85,7 +85,7 @@ test "a link that asks for too much is refused, and says why" {
       Recipe { ..plain, sticks: Piece.of_walks(:square, "000 111 222 333 01").sticks },
       "couldn't make",
     ),
-    (Recipe { ..plain, generation: 1 << 50 }, "more than 50,000 generations"),
+    (Recipe { ..plain, generation: 1 << 50 }, "more than 20,000 generations"),
   )
   tab = open_paused("Snowflake")
   tab.visit("/#{link.write(recipe)}")
