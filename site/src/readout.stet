@@ -1,4 +1,5 @@
 // The numbers that float over the figure, and the notices of what couldn't be laid, and why.
+import ./comeback
 import ./experiment { Fate }
 import ./scenes
 import ./session
@@ -44,6 +45,9 @@ pub view Notice() {
   live box = session.world.experiment.figure.box
 
   <div class="notice" role="status">
+    if comeback.has_failed {
+      <p class="unstored">"This browser won't store your figure, so a reload will lose it."</p>
+    }
     <Unlaid fate={:crowded_out} reason="the figure had grown over"/>
     <Unlaid fate={:buried} reason="this piece thickens a wall over"/>
     match session.status {

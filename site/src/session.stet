@@ -1,5 +1,4 @@
 // The page's state, and each thing that a person can do to it.
-import router
 import extra/gestures { Motion }
 import extra/undo as undoing { History }
 import widgets/toasts
@@ -189,6 +188,11 @@ pub fn undo() {
 
 // ## Keeping and reopening
 
+live scene_plan = @scene?.plan()
+
+// The gallery doesn't have this figure.
+pub live has_own_figure = @scene_plan != @world.experiment.plan
+
 // A wall that's still being drawn is finished first, since it may take the figure back.
 pub fn write_down() -> Recipe {
   finish_wall()
@@ -197,28 +201,14 @@ pub fn write_down() -> Recipe {
 
 pub fn open(take experiment: Experiment) {
   remember(bookmark())
-  @world.open(experiment)
-  (@scene, @is_playing, @known_seeds) = (none, false, @world.experiment.plan.seeds)
+  show_paused(experiment, none)
   Window.scroll_into_view("stage")
 }
 
-// ## Leaving
-
-live scene_plan = @scene?.plan()
-
-// Once there's been a figure that the gallery doesn't have, Undo may still hold it.
-var has_made_something = false
-
-task notice_work {
-  run while not @has_made_something and @scene_plan != @world.experiment.plan
-
-  @has_made_something = true
-}
-
-task guard_work {
-  run while @has_made_something
-
-  await router.ask_before_leaving("Leave, and lose the figures that you've made?")
+pub fn show_paused(take experiment: Experiment, begun_from: Scene?) {
+  @world.open(experiment)
+  (@scene, @known_seeds) = (begun_from, @world.experiment.plan.seeds)
+  (@is_playing, @is_touring) = (false, false)
 }
 
 // ## Looking

@@ -92,11 +92,23 @@ test "Undo still reaches a drawn piece after a key has been held for a minute" {
   expect undo_to_own_figure(tab) and tab.count(css("line[aria-checked=true]")) == 3
 }
 
-test "a reload doesn't throw away a drawn piece unasked" {
-  tab = open_tab("/")
-  make(tab, :stick)
+test "a reload brings back just what someone has made, and so has no need to ask" {
+  set_time_limit(5m)
+  (tab, change) = (open_finished_snowflake(), each(Change.all))
+  make(tab, change)
+  before = shown(tab)
   tab.reload()
-  expect tab.browser_messages() == ["Leave site?"]
+  expect tab.browser_messages().is_empty()
+  if change is :scene | :start_over | :go_back {
+    expect tab.texts(css(".gallery [aria-pressed=true]")) == ["Toothpick"]
+    expect tab.is_checked("Tour them all") and tab.is_visible("Pause")
+  } else {
+    expect shown(tab) == before and not tab.is_checked("Tour them all") and tab.is_visible("Play")
+  }
+}
+
+fn shown(tab: BrowserTab) -> List<Text> {
+  figures(tab) + tab.texts(css(".repeats, .caption, .tag, .families dd"))
 }
 
 test "leaving is questioned just when someone has made something, even if only Undo has it" {

@@ -2,6 +2,7 @@
 import browser
 import router
 import widgets/toasts
+import ./comeback
 import ./copying
 import ./link { Refusal }
 import ./session
@@ -20,9 +21,9 @@ pub fn copy_link() {
 }
 
 // The link is taken off the address, so that a reload brings back what's been done since, and the
-// same link can be opened again.
+// same link can be opened again. The stored table comes back first, so that Undo has it.
 task follow_link {
-  run while router.url.cut('#').1 is some(text) and not text.is_empty()
+  run while comeback.has_started and router.url.cut('#').1 is some(text) and not text.is_empty()
 
   open(text)
   router.replace("/")

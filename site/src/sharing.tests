@@ -35,7 +35,10 @@ test "a link opens paused in a browser that has never seen the page" {
   expect tags(tab) == ["Family 1", "Family 2 not laid", "Family 3"]
   expect tab.is_visible("Play") and not tab.is_checked("Tour them all")
   expect tab.count(css(".toast")) == 0 and tab.address() == "/"
-  expect grow_to(tab, 40) == "1,386"
+
+  grow_to(tab, 40)
+  tab.reload()
+  expect figures(tab)[..2] == ["40", "1,386"]
 }
 
 test "a damaged link leaves the table alone, and a whole one is one step of Undo, each time" {
@@ -50,6 +53,22 @@ test "a damaged link leaves the table alone, and a whole one is one step of Undo
     tab.click("Undo")
     expect figures(tab)[1] == "626"
   }
+}
+
+test "a link in a new tab leaves the stored table for Undo, or on the table if it's damaged" {
+  address = copied_link(open_toothpick(8))
+  tab = open_paused("Toothpick")
+  tab.press_in("Stick from 0, 1 to 0, 2", "space")
+  tab.click("Pause")
+  grow_to(tab, 3)
+  before = figures(tab)
+  tab.close()
+  expect figures(open_tab("{address}0")) == before
+
+  other = open_tab(address)
+  expect figures(other)[1] == "43"
+  other.click("Undo")
+  expect figures(other) == before and other.is_disabled("Undo")
 }
 
 test "a link with a stray percent sign is only damaged" {

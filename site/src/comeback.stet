@@ -1,0 +1,84 @@
+// Stores a figure of one's own as it changes, and brings it back when the page opens.
+import bytes { Bytes }
+import router
+import storage
+import widgets/toasts
+import ./recipe { Recipe }
+import ./scenes { Scene }
+import ./seal
+import ./session
+
+// All the tabs share this one key, so the later change wins.
+const key = "table"
+
+// `scene` is the gallery figure that it's a change of.
+data Table { recipe: Recipe, scene: Scene? }
+Table is Bytes
+
+live own: Table? = if session.has_own_figure {
+  Table { recipe: Recipe.of(session.world.experiment), scene: session.scene }
+} else {
+  none
+}
+
+// The table and its edition when they were last stored or brought back. Opening the page is no
+// change, so it mustn't write over another tab's.
+var noted: (Table?, Int)? = none
+
+// This tab's latest figure of its own, which only Undo may have now, and its text.
+var latest: (Recipe, Text)? = none
+
+var stored: Text? = none
+live other_tabs = storage.watch(key, on.outside_change: @stored = Storage.get(:local, key))
+
+pub var has_failed = false
+pub live has_started = @noted is not none
+
+task bring_back {
+  @stored = Storage.get(:local, key)
+  if @stored is some(text) {
+    if read(text) is some(table) and table.recipe.grow() is some(experiment) {
+      session.show_paused(experiment, table.scene)
+      @latest = (table.recipe, text)
+    } else {
+      toasts.show("The figure that you left couldn't be read.", kind: :error, duration: 15s)
+    }
+  }
+
+  @noted = (@own, session.world.edition)
+}
+
+fn read(text: Str) -> Table? { bytes.try_decode<Table>(try seal.unseal(text)) }
+
+// A wall may yet take the figure back, so nothing is stored until it's finished.
+task store {
+  run while @has_started
+    and not session.is_building_wall
+    and @noted != (@own, session.world.edition)
+
+  if @own is some(table) {
+    text = seal.seal(bytes.encode(table))
+    @latest = (table.recipe, text)
+    write(text)
+  } else if not session.is_touring or @will_come_back {
+    // The tour is nobody's change, so it only clears this tab's own figure.
+    write(none)
+  }
+
+  @noted = (@own, session.world.edition)
+}
+
+fn write(text: Str?) {
+  @has_failed = not Storage.set(:local, key, text) and text is not none
+  @stored = Storage.get(:local, key)
+}
+
+// ## Leaving
+
+live will_come_back = @latest is some((_, text)) and @stored == text
+
+task guard_work {
+  run while session.is_building_wall or (@latest is not none and not @will_come_back)
+
+  await router.ask_before_leaving("Leave, and lose the figures that you've made?")
+}

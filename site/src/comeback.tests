@@ -1,0 +1,111 @@
+import test_tabs { BrowserTab, css, open_blank_tab, open_tab, wait }
+import ./driving { click_at, figures, lay, open_paused }
+import ./racing { has_said }
+
+with test_tabs
+
+fn plant_rival(tab: BrowserTab) { click_at(tab, 30.0, 400.0) }
+
+fn has_started_afresh(tab: BrowserTab) -> Bool {
+  tab.is_checked("Tour them all") and tab.is_visible("Pause") and tab.count(css(".tag")) == 0
+}
+
+test "a refilled Garden comes back with its walls and its box" {
+  set_time_limit(4m)
+  tab = open_tab("/")
+  tab.set_frame_rate(4)
+  tab.click("Garden")
+  tab.type("Speed", "3")
+  wait(9s)
+  for button in ["Pause", "Add 50,000"] { tab.click(button) }
+  tab.reload()
+  wait(2s)
+  expect figures(tab)[..3] == ["269", "99,473", "50,527"] and tab.is_disabled("Undo")
+  lay(tab, 1)
+  expect figures(tab)[1] == "101,047"
+}
+
+test "a figure that's playing comes back in the generation that it had reached" {
+  tab = open_paused("Toothpick")
+  plant_rival(tab)
+  tab.click("Play")
+  wait(4s)
+  before = figures(tab)
+  tab.reload()
+  wait(2s)
+  expect figures(tab) == before and before[0] == "8" and tab.browser_messages().is_empty()
+}
+
+test "a figure doesn't come back once it's been undone, or the gallery or the tour has replaced it" {
+  tab = open_paused("Toothpick")
+  plant_rival(tab)
+  match each("Undo", "Star", "the tour") {
+    "the tour" => {
+      for button in ["Clear", "Tour them all"] { tab.click(button) }
+      wait(9s)
+    }
+    button => tab.click(button)
+  }
+
+  tab.reload()
+  expect has_started_afresh(tab) and tab.browser_messages() == ["Leave site?"]
+}
+
+test "with two tabs the later change wins, and the other asks before it's left" {
+  (one, other) = (open_paused("Toothpick"), open_paused("Snowflake"))
+  for tab in [other, one, other] { plant_rival(tab) }
+  lay(other, 1)
+  lay(one, 2)
+  before = figures(one)
+  other.reload()
+  expect figures(other) == before and other.browser_messages() == ["Leave site?"]
+
+  other.click("Star")
+  one.reload()
+  expect has_started_afresh(one)
+}
+
+test "another tab's tour is no change" {
+  set_time_limit(4m)
+  touring = open_tab("/")
+  touring.set_frame_rate(4)
+  touring.type("Speed", "3")
+  tab = open_paused("Toothpick")
+  plant_rival(tab)
+  wait(20s)
+  expect touring.texts(css(".gallery [aria-pressed=true]")) == ["Snowflake"]
+  tab.reload()
+  expect tab.count(css(".tag")) == 2 and tab.browser_messages().is_empty()
+}
+
+test "a wall that's still being drawn isn't stored, so leaving asks" {
+  tab = open_paused("Toothpick")
+  plant_rival(tab)
+  lay(tab, 3)
+  before = figures(tab)
+  tab.press("w")
+  tab.press_in(css("canvas"), "enter")
+  tab.reload()
+  expect figures(tab) == before and tab.browser_messages() == ["Leave site?"]
+}
+
+test "the page says when the browser won't store the figure, and asks before it's lost" {
+  words = "This browser won't store your figure"
+  tab = open_paused("Toothpick")
+  tab.set_storage_full(true)
+  plant_rival(tab)
+  expect has_said(tab, words)
+  has_room_again = each(true, false)
+  tab.set_storage_full(not has_room_again)
+  lay(tab, 1)
+  expect has_said(tab, words) != has_room_again
+  tab.reload()
+  expect tab.browser_messages().is_empty() == has_room_again
+}
+
+test "a stored figure that can't be read is reported, and the page starts afresh" {
+  tab = open_blank_tab()
+  tab.store(:local, key, each("", "\{}", seal.seal("not a table")))
+  tab.visit("/")
+  expect has_said(tab, "The figure that you left couldn't be read.") and has_started_afresh(tab)
+}
