@@ -28,6 +28,7 @@ aside { grid-area: aside; display: flex; flex-direction: column; gap: 14px; padd
 aside header p { margin: 4px 0 0; font-size: 13px; }
 aside > button { margin-top: auto; }
 dialog { width: min(44rem, 100vw - 2rem); max-width: none; }
+dialog:is(.naming, .confirm) { width: min(26rem, 100vw - 2rem); overflow-wrap: anywhere; }
 dialog p { margin: 0; }
 h1 { margin: 0; font: 21px/1.2 var(--font-heading); color: var(--gold); }
 h2 { margin: 0; font: 16px/1.3 var(--font-heading); }
@@ -44,5 +45,6 @@ canvas:focus-visible + .sight { display: block; }
 
 @media (max-width: 760px) {
   main { grid-template: "stage" 62dvh "footer" auto "aside" auto / minmax(0, 1fr); height: auto; }
+  .notebook td.entry-actions { flex: 1 0 100%; order: 9; justify-content: start; }
   aside { border: 0; border-top: 1px solid var(--line); }
 }

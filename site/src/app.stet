@@ -1,9 +1,12 @@
 // The page's layout.
+import widgets/dialog
 import widgets/toasts
 import widgets/tooltips
 import ./copying { BrowserCopier, Copier, CopyByHand }
 import ./gallery { Gallery }
 import ./help { Help }
+import ./comeback
+import ./notebook
 import ./notebook_panel { NotebookPanel }
 import ./pad { Pad }
 import ./readout { Notice, Readout }
@@ -12,6 +15,11 @@ import ./stage { Stage }
 import ./tags { Tags }
 import ./toolbar { Toolbar }
 import ./transport { Transport }
+
+// An entry is never written over, and is only erased after a yes. The table has a key of its own.
+claim never uses Storage.set except [notebook.add, notebook.erase, comeback.write]
+claim before Storage.set_if_unchanged(_, _, expected, _) { expected is none }
+claim before notebook.erase(_) { dialog.confirm returned true }
 
 with Copier = BrowserCopier {}
 
@@ -43,6 +51,7 @@ view Page() {
       <Help/>
     </aside>
     <CopyByHand/>
+    <dialog.ConfirmDialog/>
     <tooltips.Tooltips/>
   </main>
 }

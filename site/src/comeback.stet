@@ -3,6 +3,7 @@ import bytes { Bytes }
 import router
 import storage
 import widgets/toasts
+import ./notebook
 import ./recipe { Recipe }
 import ./scenes { Scene }
 import ./seal
@@ -77,8 +78,10 @@ fn write(text: Str?) {
 
 live will_come_back = @latest is some((_, text)) and @stored == text
 
+live is_at_risk = @latest is some((recipe, _)) and not @will_come_back and not notebook.has(recipe)
+
 task guard_work {
-  run while session.is_building_wall or (@latest is not none and not @will_come_back)
+  run while @is_at_risk or session.is_building_wall
 
   await router.ask_before_leaving("Leave, and lose the figures that you've made?")
 }

@@ -4,10 +4,17 @@ import widgets/dialog
 import widgets/toasts
 
 // A test's browser never refuses to copy, so this lets a test stand in for it.
-pub port Copier { write(text: Str) within 1m -> copied | refused }
+pub port Copier {
+  write(text: Str) within 1m -> copied | refused
+}
 
 pub data BrowserCopier {}
-pub BrowserCopier is Copier { fn write(self, text: Str) -> Copier.write { if await Clipboard.write(text) { :copied } else { :refused } } }
+
+pub BrowserCopier is Copier {
+  fn write(self, text: Str) -> Copier.write {
+    if await Clipboard.write(text) { :copied } else { :refused }
+  }
+}
 
 data Uncopied { title: Text, text: Text }
 
