@@ -15,6 +15,7 @@
   --gold: #ffc46b;
   --sky: #63d2ff;
   --rose: #ff8aa5;
+  --mint: #8ff0a4;
 }
 
 /* The look's grays give way to the cloth's blue. */

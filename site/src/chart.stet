@@ -20,7 +20,8 @@ spec fn is_true_bar(bar: Bar, births: [Size]) -> Bool {
     and every count in births[bar.left..bar.right] { count <= bar.height }
 }
 
-fn bars(births: [Size], stretch: Stretch) -> List<Bar> {
+// `beside` is how many generations another sequence on the same chart has.
+fn bars(births: [Size], stretch: Stretch, beside: Size) -> List<Bar> {
   require 0 <= stretch.first - 1 <= stretch.last <= births.size
 
   // They stand side by side over just these generations, each as tall as its greatest count.
@@ -28,11 +29,11 @@ fn bars(births: [Size], stretch: Stretch) -> List<Bar> {
   claim (result.last()?.right else stretch.last) == stretch.last
   claim every i in 1..result.size { result[i].left == result[i - 1].right }
   claim every bar in result { is_true_bar(bar, births) }
-  claim if births.size <= 1200 {
+  claim if births.size <= 1200 and beside <= 1200 {
     every bar in result { bar.right == bar.left + 1 }
   }
 
-  group = span(births.size).ceil_div(most_bars)
+  group = span(max(births.size, beside)).ceil_div(most_bars)
   var found = List<Bar>(), left = stretch.first - 1
   while left < stretch.last {
     right = min(left + group, stretch.last)
@@ -43,11 +44,22 @@ fn bars(births: [Size], stretch: Stretch) -> List<Bar> {
   found
 }
 
-pub fn path(births: [Size], stretch: Stretch) -> Text {
+pub fn path(births: [Size], stretch: Stretch, beside: Size = 0) -> Text {
+  has_gaps = max(births.size, beside) <= most_separate_bars
   var text = ""
-  for bar in bars(births, stretch) {
-    width = if births.size <= most_separate_bars { ".8" } else { "{bar.right - bar.left}" }
+  for bar in bars(births, stretch, beside) {
+    width = if has_gaps { ".8" } else { "{bar.right - bar.left}" }
     text.add("M{bar.left} 0v-{bar.height}h{width}v{bar.height}z")
+  }
+
+  text
+}
+
+// A line along the tops of the bars that these births would have.
+pub fn outline(births: [Size], beside: Size) -> Text {
+  var text = "M0 0"
+  for bar in bars(births, Stretch { first: 1, last: births.size }, beside) {
+    text.add("V-{bar.height}H{bar.right}")
   }
 
   text
@@ -63,9 +75,10 @@ pub fn swag(repeat: Repeat) -> Text {
 }
 
 // The generation whose bar is this share of the way across, if it has been laid.
-pub fn generation_at(share: F64, generations: Size) -> Size? {
+pub fn generation_at(share: F64, generations: Size, beside: Size = 0) -> Size? {
   claim if result is some(generation) { 1 <= generation <= generations }
 
-  generation = (share * F64(span(generations))).floor().to_int_clamped(-1, generations) + 1
+  across = span(max(generations, beside))
+  generation = (share * F64(across)).floor().to_int_clamped(-1, generations) + 1
   if 1 <= generation <= generations { generation } else { none }
 }

@@ -36,3 +36,16 @@ test "the pointer finds the bar that it's over" {
   expect generation_at(10.1 / 32.0, 10) is none and generation_at(-0.1, 10) is none
   expect generation_at(0.999, 100) == 100
 }
+
+expect outline([1, 2, 4], 40) == "M0 0V-1H1V-2H2V-4H3"
+
+test "the bars and a compared line are grouped alike, whichever is the longer" {
+  (short, long) = (List.filled_by(100, i => Size(i + 1)), List.filled_by(5000, i => Size(i + 1)))
+  expect path(short, Stretch { first: 1, last: 100 }, 5000)
+    .starts_with("M0 0v-5h5v5zM5 0v-10h5v10z")
+  expect outline(long, 100).starts_with("M0 0V-5H5V-10H10")
+    and outline(long, 100).ends_with("H5000")
+  expect outline(short, 5000).starts_with("M0 0V-5H5V-10H10")
+    and outline(short, 5000).ends_with("H100")
+  expect generation_at(0.01, 100, 5000) == 51 and generation_at(0.03, 100, 5000) is none
+}

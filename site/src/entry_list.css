@@ -5,7 +5,8 @@ header h2 { margin-right: auto; }
 .name { overflow-wrap: anywhere; white-space: pre-wrap; }
 .actions { display: flex; gap: 6px; width: 100%; }
 .actions button { flex: auto; }
+.actions [aria-pressed=true] { color: var(--mint); box-shadow: inset 0 0 0 1px var(--mint); }
 .thumbnail { display: block; width: 36px; height: 36px; }
 line { stroke: var(--gold); stroke-width: 2px; stroke-linecap: round; vector-effect: non-scaling-stroke; }
-circle { fill: #8ff0a4; }
+circle { fill: var(--mint); }
 button { scroll-margin-top: 64px; }

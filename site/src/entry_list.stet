@@ -80,6 +80,15 @@ pub view EntryList(on.close) {
 }
 
 view Actions(id: Str, kept: Entry, on.close) {
+  live is_compared = notebook.compared_key == id
+
+  fn toggle_comparing() {
+    if @is_compared { return notebook.compare(none) }
+    notebook.compare(id)
+    Window.scroll_into_view("skyline")
+    on.close()
+  }
+
   <div class="actions">
     <button
       class="small"
@@ -87,6 +96,14 @@ view Actions(id: Str, kept: Entry, on.close) {
       on.click={if notebook.open(kept) { on.close() }}
     >
       "Open"
+    </button>
+    <button
+      class="small"
+      aria-label="Compare {kept.name}"
+      aria-pressed={@is_compared}
+      on.click={toggle_comparing()}
+    >
+      "Compare"
     </button>
     <button
       class="ghost small"

@@ -87,6 +87,14 @@ pub fn delete(keys: List<Text>, what: Str) {
   }
 }
 
+// ## Comparing
+
+// An entry that's replaced or deleted takes its key with it, which ends the comparison.
+pub var compared_key: Text? = none
+pub live compared: Entry? = if @compared_key is some(key) { find(key) } else { none }
+
+pub fn compare(key: Text?) { @compared_key = key }
+
 // ## Opening
 
 pub fn open(opened: Entry) -> Bool {

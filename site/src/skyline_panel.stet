@@ -1,12 +1,16 @@
 // The chart of births under the figure, and the repeats that have been found in it.
+import icons { Icon }
 import ./chart
+import ./comparison
 import ./counts { Counts }
+import ./notebook
 import ./session
 import ./skyline { Repeat, Stretch }
 import ./spotlight
 
 live births = session.world.experiment.skyline.births
-live span = chart.span(@births.size)
+live compared: List<Size> = notebook.compared?.specimen.births else []
+live span = chart.span(max(@births.size, @compared.size))
 
 live featured = if spotlight.repeat is none { spotlight.listed.last() } else { spotlight.repeat }
 
@@ -34,13 +38,14 @@ pub view Repeats() {
 }
 
 pub view Skyline() {
-  live peak = max(@births.max() else 0, 8)
+  live peak = max(max(@births.max() else 0, @compared.max() else 0), 8)
 
   fn generation_under(event: PointerEvent) -> Size? {
-    chart.generation_at(event.x / max(event.width, 1.0), @births.size)
+    chart.generation_at(event.x / max(event.width, 1.0), @births.size, @compared.size)
   }
 
-  <div>
+  <div id="skyline">
+    <Comparison/>
     <div class="heading">
       <Counts/>
       <p class="legend"><Legend/></p>
@@ -63,10 +68,13 @@ pub view Skyline() {
       on.pointerleave={spotlight.hover_generation(none)}
       on.click={if generation_under(event) is some(generation) { session.rewind(generation) }}
     >
-      <path class="all" d={chart.path(@births, Stretch { first: 1, last: @births.size })}/>
+      <path class="all" d={path_of(Stretch { first: 1, last: @births.size })}/>
       if @featured is some(repeat) {
-        <path class="source" d={chart.path(@births, repeat.source_stretch())}/>
-        <path class="echo" d={chart.path(@births, repeat.echo_stretch())}/>
+        <path class="source" d={path_of(repeat.source_stretch())}/>
+        <path class="echo" d={path_of(repeat.echo_stretch())}/>
+      }
+      if notebook.compared is not none {
+        <path class="compared" d={chart.outline(@compared, @births.size)}/>
       }
       for generation in breaks() { <path class="break" d="M{generation - 1} 0v-{@peak}"/> }
       if spotlight.generation is some(generation) {
@@ -76,6 +84,8 @@ pub view Skyline() {
     <Swags/>
   </div>
 }
+
+fn path_of(stretch: Stretch) -> Text { chart.path(@births, stretch, @compared.size) }
 
 fn move_cursor(by: Int) {
   wanted = (spotlight.generation else @births.size) + by
@@ -90,10 +100,39 @@ fn breaks() -> Set<Size> {
 view Legend() {
   if spotlight.generation is some(generation) and @births.get(generation - 1) is some(count) {
     <b>"Generation {generation} laid {count.with_noun("piece", "pieces")}."</b>
+    if notebook.compared is some(kept) {
+      <span class="theirs">
+        if @compared.get(generation - 1) is some(theirs) {
+          " It laid {theirs.with_commas()} in “{kept.name}”."
+        } else {
+          " It isn't in “{kept.name}”."
+        }
+      </span>
+    }
     " Click to go back to it."
   } else {
     <b>"Births per generation."</b>
     " Latest {(@births.last() else 0).with_commas()}, most {(@births.max() else 0).with_commas()}."
+  }
+}
+
+view Comparison() {
+  if notebook.compared is some(kept) {
+    <div class="comparison">
+      <p>
+        <b class="key">{kept.name}</b>
+        " "
+        <span class="verdict">{comparison.compare(@births, @compared).sentence(kept.name)}</span>
+      </p>
+      <button
+        class="icon ghost small"
+        aria-label="Stop comparing"
+        data-tip="Stop comparing"
+        on.click={notebook.compare(none)}
+      >
+        <Icon name={icons.x}/>
+      </button>
+    </div>
   }
 }
 
