@@ -70,6 +70,8 @@ task store {
 }
 
 fn write(text: Str?) {
+  claim before Storage.set(_, written, _) { written == "table" }
+
   @has_failed = not Storage.set(:local, key, text) and text is not none
   @stored = Storage.get(:local, key)
 }

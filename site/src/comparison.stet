@@ -4,8 +4,8 @@ pub type Verdict = agree(through: Size) | differ(generation: Size, here: Size, t
 
 pub fn compare(on_table: [Size], kept: [Size]) -> Verdict {
   claim match result {
-    :agree(through) => through == min(on_table.size, kept.size)
-      and on_table[..through] == kept[..through]
+    :agree(through) =>
+      through == min(on_table.size, kept.size) and on_table[..through] == kept[..through]
     :differ(generation, here, there) => 1 <= generation <= min(on_table.size, kept.size)
       and on_table[..generation - 1] == kept[..generation - 1]
       and here == on_table[generation - 1]
@@ -26,7 +26,6 @@ pub fn Verdict.sentence(self, name: Str) -> Text {
   match self {
     :agree(0) => "They have no generation in common."
     :agree(through) => "They agree through generation {through}."
-    :differ(generation, here, there) =>
-      "They first differ in generation {generation}, with {here.with_commas()} on the table and {there.with_commas()} in “{name}”."
+    :differ(generation, here, there) => "They first differ in generation {generation}, with {here.with_commas()} on the table and {there.with_commas()} in “{name}”."
   }
 }

@@ -39,7 +39,10 @@ pub view EntryList(on.close) {
       searchable: false,
     ),
     data_table.column("pieces", "Pieces", sortable: false, numeric: true, searchable: false),
-    data_table.Column { ..data_table.actions_column("Actions", width: 230), cell_class: "entry-actions" },
+    data_table.Column {
+      ..data_table.actions_column("Actions", width: 230),
+      cell_class: "entry-actions",
+    },
   ]
   live rows = notebook.entries.map(((key, kept)) => row_of(key, kept))
   live table = data_table.table(@rows, row => row.key, @columns, @query, on.query: @query = value)

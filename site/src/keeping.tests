@@ -8,7 +8,9 @@ pub fn keep(tab: BrowserTab, name: Str) {
   tab.press("enter")
 }
 
-pub fn answer(tab: BrowserTab, button: Str) { tab.click(css("dialog.confirm button", text: button)) }
+pub fn answer(tab: BrowserTab, button: Str) {
+  tab.click(css("dialog.confirm button", text: button))
+}
 
 // Each entry's name, generation and number of pieces.
 pub fn listed(tab: BrowserTab) -> List<Text> {

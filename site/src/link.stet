@@ -12,7 +12,7 @@ pub table Limit | most: Int | unit: Str {
   families      | 1_000_000 | "as a family's number"
   walls         | 5_000     | "straight stretches of wall"
   wall_length   | 50_000    | "sticks of wall"
-  distance      | 1_000_000 | "sticks from the middle of the table"
+  distance      | 1_000_000 | "sticks from the middle to a seed or a wall"
 }
 
 pub fn Limit.text(self) -> Text { "{@most.with_commas()} {@unit}" }
