@@ -54,6 +54,12 @@ pub view Help() {
           "Each seed that you plant is a family, with its own number and count. Going back leaves later seeds in their own generations, in dashed rings. One isn't laid if a piece gets to its point first, and the earliest come sooner if no end is free. Starting over or changing the piece moves them all to the start. A wall takes away any seed that it's drawn over."
         </p>
         <p>
+          "Keep puts the experiment in a notebook in this browser, and Copy link gives an address that holds all of it. Either one opens paused, and Undo brings back the table that you had. A reload brings back a figure of your own, or a gallery figure that you've changed. With two tabs, the later change wins."
+        </p>
+        <p>
+          "Compare, in the notebook, draws an entry's births as a line over the skyline, and names the first generation in which they differ from the table's. The buttons over the skyline copy each generation's births or total, or download them with each family's births."
+        </p>
+        <p>
           "With the keyboard, Tab to the figure. The arrows move it, + and − zoom, and Enter plants a seed in the middle, or begins or ends a wall there. On the skyline, the arrows pick a bar and Enter goes back to it."
         </p>
         <shortcuts.Sheet commands={commands}/>

@@ -18,6 +18,7 @@ test "the help lists the keys" {
   tab.click("How it works")
   expect tab.has_text(css("dialog"), "Play or pause")
   expect tab.has_text(css("dialog"), "Going back leaves later seeds in their own generations")
+  expect tab.has_text(css("dialog"), "Keep puts the experiment in a notebook")
   expect tab.is_focused(css("dialog h2"))
   tab.click("Close")
   expect tab.count(css("dialog")) == 0
