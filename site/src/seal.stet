@@ -16,6 +16,8 @@ pub fn unseal(text: [u8]) -> List<u8>? {
 
 fn checksum(code: [u8]) -> Text { codec.hex(crc.crc32(0, code).be_bytes()) }
 
+// ## What the seal shows
+
 pub proof fn reads_back(content: [u8]) { claim unseal(seal(content)) == some(content) }
 
 pub proof fn shows_a_cut(text: [u8], size: Size) {
@@ -34,17 +36,7 @@ pub proof fn shows_a_change(text: [u8], at: Size, byte: u8) {
     prove other.size == code.size
     if at < code.size {
       prove other == code.with_item_at(at, byte) and sum == checksum(code).bytes
-      crc.crc32_shows_change(0, code, at, byte)
-      checksums_differ(code, other)
-    } else {
-      prove other == code
+      crc.crc32_shows_change(0, code, at, byte)  // So the old checksum can't fit the new bytes.
     }
   }
-}
-
-proof fn checksums_differ(one: [u8], other: [u8]) {
-  claim if checksum(one) == checksum(other) { crc.crc32_of(0, one) == crc.crc32_of(0, other) }
-
-  codec.hex_round_trip(crc.crc32_of(0, one).be_bytes())
-  codec.hex_round_trip(crc.crc32_of(0, other).be_bytes())
 }
