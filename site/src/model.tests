@@ -10,16 +10,20 @@ import ./world { World }
 
 data Member { pose: Pose, family: Family }
 
+// A post that's put just where the one before it was is part of the same wall.
+data Post { at: Point, wall: Int }
+
 data Model {
   piece: Piece,
   seeds: List<Seed>,
-  posts: List<Point> = [],
+  posts: List<Post> = [],
+  latest: Post? = none,
   generations: List<List<Member>> = [],
 }
 
 fn Model.walls(self) -> Set<Point> {
   var points = Set<Point>()
-  for post in @posts { points.add_all(wall.points(@piece, post, post)) }
+  for post in @posts { points.add_all(wall.points(@piece, post.at, post.at)) }
   points
 }
 
@@ -56,7 +60,9 @@ fn Model.next(edit self) -> List<Member> {
 fn build_posts(edit world: World, edit model: Model, posts: [Point]) {
   for post in posts {
     world.build_wall(post, post)
-    model.posts.push(post)
+    number = (model.latest?.wall else 0) + (if model.latest?.at == post { 0 } else { 1 })
+    model.posts.push(Post { at: post, wall: number })
+    model.latest = model.posts.last()
     under = wall.points(model.piece, post, post)
     model.seeds.retain(seed => not under.has(seed.pose.at))
   }
@@ -67,7 +73,20 @@ fn build_posts(edit world: World, edit model: Model, posts: [Point]) {
   if stopped is some(count) { model.generations.truncate(count) }
 }
 
+// It keeps the generations that would have been laid just the same without the wall.
+fn erase_post(edit world: World, edit model: Model, k: Size) {
+  (erased, laid) = (model.posts[k].wall, replace(edit model.generations, []))
+  model.posts.retain(post => post.wall != erased)
+  for members in laid {
+    if model.next() != members { break }
+    model.generations.push(members)
+  }
+
+  world.erase_wall(k)
+}
+
 type Near = i32 where -9 <= it <= 9
+type Close = i32 where -4 <= it <= 4
 
 type Move =
   | grow
@@ -76,6 +95,7 @@ type Move =
   | post(Near, Near)
   | post_on_seed(u8)
   | posts_on_free_ends
+  | erase(u8)
   | change_piece
 
 fn make(edit world: World, edit model: Model, move: Move, other: Piece) {
@@ -109,6 +129,9 @@ fn make(edit world: World, edit model: Model, move: Move, other: Piece) {
         sprouts.filter((_, parent) => parent is not none).map((pose, _) => pose.at),
       )
     }
+    :erase(k) => if not model.posts.is_empty() {
+      erase_post(edit world, edit model, k % model.posts.size)
+    }
     :change_piece => {
       world.replace(Plan { ..world.experiment.plan, piece: other }.with_even_start(), 0)
       (model.piece, model.generations) = (other, [])
@@ -133,8 +156,30 @@ test "seeds are laid, kept, moved, taken and counted as the slow model says" (
   script.push(:go_back(3))
   script.extend(moves)
   script.extend([:grow, :grow, :grow])
+  expect_as_modeled(edit world, edit model, script, other.piece_on(doodle.lattice))
+}
+
+// The posts are put where the figure is about to grow, so that they stop something.
+test "erasing goes back, and grows on, as the slow model says" (
+  doodle: Doodle,
+  rival: (Near, Near),
+  posts: [(Close, Close); 3],
+  moves: [Move; 2],
+  clicks: [u8; 3],
+) {
+  set_time_limit(3m)
+  var model = Model { piece: doodle.piece(), seeds: [Seed { pose: Pose { at: origin, turn: 0 } }] }
+  var world = World(Plan { piece: model.piece, seeds: model.seeds, supply: 100_000 })
+  var script: List<Move> = [:grow, :plant(rival.0, rival.1)]
+  for (x, y) in posts { script.extend([:post(x, y), :grow]) }
+  script.extend(moves)
+  for k in clicks { script.extend([:grow, :grow, :erase(k)]) }
+  expect_as_modeled(edit world, edit model, script, doodle.piece())
+}
+
+fn expect_as_modeled(edit world: World, edit model: Model, script: [Move], other: Piece) {
   for move in script {
-    make(edit world, edit model, move, other.piece_on(doodle.lattice))
+    make(edit world, edit model, move, other)
     figure = world.experiment.figure
     expect Set.of(figure.frontier.sprouts.keys()) == Set.of(model.next().map(one => one.pose))
     expect world.experiment.plan.seeds == model.seeds

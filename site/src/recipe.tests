@@ -40,6 +40,7 @@ type Move =
   | plant(Near, Near)
   | wall(Near, Near, Near, Near, Bool)
   | posts_on_free_ends
+  | erase(u8)
   | go_back(u8)
   | change_piece
 
@@ -60,6 +61,9 @@ fn make(edit world: World, move: Move, other: Piece) {
       }
 
       world.heed_walls()
+    }
+    :erase(k) => if not world.experiment.plan.walls.is_empty() {
+      world.erase_wall(k % world.experiment.plan.walls.size)
     }
     :go_back(count) => world.rewind(max(world.experiment.generation() - 1 - count % 5, 0))
     :change_piece => {

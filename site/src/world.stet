@@ -1,6 +1,8 @@
 // An experiment as it's watched: it grows in time, and the camera follows it.
 import shading { Vec2 }
 import ./camera { Camera }
+import ./comparison
+import ./eraser
 import ./experiment { Experiment, Plan, Seed, Wall, has_advanced, has_kept_seeds, is_stalled }
 import ./figure { has_refilled, has_walled }
 import ./lattice { Point, Pose }
@@ -196,4 +198,43 @@ pub fn World.heed_walls(edit self) {
   figure = @experiment.figure
   stopped_in = figure.first_generation_with(laid => figure.walls.has(laid.pose.at))
   if stopped_in is some(generation) { @rewind(generation - 1) } else { @experiment.hasten_seeds() }
+}
+
+// Takes away the wall that has this stretch. If the figure would have been different without it, it
+// goes back to just before the first difference.
+pub fn World.erase_wall(edit self, stretch: Size) {
+  require stretch < @experiment.plan.walls.size
+  spec before = old @experiment
+  spec left =
+    Plan { ..before.plan, walls: eraser.without_wall(before.plan.walls, stretch) }.brought_to(1)
+
+  // It's the figure that the other walls and the same seeds give, so the erased one stops nothing.
+  claim any generation in 0..=before.generation() {
+    identical(@experiment, Experiment(left, generation))
+  }
+
+  // It only goes back if the births would have been different without the wall.
+  claim if Experiment(left, before.generation()).figure.births == before.figure.births {
+    @experiment.generation() == before.generation()
+  }
+
+  // No seed goes or comes back, and the piece and the box are the same.
+  claim has_kept_seeds(Plan { ..before.plan, walls: @experiment.plan.walls }, @experiment.plan, 0)
+  claim @edition > old @edition
+
+  // A later wall may stand on the same points, so the others are up from the first generation on.
+  walls = eraser.without_wall(@experiment.plan.walls, stretch)
+  plan = Plan { ..@experiment.plan, walls }.brought_to(1)
+  now = @experiment.generation()
+  var regrown = Experiment(plan, now)
+
+  // The first generation that the wall changed has more births without it, or is too big for the
+  // box.
+  unchanged = match comparison.compare(regrown.figure.births, @experiment.figure.births) {
+    :agree(through) => through
+    :differ(generation, _, _) => generation - 1
+  }
+
+  if unchanged < now { regrown = Experiment(plan, unchanged) }
+  @show(regrown, plan.seeds.filter(seed => seed.after > unchanged))
 }

@@ -76,6 +76,59 @@ test "a wall across the lace takes the figure back to before it got there" {
   expect world.experiment.figure.laid.all(laid => laid.pose.at.y < 5)
 }
 
+// ## Erasing
+
+// Without the wall, the first piece that has its root on it is laid in generation 10.
+fn walled_in(generation: Size, supply: Size = 100_000) -> World {
+  var world = grown(4, supply)
+  world.build_wall(Point { x: -40, y: 5 }, Point { x: 40, y: 5 })
+  world.rewind(generation)
+  world
+}
+
+test "erasing a wall goes back only if it has stopped a piece, and then to just before it did" {
+  (from, to) = each((4, 4), (9, 9), (10, 9), (30, 9))
+  var world = walled_in(from)
+  world.erase_wall(0)
+  expect_alike(world, grown(to))
+}
+
+test "erasing a wall goes back if the box couldn't have held the generation without it" {
+  // Generation 10 takes 6 pieces with the wall and 8 without it, and there are 47 before it.
+  var world = walled_in(10, supply: 53)
+  expect world.experiment.generation() == 10
+  world.erase_wall(0)
+  expect_alike(world, grown(9, supply: 53))
+  expect world.experiment.status() == :short_of_pieces
+}
+
+test "a later wall still stops what an erased one was keeping from it" {
+  var world = walled_in(30)
+  world.build_wall(Point { x: -40, y: 8 }, Point { x: 40, y: 8 })
+  world.erase_wall(0)
+  while world.experiment.generation() < 30 { world.step() }
+  expect world.experiment.figure.laid.map(laid => laid.pose.at.y).max() == 7
+}
+
+test "erasing a wall leaves the figure alone if a later one stands in the same place" {
+  var world = walled_in(30)
+  world.build_wall(Point { x: -40, y: 5 }, Point { x: 40, y: 5 })
+  before = copy world
+  world.erase_wall(0)
+  expect_same_figure(world, before)
+  expect world.experiment.plan.walls.size == 1
+}
+
+test "a seed that a wall only thickened over is laid once the wall is erased" {
+  var world = grown(8)
+  world.build_wall(Point { x: 0, y: -1 }, Point { x: 0, y: -1 })
+  world.replace(Plan { ..world.experiment.plan, piece: Piece.of_walks(:square, "11 33") }, 0)
+  expect world.experiment.status() == :no_free_ends
+  world.erase_wall(0)
+  world.step()
+  expect world.experiment.figure.births == [1]
+}
+
 // ## Going back
 
 // Lone toothpicks number 55 after 10 generations, 207 after 20 and 571 after 30.
@@ -132,6 +185,7 @@ type Move =
   | refill(u8)
   | plant(Near, Near)
   | wall(Near, Near, Near, Near)
+  | erase(u8)
   | go_back(u8)
   | change_piece
 
@@ -151,6 +205,23 @@ fn expect_alike(one: World, other: World) {
   expect one.experiment.balance == other.experiment.balance
 }
 
+// The generations that stay are as they were laid. But a wall that was up from the very start may
+// have kept a symmetry from being named, so `past` is brought up to date.
+fn erase(edit world: World, edit past: List<World>, stretch: Size) {
+  plan = copy world.experiment.plan
+  first = eraser.extent(plan.walls, stretch).0
+  world.erase_wall(stretch)
+  expect world.experiment.plan.seeds == plan.seeds and world.has_heeded_walls()
+  for generation in 0..=world.experiment.generation() {
+    var back = copy world
+    back.rewind(generation)
+    then = replace(edit past[generation], back)
+    expect back.experiment.figure.laid == then.experiment.figure.laid
+    expect back.lineage == then.lineage and back.experiment.skyline == then.experiment.skyline
+    expect back.experiment.balance == then.experiment.balance or plan.walls[first].after == 0
+  }
+}
+
 // Returns the world as each generation was laid, with the empty table first.
 fn played(edit world: World, moves: [Move], pieces: [Piece; 2]) -> List<World> {
   var past: List<World> = [world]
@@ -167,6 +238,9 @@ fn played(edit world: World, moves: [Move], pieces: [Piece; 2]) -> List<World> {
       :wall(x, y, to_x, to_y) => {
         world.build_wall(Point { x, y }, Point { x: to_x, y: to_y })
         world.heed_walls()
+      }
+      :erase(k) => if not world.experiment.plan.walls.is_empty() {
+        erase(edit world, edit past, k % world.experiment.plan.walls.size)
       }
       :go_back(count) => world.rewind(max(world.experiment.generation() - count % 4, 0))
       :change_piece => {
