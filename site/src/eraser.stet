@@ -1,5 +1,33 @@
-// Which stretches make up a wall, and what's left once it's erased.
-import ./experiment { Wall }
+// Which wall a click is on, which stretches make it up, and what's left once it's erased.
+import shading { Vec2 }
+import ./experiment { Plan, Wall }
+import ./plane
+import ./wall
+
+// ## Aiming
+
+// These are in pixels. Gaps that differ by no more than `rounding` are as near as each other.
+const reach: F32 = 12
+const rounding: F32 = 0.01
+
+// The stretch that a click at this place picks, at a scale of so many pixels to a stick.
+pub fn stretch_near(plan: Plan, at: Vec2, scale: F32) -> Size? {
+  claim if result is some(stretch) { stretch < plan.walls.size }
+
+  (lattice, radius) = (plan.piece.lattice, wall.radius(plan.piece))
+  nearest(plan.walls.map(one => {
+    (from, to) = (plane.position(lattice, one.from), plane.position(lattice, one.to))
+    max(plane.distance_to_segment(at, from, to) - radius, 0) * scale
+  }))
+}
+
+// The last of the smallest gaps that are within reach.
+fn nearest(gaps: [F32]) -> Size? {
+  least = try gaps.min()
+  gaps.find_last_where(gap => gap <= reach and gap <= least + rounding)
+}
+
+// ## Whole walls
 
 // Each stretch from one of these to the other begins where the one drawn before it ended.
 pub spec fn are_one_wall(walls: [Wall], one: Int, other: Int) -> Bool {

@@ -1,10 +1,12 @@
-// What the pointer and the keys do on the canvas: they pan and zoom, plant seeds, and draw walls.
+// What the pointer and the keys do on the canvas: they pan and zoom, plant seeds, and draw and
+// erase walls.
 import extra/gestures
 import ./session
 
 pub table Tool | label: Str | hint: Str {
   seed         | "Seed"     | "Click to plant a rival. Drag to look around, and scroll to zoom."
   wall         | "Wall"     | "Drag to build a wall."
+  erase        | "Erase"    | "Click a wall to erase it. Drag to look around, and scroll to zoom."
 }
 
 pub var tool = Tool.seed
@@ -46,6 +48,7 @@ fn use_tool(x: F64, y: F64) {
   match @tool {
     :seed => session.plant(x, y)
     :wall => session.extend_wall(x, y, x, y)
+    :erase => session.erase_wall(x, y)
   }
 }
 
@@ -71,6 +74,7 @@ pub live key_hint: Text = match @tool {
   :seed => "Enter plants a seed"
   :wall if session.is_building_wall => "Enter ends the wall"
   :wall => "Enter begins a wall"
+  :erase => "Enter erases a wall"
 }
 
 fn press_enter() {

@@ -96,13 +96,14 @@ test "the finger that's left at the end of a pinch builds no wall" {
   expect figures(tab)[..2] == ["16", "171"]
 }
 
-// Any seed or wall would leave a step to undo.
+// Any seed or wall would leave a step to undo, and the eraser would say that it had missed.
 test "a touch of two fingers only moves the table, with any tool and however it ends" {
   set_time_limit(5m)
   tab = open_tab("/")
   tab.set_frame_rate(4)
   tab.click("Pause")
-  tab.click(each(Tool.all).label)
+  chosen = each(Tool.all)
+  tab.click(chosen.label)
   for (first, last, slips) in [(1, 2, false), (2, 1, false), (1, 2, true), (2, 1, true)] {
     for finger in [1, 2] {
       tab.finger_down(css("canvas"), 300.0 * F64(finger), 500.0, finger: finger)
@@ -123,8 +124,13 @@ test "a touch of two fingers only moves the table, with any tool and however it 
     tab.finger_move(css("canvas"), 700.0, 400.0)
   }
 
+  expect not tab.is_visible("There's no wall there.")
   tab.finger_up()
-  expect tab.is_enabled("Undo")
+  expect if chosen == :erase {
+    tab.is_visible("There's no wall there.")
+  } else {
+    tab.is_enabled("Undo")
+  }
 }
 
 test "the keyboard can plant a rival" {
@@ -159,9 +165,18 @@ test "each tool does the same by the keys as by the pointer" {
   tab = open_paused("Toothpick")
   lay(tab, 15)
   wait(8s)
+  if chosen == :erase {
+    // The eraser needs a wall, and the camera has to stay where it is while that's drawn.
+    press_arrows(tab, 1, 0)
+    press_arrows(tab, -1, 0)
+    tab.click("Wall")
+    click_at(tab, F64(400 + x * 80), F64(300 + y * 60))
+  }
+
+  before = figures(tab)
   tab.click(chosen.label)
   stops: List<(Int, Int)> = match chosen {
-    :seed => [(x, y)]
+    :seed | :erase => [(x, y)]
     :wall => [(x, y), (x - 1, y - 2)]
   }
 
@@ -175,7 +190,8 @@ test "each tool does the same by the keys as by the pointer" {
     middle = stop
   }
 
-  expect outcome(tab) == by_pointer and figures(tab)[..2] == ["16", "171"]
+  expect outcome(tab) == by_pointer and figures(tab) == before
+  expect chosen == :erase or before[..2] == ["16", "171"]
 }
 
 test "a wall that Enter began is heeded when the person turns to something else" {

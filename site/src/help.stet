@@ -4,7 +4,7 @@ import widgets/shortcuts { Command }
 import ./hand
 import ./session
 
-type Deed = play | step | restart | undo | follow | seed | wall | help
+type Deed = play | step | restart | undo | follow | seed | wall | erase | help
 
 const commands: List<Command<Deed>> = [
   Command { id: :play, label: "Play or pause", keys: "p" },
@@ -14,6 +14,7 @@ const commands: List<Command<Deed>> = [
   Command { id: :follow, label: "Show the whole figure", keys: "f" },
   Command { id: :seed, label: "Plant seeds", keys: "s" },
   Command { id: :wall, label: "Build walls", keys: "w" },
+  Command { id: :erase, label: "Erase walls", keys: "e" },
   Command { id: :help, label: "How it works", keys: "?" },
 ]
 
@@ -30,6 +31,7 @@ pub fn press_key(event: KeyEvent) {
     :follow => session.follow_figure()
     :seed => hand.pick(:seed)
     :wall => hand.pick(:wall)
+    :erase => hand.pick(:erase)
     :help => @is_open = true
   }
 }
@@ -54,13 +56,16 @@ pub view Help() {
           "Each seed that you plant is a family, with its own number and count. Going back leaves later seeds in their own generations, in dashed rings. One isn't laid if a piece gets to its point first, and the earliest come sooner if no end is free. Starting over or changing the piece moves them all to the start. A wall takes away any seed that it's drawn over."
         </p>
         <p>
+          "Erase takes away the whole of the wall that you click, bends and all. One that begins just where the one before it ended is part of it. If the wall had stopped anything, the figure goes back to just before it did. The seeds that it took don't come back."
+        </p>
+        <p>
           "Keep puts the experiment in a notebook in this browser, and Copy link gives an address that holds all of it. Either one opens paused, and Undo brings back the table that you had. A reload brings back a figure of your own, or a gallery figure that you've changed. With two tabs, the later change wins."
         </p>
         <p>
           "Compare, in the notebook, draws an entry's births as a line over the skyline, and names the first generation in which they differ from the table's. The buttons over the skyline copy each generation's births or total, or download them with each family's births."
         </p>
         <p>
-          "With the keyboard, Tab to the figure. The arrows move it, + and − zoom, and Enter plants a seed in the middle, or begins or ends a wall there. On the skyline, the arrows pick a bar and Enter goes back to it."
+          "With the keyboard, Tab to the figure. The arrows move it, + and − zoom, and Enter plants a seed in the middle, or begins, ends or erases a wall there. On the skyline, the arrows pick a bar and Enter goes back to it."
         </p>
         <shortcuts.Sheet commands={commands}/>
         <button on.click={@is_open = false}>"Close"</button>

@@ -11,6 +11,8 @@ test "the keys step, start over, undo and pick a tool" {
   expect figures(tab)[0] == "1" and tab.is_visible("Play")
   for key in ["ctrl+z", "w"] { tab.press(key) }
   expect figures(tab)[0] == "4" and tab.is_visible("Drag to build a wall.")
+  tab.press("e")
+  expect tab.attribute("Erase", "aria-pressed") == "true"
 }
 
 test "the help lists the keys" {
@@ -19,6 +21,7 @@ test "the help lists the keys" {
   expect tab.has_text(css("dialog"), "Play or pause")
   expect tab.has_text(css("dialog"), "Going back leaves later seeds in their own generations")
   expect tab.has_text(css("dialog"), "Keep puts the experiment in a notebook")
+  expect tab.has_text(css("dialog"), "Erase takes away the whole of the wall")
   expect tab.is_focused(css("dialog h2"))
   tab.click("Close")
   expect tab.count(css("dialog")) == 0

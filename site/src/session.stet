@@ -2,6 +2,7 @@
 import extra/gestures { Motion }
 import extra/undo as undoing { History }
 import widgets/toasts
+import ./eraser
 import ./experiment { Experiment, Plan, Seed }
 import ./lattice { Point }
 import ./news { News }
@@ -137,6 +138,19 @@ pub fn finish_wall() {
   before = @world.experiment.generation()
   @world.heed_walls()
   mention_rewinding(before, "before the figure reached your wall")
+}
+
+pub fn erase_wall(x: F64, y: F64) {
+  (before, camera) = (bookmark(), @world.camera)
+  stretch = eraser.stretch_near(before.plan, camera.place_under(x, y), camera.scale) else {
+    toasts.show("There's no wall there.")
+    return
+  }
+
+  remember(before)
+  @world.erase_wall(stretch)
+  toasts.show("Wall erased.")
+  mention_rewinding(before.generation, "before that wall stopped anything")
 }
 
 fn mention_rewinding(before: Size, reason: Str) {

@@ -4,13 +4,19 @@ import ./hand { Tool }
 import ./session
 import ./tint { Look }
 
+table icon_of(tool: Tool) -> icons.Drawing {
+  :seed => icons.sprout
+  :wall => icons.brick_wall
+  :erase => icons.eraser
+}
+
 pub view Toolbar() {
   <div class="toolbar">
     <div class="tools">
       <div class="segmented" role="group" aria-label="Tool">
         for tool in Tool.all {
           <button class="small" aria-pressed={hand.tool == tool} on.click={hand.pick(tool)}>
-            <Icon name={if tool == :seed { icons.sprout } else { icons.brick_wall }}/>
+            <Icon name={icon_of(tool)}/>
             {tool.label}
           </button>
         }
