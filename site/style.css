@@ -49,3 +49,8 @@ canvas:focus-visible + .sight { display: block; }
   .notebook td.entry-actions { flex: 1 0 100%; order: 9; justify-content: start; }
   aside { border: 0; border-top: 1px solid var(--line); }
 }
+
+/* On a phone on its side the families' counts are beside the tools, which leaves no room for icons. */
+@media (min-width: 761px) and (max-width: 900px) and (max-height: 560px) {
+  .tools .segmented svg { display: none; }
+}

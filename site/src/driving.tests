@@ -1,5 +1,5 @@
 // Steps that the page's tests share.
-import test_tabs { BrowserTab, css, open_tab }
+import test_tabs { BoundingBox, BrowserTab, css, open_tab }
 import ./copying { Copier }
 
 // Chooses a scene, and pauses it with only its seeds laid.
@@ -38,6 +38,20 @@ pub fn drag_over(tab: BrowserTab, target: Str, path: [(F64, F64)]) {
   }
 
   tab.pointer_up()
+}
+
+pub fn overlaps(one: BoundingBox, other: BoundingBox) -> Bool {
+  one.x < other.x + other.width
+    and other.x < one.x + one.width
+    and one.y < other.y + other.height
+    and other.y < one.y + one.height
+}
+
+pub fn holds(outer: BoundingBox, inner: BoundingBox) -> Bool {
+  outer.x <= inner.x
+    and inner.x + inner.width <= outer.x + outer.width
+    and outer.y <= inner.y
+    and inner.y + inner.height <= outer.y + outer.height
 }
 
 // A browser that won't copy anything.

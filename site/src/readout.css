@@ -20,6 +20,11 @@ dd.broken { font: 12px/1.4 var(--font-sans); color: var(--rose); }
   dd.broken { font-size: 10px; }
 }
 
+/* The tools and the colors take two rows here. */
+@media (max-width: 500px) {
+  .notice { bottom: 92px; }
+}
+
 /* A phone on its side has no room under the other numbers. */
 @media (min-width: 761px) and (max-height: 560px) {
   .readout { max-height: none; }

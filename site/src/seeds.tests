@@ -1,7 +1,7 @@
 // What becomes of the seeds, as the page shows and says it. Places are in sticks from the first
 // seed, to the right and down.
-import test_tabs { BoundingBox, BrowserTab, css, wait }
-import ./driving { figures }
+import test_tabs { BrowserTab, css, wait }
+import ./driving { figures, holds, overlaps }
 import ./racing {
   click_bar, counts, generation, grow_to, has_said, open_race, open_toothpick, plant, point_at,
   put_post, tags, use_tool,
@@ -190,20 +190,6 @@ test "each seed's number stands over it, and stays its own when a wall takes ano
   expect boxes.map(box => (box.x + box.width / 2.0 - canvas.x).round())
     == [400.0, 260.0, 610.0, 330.0]
   expect boxes.all(box => (box.y + box.height + 19.0 - canvas.y).round() == 300.0)
-}
-
-fn overlaps(one: BoundingBox, other: BoundingBox) -> Bool {
-  one.x < other.x + other.width
-    and other.x < one.x + one.width
-    and one.y < other.y + other.height
-    and other.y < one.y + one.height
-}
-
-fn holds(outer: BoundingBox, inner: BoundingBox) -> Bool {
-  outer.x <= inner.x
-    and inner.x + inner.width <= outer.x + outer.width
-    and outer.y <= inner.y
-    and inner.y + inner.height <= outer.y + outer.height
 }
 
 test "twenty counts can all be reached at any size, and leave the figure and the controls clear" {

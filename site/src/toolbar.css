@@ -9,3 +9,8 @@ p { max-width: 204px; margin: 0; padding: 4px 9px; border-radius: 8px; backgroun
   .toolbar { top: auto; bottom: 8px; right: 8px; }
   p { display: none; }
 }
+
+/* One row can't hold the tools and the colors, so the colors go above. */
+@media (max-width: 500px) {
+  .looks { bottom: 54px; right: 8px; left: auto; }
+}

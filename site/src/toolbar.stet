@@ -5,8 +5,8 @@ import ./session
 import ./tint { Look }
 
 table icon_of(tool: Tool) -> icons.Drawing {
-  :seed => icons.sprout
-  :wall => icons.brick_wall
+  :seed  => icons.sprout
+  :wall  => icons.brick_wall
   :erase => icons.eraser
 }
 
