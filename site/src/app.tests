@@ -136,7 +136,7 @@ test "pointing at a bar picks out just that generation in the figure" {
   expect [still.hue(0.4, 0.0), still.hue(1.0, 0.4), still.hue(1.4, 1.0)] == [:dim, :warm, :dim]
 }
 
-test "a wall stands where it's drawn" {
+test "a wall stands where it's drawn, until it's erased" {
   set_time_limit(6m)
   still = still_of("Toothpick", 3, height: 2.0)
   still.tab.click("Wall")
@@ -144,6 +144,12 @@ test "a wall stands where it's drawn" {
   still.draw()
   expect still.hue(4.0, -0.5) == :pale and still.hue(4.3, 2.5) == :pale
   expect still.hue(-4.0, 2.5) == :cloth and still.hue(4.0, -2.5) == :cloth
+
+  still.tab.click("Erase")
+  click_at(still.tab, still.pixel(4.6, 2.0).0, still.pixel(4.6, 2.0).1)
+  still.draw()
+  expect still.hue(4.0, -0.5) == :cloth and still.hue(4.3, 2.5) == :cloth
+  expect still.hue(0.4, 0.0) is :warm | :pale
 }
 
 // In 20 generations, the corner piece at (k, k) is laid in generation 2k + 1, and lies across.
@@ -236,7 +242,13 @@ test "after each kind of step, the picture that's kept is the one that would be 
   set_time_limit(6m)
   still = still_of("Toothpick", 1, height: 0.0)
   for key in ["left", "right"] { still.tab.press_in(css("canvas"), key) }
-  steps: List<(Text, List<F64>)> = [("w", [-1.0, 1.0]), ("ctrl+z", []), ("s", [4.0]), ("n", [])]
+  steps: List<(Text, List<F64>)> = [
+    ("w", [-1.0, 1.0]),
+    ("ctrl+z", []),
+    ("s", [4.0]),
+    ("n", []),
+    ("e", [-1.0]),
+  ]
   for (key, clicks) in steps {
     still.tab.press(key)
     for x in clicks {

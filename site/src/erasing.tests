@@ -1,8 +1,8 @@
 // The Erase tool, as the page shows and says it. Places are in sticks from the first seed, to the
 // right and down.
-import test_tabs { BrowserTab, css }
-import ./driving { click_at, figures, open_paused }
-import ./racing { grow_to, has_said, open_toothpick, plant, tags, use_tool }
+import test_tabs { BrowserTab, css, open_blank_tab, wait }
+import ./driving { click_at, figures, open_paused, pause_at_start }
+import ./racing { generation, grow_to, has_said, open_toothpick, plant, tags, use_tool }
 
 with test_tabs
 
@@ -10,8 +10,9 @@ fn draw_upright(tab: BrowserTab, right: Int) { use_tool(tab, "Wall", [(right, -4
 
 fn erase(tab: BrowserTab, right: Int, down: Int) { use_tool(tab, "Erase", [(right, down)]) }
 
+// In the order that they were shown.
 fn toasts(tab: BrowserTab) -> List<Text> {
-  tab.texts(css(".toast")).map(text => text.replace(" ×", ""))
+  tab.texts(css(".toast")).map(text => text.replace(" ×", "")).reversed()
 }
 
 test "an erased wall stops nothing, and one Undo brings it back" {
@@ -91,4 +92,80 @@ test "seven clicks erase all of Garden's walls" {
   } else {
     expect grow_to(tab, 60) == "3,911"
   }
+}
+
+// ## Beyond the ticket's cases
+
+test "a wall that has stopped pieces takes the figure back, and one Undo brings both back" {
+  set_time_limit(4m)
+  tab = open_toothpick(8)
+  draw_upright(tab, 10)
+  grow_to(tab, 24)
+  before = figures(tab)
+  tab.click("Tour them all")
+  erase(tab, 10, 0)
+  expect toasts(tab)
+    == ["Wall erased.", "Back to generation 19, before that wall stopped anything."]
+  expect tab.is_visible("Play") and not tab.is_checked("Tour them all")
+  expect figures(tab)[3] == "2-fold, 2 mirrors" and grow_to(tab, 32) == "683"
+
+  tab.click("Undo")
+  expect figures(tab) == before and grow_to(tab, 32) == "521"
+}
+
+test "a playing figure plays on" {
+  set_time_limit(4m)
+  tab = open_toothpick(2)
+  draw_upright(tab, 10)
+  tab.click("Play")
+  erase(tab, 10, 0)
+  wait(2s)
+  expect has_said(tab, "Wall erased.") and tab.is_visible("Pause") and generation(tab) > 3
+}
+
+test "a drag over a wall moves the view, and a tap erases it" {
+  set_time_limit(4m)
+  tab = open_toothpick(2)
+  draw_upright(tab, 10)
+  use_tool(tab, "Erase", [(10, 0), (110, 0)])
+  expect toasts(tab).is_empty()
+  tab.finger_down(css("canvas"), 520.0, 300.0)
+  tab.finger_up()
+  expect toasts(tab) == ["Wall erased."]
+}
+
+fn press_keys(tab: BrowserTab, keys: Str) {
+  for key in keys.split(' ') { tab.press_in(css("canvas"), key) }
+}
+
+test "Enter erases the wall in the middle, and all that a pair of Enters drew" {
+  tab = open_paused("Toothpick")
+  press_keys(tab, "right right w enter up enter e")
+  expect tab.is_visible("Arrows move, and Enter erases a wall.")
+  press_keys(tab, "enter down enter")
+  expect toasts(tab) == ["Wall erased.", "There's no wall there."] and grow_to(tab, 8) == "43"
+}
+
+test "an erased wall stays gone after a reload, and the rest of Garden comes back" {
+  set_time_limit(4m)
+  tab = open_paused("Garden")
+  for _ in 0..6 { tab.press_in(css("canvas"), "-") }
+  erase(tab, 0, -30)
+  pieces = grow_to(tab, 30)
+  tab.reload()
+  expect figures(tab)[..2] == ["30", pieces] and tab.browser_messages().is_empty()
+
+  pause_at_start(tab, "Garden")
+  expect grow_to(tab, 30) != pieces
+}
+
+test "a table that was stored before walls could be erased comes back, and its wall can be" {
+  tab = open_blank_tab()
+  stored =
+    "grF7cOuINgTLOMVvgachwZXYuu-L8AHA8KahAzRWp2ZjpwEAgq1CMUOCi634sgAAAGCiAmEKuBWCi634sgABgout"
+      + "-LIAAIKLrfiyACCCi634sgAAABqghgGiA2EKuBWnZoKLrfiyAAKCi634sgACAYKLrfiyAQKCi634sgACAcAgwg.e993df1e"
+  tab.store(:local, "table", stored)
+  tab.visit("/")
+  press_keys(tab, "right right e enter")
+  expect toasts(tab) == ["Wall erased."] and grow_to(tab, 8) == "43"
 }

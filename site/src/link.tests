@@ -1,3 +1,4 @@
+import ./eraser
 import ./experiment { Plan, Seed, Wall }
 import ./piece { Piece, Stick }
 import ./scenes { Scene }
@@ -22,6 +23,16 @@ test "a link that someone already has still opens" {
   text = "iDYEyzjFb4GnIcGV2Lrvi_AYHsDwpqMDNFanZmOnAQCCrUIxQ4KLrfiyAAAAAhSCrUIxQ4KLrfiyABhQAQMK"
     + "gq1CMUOCi634sgAYVAJgogJhCrgVgout-LIAAYKLrfiyAACCi634sgAggout-LIAAAAaoIYBYA.b2ac8c9f"
   expect read(text).figure.laid.size == 778
+}
+
+test "two walls that meet are still two in a link, once the one drawn between them is erased" {
+  drawn: List<Wall> = [
+    Wall { from: at(9, 9), to: at(9, 20) },
+    Wall { from: at(-9, 9), to: at(-9, 20) },
+    Wall { from: at(9, 20), to: at(20, 20) },
+  ]
+  opened = read(write(Recipe { ..plain(), walls: eraser.without_wall(drawn, 1) }))
+  expect eraser.without_wall(opened.plan.walls, 0) == [drawn[2]]
 }
 
 // A recipe that has this much of what the limit is on.
