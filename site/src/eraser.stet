@@ -23,6 +23,17 @@ pub fn stretch_near(plan: Plan, at: Vec2, scale: F32) -> Size? {
 
 // The last of the smallest gaps that are within reach.
 fn nearest(gaps: [F32]) -> Size? {
+  spec are_numbers = every gap in gaps { gap >= 0 }
+  claim if are_numbers {
+    (result is none) == every gap in gaps { gap > 12 }
+  }
+
+  claim if are_numbers and result is some(picked) {
+    gaps[picked] <= 12 and every i, gap in gaps {
+      gaps[picked] <= gap + 0.01 and (i <= picked or gap > gaps[picked])
+    }
+  }
+
   least = try gaps.min()
   gaps.find_last_where(gap => gap <= reach and gap <= least + rounding)
 }

@@ -17,8 +17,8 @@ pub type Family = Int where it >= 1
 // is of its `family`.
 pub data Seed { pose: Pose, after: Size = 0, family: Family = 1 }
 
-// One straight stretch of a wall. It `is_closed` if the wall that was drawn next has been erased, so
-// that what follows it now is another wall, wherever that begins.
+// One straight stretch of a wall. It `is_closed` if the wall that was drawn next has been erased,
+// so that what follows it now is another wall, wherever that begins.
 pub data Wall { from: Point, to: Point, after: Size = 0, is_closed: Bool = false }
 
 // Growth has no chance in it, so this is enough to grow the same figure again.
