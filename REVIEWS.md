@@ -1,5 +1,29 @@
 # Reviews
 
+## 2027-01-09, a second look
+One small bug was found, which loses nothing. The two in the review below are still open. All of this was tried on the page from `stet build`, in Chromium, and none of it on a real GPU or phone.
+
+### Bugs
+**1. Deleting an entry can hide most of the notebook, and a search then misses a name that's there.**
+- Input: keep 51 entries, named "e1" to "e51" in that order. Open the notebook, set "Rows per page" to 10, and delete "e51". Then type "e1" in "Find a name".
+- Right answer: all 50 that are left can be reached, and the search finds "e1". The notebook's ticket says "An entry never changes or disappears unless I replace or delete it."
+- What it did: it listed "e50" to "e41" as if they were all, with no count and no buttons for other pages. The search listed "e19" to "e10", and not "e1". Closing the notebook and opening it again showed all 50.
+
+### For the owner to decide
+- **"Symmetry" can say "None" of a figure that's exactly symmetric.** Choose Triangles and Clear. From the root, draw one stick up and then one up and to the right. From the root again, draw two in a line down and to the left. A half turn takes every stick to a stick in each of generations 4 to 60, and in the last, which has 99,666 pieces. The page says "None", since it never names a symmetry that generation 1 lacked, and README.md doesn't say so. It named too little for 151 of 643 random pieces, most of them figures that soon stop. Should it name a symmetry that comes later, or say that it means those of the start?
+- **A double click on "Compare" or "Open" plants a rival.** The first click closes the notebook, and the second lands on the figure. At 1280 by 800, with Toothpick paused in generation 64, comparing the only entry that way went back to generation 15 with a second family. Opening it gave the entry a rival, with no message. The entry itself is unchanged, and Undo takes the rival away. Should that second click be ignored?
+- **A crash of the browser can lose your latest figure, without a word.** README.md says that a crash hasn't been tried. Chromium was killed 2 seconds after a "Surprise me" figure was paused, and came back with the figure before that one. Killed 8 seconds after a pause in generation 41, it came back in generation 12. After 20 seconds nothing was lost. Should the table outlast a crash, as the entries do?
+- **A plain mouse wheel doesn't reach the older repeats.** When Toothpick's box runs short, a window 1280 wide shows 4 of the 12 buttons whole. The row has no scrollbar, and the wheel has to scroll sideways to move it. Should it have a scrollbar, or wrap?
+
+### What was tried, and held
+- 643 random pieces were drawn on the pad with the mouse, on both lattices, some with capped ends or a ring of seeds, and grown for up to 70 generations. Their copied births all matched a separate model in Python, and so did 671 repeats. None lost a symmetry, or was said to have more folds or mirrors than its sticks had.
+- All nine of the gallery's figures were grown until the box ran short, and each listed repeat was true of the copied births.
+- One stick was grown to generation 50,000. Its births, totals and CSV added up, it could be kept and compared, and a reload took 2 seconds.
+- Killing Chromium 0.5, 3 and 8 seconds after keeping, replacing and deleting entries lost no entry, and brought back none that had gone.
+- With storage blocked, and with it really full, the page said so and asked before a reload. A replacement that couldn't be stored left the old entry.
+- A double tap on "Delete", with the question's own "Delete" coming up under the finger, deleted nothing. A double click or two Enters on "Keep it" replaced nothing.
+- Links with a query, with index.html or with a stray last character, Back and Forward after a link, coming Back to a tab after another had kept an entry, shortcuts with modifiers, and a finger that leaves the pad.
+
 ## 2027-01-09, after the Erase tool
 Two bugs were found, and neither gives a wrong count. Nothing was tried on a real GPU or phone.
 
