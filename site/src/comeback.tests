@@ -1,6 +1,6 @@
 import test_tabs { BrowserTab, css, open_blank_tab, open_tab, wait }
 import ./driving { click_at, figures, lay, open_paused }
-import ./racing { has_said }
+import ./racing { click_bar, grow_to, has_said, open_race }
 
 with test_tabs
 
@@ -63,6 +63,28 @@ test "with two tabs the later change wins, and the other asks before it's left" 
   other.click("Star")
   one.reload()
   expect has_started_afresh(one)
+}
+
+test "a tab that only looks at the gallery leaves another tab's figure stored" {
+  set_time_limit(4m)
+  idle = open_paused("Star")
+  grow_to(idle, 6)
+  open_race().close()
+  click_bar(idle, 3)
+  for button in ["Start over", "Undo", "Hook"] { idle.click(button) }
+
+  tab = open_tab("/")
+  expect figures(tab)[..2] == ["30", "626"] and tab.is_visible("Play")
+}
+
+test "a figure that a reload brought back goes once the gallery replaces it, and leaving asks" {
+  set_time_limit(4m)
+  tab = open_race()
+  tab.reload()
+  tab.click("Star")
+  expect tab.browser_messages().is_empty()
+  tab.reload()
+  expect has_started_afresh(tab) and tab.browser_messages() == ["Leave site?"]
 }
 
 test "another tab's tour is no change" {
