@@ -29,6 +29,9 @@ var noted: (Table?, Int)? = none
 // This tab's latest figure of its own, which only Undo may have now, and its text.
 var latest: (Recipe, Text)? = none
 
+// What this tab last stored or brought back, until it's put away. It may remove nothing else.
+var removable: Text? = none
+
 var stored: Text? = none
 live other_tabs = storage.watch(key, on.outside_change: @stored = Storage.get(:local, key))
 
@@ -40,7 +43,7 @@ task bring_back {
   if @stored is some(text) {
     if read(text) is some(table) and table.recipe.grow() is some(experiment) {
       session.show_paused(experiment, table.scene)
-      @latest = (table.recipe, text)
+      (@latest, @removable) = ((table.recipe, text), text)
     } else {
       toasts.show("The figure that you left couldn't be read.", kind: :error, duration: 15s)
     }
@@ -60,20 +63,23 @@ task store {
   if @own is some(table) {
     text = seal.seal(bytes.encode(table))
     @latest = (table.recipe, text)
-    write(text)
-  } else if not session.is_touring or @will_come_back {
-    // The tour is nobody's change, so it only clears this tab's own figure.
-    write(none)
+    @has_failed = not write(text)
+    if not @has_failed { @removable = text }
+  } else {
+    // A tab that was asleep may not have heard of another's figure, so the key is read again.
+    if @removable.take() is some(text) and Storage.get(:local, key) == text { _ = write(none) }
+    @has_failed = false
   }
 
   @noted = (@own, session.world.edition)
 }
 
-fn write(text: Str?) {
+fn write(text: Str?) -> Bool {
   claim before Storage.set(_, written, _) { written == "table" }
 
-  @has_failed = not Storage.set(:local, key, text) and text is not none
+  is_written = Storage.set(:local, key, text)
   @stored = Storage.get(:local, key)
+  is_written
 }
 
 // ## Leaving

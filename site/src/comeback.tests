@@ -87,6 +87,26 @@ test "a figure that a reload brought back goes once the gallery replaces it, and
   expect has_started_afresh(tab) and tab.browser_messages() == ["Leave site?"]
 }
 
+test "the gallery leaves a figure that the tab hasn't heard of, or that it has already put away" {
+  tab = open_paused("Toothpick")
+  plant_rival(tab)
+  is_same_figure = each(true, false)
+  others = if is_same_figure { tab.stored(:local, key) else panic("it's stored") } else { "other" }
+  if is_same_figure { tab.click("Star") }
+  tab.store(:local, key, others, is_heard: is_same_figure)
+  tab.click("Hook")
+  expect tab.stored(:local, key) == others
+}
+
+test "the gallery takes away the last figure that could be stored" {
+  tab = open_paused("Toothpick")
+  plant_rival(tab)
+  tab.set_storage_full(true)
+  lay(tab, 1)
+  tab.click("Star")
+  expect tab.stored(:local, key) is none and not has_said(tab, "This browser won't store")
+}
+
 test "another tab's tour is no change" {
   set_time_limit(4m)
   touring = open_tab("/")

@@ -1,4 +1,6 @@
-// Two tabs take generated steps, and no step may lose a figure of one's own unawares.
+// Two tabs take random steps, and no step may lose a figure of one's own unawares. Opening the tabs
+// is slow, so each test takes a few long walks.
+import random
 import test_tabs { BrowserTab, css }
 import ./driving { click_at, open_paused }
 
@@ -31,17 +33,16 @@ fn has_own_figure(tab: BrowserTab) -> Bool { tab.count(css(".tag")) > 0 }
 
 fn stored(tab: BrowserTab) -> Text? { tab.stored(:local, "table") }
 
-test "a tab with a gallery figure leaves what's stored, unless it has just put that figure away" (
-  steps: [(Bool, Step); 8],
-) {
+test "a tab with a gallery figure leaves what's stored, unless it has just put that figure away" {
   set_time_limit(5m)
   tabs = [open_paused("Toothpick"), open_paused("Toothpick")]
   take_step(tabs[1], :plant)
 
   // What was stored when each tab last changed or brought back the figure that it now has.
   var own = [none, stored(tabs[1])]
-  for (is_second, step) in steps {
-    k = if is_second { 1 } else { 0 }
+  var rng = random.new(each(1, 2))
+  for _ in 0..100 {
+    (k, step) = (rng.below(2), Step.all[rng.below(Step.all.size)])
     (tab, before) = (tabs[k], stored(tabs[k]))
     if step == :undo and tab.is_disabled("Undo") { continue }
     take_step(tab, step)
