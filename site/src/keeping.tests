@@ -1,4 +1,4 @@
-// Steps on the notebook, which the page's tests share.
+// Steps on the notebook and on links, which the page's tests share.
 import test_tabs { BrowserTab, css }
 
 // The dialog stays open if the name is refused, or asks before replacing.
@@ -28,4 +28,23 @@ pub fn delete_entry(tab: BrowserTab, name: Str) {
   for button in ["Notebook", "Delete {name}"] { tab.click(button) }
   answer(tab, "Delete")
   tab.click("Close")
+}
+
+// The link's address on this site.
+pub fn copied_link(tab: BrowserTab) -> Text {
+  tab.click("Copy link")
+  whole = tab.copied() else panic("it was copied")
+  expect whole.starts_with("http")
+  "/#{whole.cut_text("/#").1 else panic("it has a fragment")}"
+}
+
+pub fn warns_of_earlier_figure(tab: BrowserTab) -> Bool {
+  tab.has_text(css(".stage"), "Your earlier figure isn't in the notebook. Undo brings it back.")
+}
+
+// Reloads, and returns whether the browser asked first.
+pub fn reload_asks(tab: BrowserTab) -> Bool {
+  before = tab.browser_messages().size
+  tab.reload()
+  tab.browser_messages()[before..] == ["Leave site?"]
 }

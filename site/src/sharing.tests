@@ -1,21 +1,14 @@
-import test_tabs { BrowserTab, css, open_tab, wait }
+import test_tabs { css, open_tab, wait }
 import ./copying { Copier }
 import ./driving { ShutCopier, figures, open_paused }
 import ./experiment { Experiment }
+import ./keeping { copied_link }
 import ./piece { Piece }
 import ./racing { click_bar, counts, grow_to, has_said, open_race, open_toothpick, plant, tags }
 import ./recipe { Recipe }
 import ./scenes { Scene }
 
 with test_tabs
-
-// The link's address on this site.
-fn copied_link(tab: BrowserTab) -> Text {
-  tab.click("Copy link")
-  whole = tab.copied() else panic("it was copied")
-  expect whole.starts_with("http")
-  "/#{whole.cut_text("/#").1 else panic("it has a fragment")}"
-}
 
 // The race, with a second rival that crowds out the first.
 fn crowded_link() -> Text {
