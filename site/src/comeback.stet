@@ -13,8 +13,8 @@ import ./session
 const key = "table"
 
 // `scene` is the gallery figure that it's a change of.
-data Table { recipe: Recipe, scene: Scene? }
-Table is Bytes
+pub data Table { recipe: Recipe, scene: Scene? }
+pub Table is Bytes
 
 live own: Table? = if session.has_own_figure {
   Table { recipe: Recipe.of(session.world.experiment), scene: session.scene }
@@ -52,7 +52,7 @@ task bring_back {
   @noted = (@own, session.world.edition)
 }
 
-fn read(text: Str) -> Table? { bytes.try_decode<Table>(try seal.unseal(text)) }
+pub fn read(text: Str) -> Table? { bytes.try_decode<Table>(try seal.unseal(text)) }
 
 // A wall may yet take the figure back, so nothing is stored until it's finished.
 task store {

@@ -2,7 +2,10 @@
 // is slow, so each test takes a few long walks.
 import random
 import test_tabs { BrowserTab, css }
+import ./comeback
 import ./driving { click_at, open_paused }
+import ./keeping { copied_link, keep, open_entry, reload_asks, warns_of_earlier_figure }
+import ./recipe { Recipe }
 
 with test_tabs
 
@@ -33,6 +36,8 @@ fn has_own_figure(tab: BrowserTab) -> Bool { tab.count(css(".tag")) > 0 }
 
 fn stored(tab: BrowserTab) -> Text? { tab.stored(:local, "table") }
 
+fn stored_recipe(tab: BrowserTab) -> Recipe? { comeback.read(try stored(tab))?.recipe }
+
 test "a tab with a gallery figure leaves what's stored, unless it has just put that figure away" {
   set_time_limit(5m)
   tabs = [open_paused("Toothpick"), open_paused("Toothpick")]
@@ -53,5 +58,49 @@ test "a tab with a gallery figure leaves what's stored, unless it has just put t
       expect stored(tab) == if own[k] == before { none } else { before }
       own[k] = none
     }
+  }
+}
+
+// Each figure is stored as Undo brings it back.
+fn expect_in_undo(tab: BrowserTab, figures: [Recipe]) {
+  var missing = Set.of(figures)
+  while not missing.is_empty() {
+    expect warns_of_earlier_figure(tab) and tab.is_enabled("Undo")
+    tab.click("Undo")
+    if stored_recipe(tab) is some(recipe) { missing.swap_remove(recipe) }
+  }
+}
+
+test "whatever a link or an entry takes off the table or out of storage is kept, or is told of" {
+  set_time_limit(5m)
+  tabs = [open_paused("Toothpick"), open_paused("Toothpick")]
+  take_step(tabs[1], :plant)
+  keep(tabs[1], "kept")
+  open_entry(tabs[1], "kept")
+  kept = stored_recipe(tabs[1])
+  take_step(tabs[1], :plant)
+  address = copied_link(tabs[1])
+
+  var own = [none, stored_recipe(tabs[1])]
+  var rng = random.new(each(1, 2))
+  for _ in 0..20 {
+    for _ in 0..rng.below(5) {
+      (k, step) = (rng.below(2), Step.all[rng.below(Step.all.size)])
+      if step == :undo and tabs[k].is_disabled("Undo") { continue }
+      take_step(tabs[k], step)
+      own[k] = if has_own_figure(tabs[k]) { stored_recipe(tabs[k]) } else { none }
+    }
+
+    k = rng.below(2)
+    (tab, before) = (tabs[k], [own[k], stored_recipe(tabs[k])])
+    if rng.below(2) == 0 { tab.visit(address) } else { open_entry(tab, "kept") }
+    spared = [kept, stored_recipe(tab)]
+    displaced = before.filter(one => not spared.has(one)).filter_map(one => one)
+    if not displaced.is_empty() {
+      expect warns_of_earlier_figure(tab)
+      if rng.below(3) == 0 { expect reload_asks(tab) } else { expect_in_undo(tab, displaced) }
+    }
+
+    own[k] = stored_recipe(tab)
   }
 }
