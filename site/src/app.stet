@@ -8,8 +8,10 @@ import ./help { Help }
 import ./comeback
 import ./notebook
 import ./notebook_panel { NotebookPanel }
+import ./opening
 import ./pad { Pad }
 import ./readout { Notice, Readout }
+import ./session
 import ./skyline_panel { Repeats, Skyline }
 import ./stage { Stage }
 import ./tags { Tags }
@@ -20,6 +22,9 @@ import ./transport { Transport }
 claim never uses Storage.set except [notebook.add, notebook.erase, comeback.write]
 claim before Storage.set_if_unchanged(_, _, expected, _) { expected is none }
 claim before notebook.erase(_) { dialog.confirm returned true }
+
+// Only a reload, or the one function that watches over the earlier figure, opens an experiment.
+claim never uses session.show_paused except [opening.open, comeback.bring_back]
 
 with Copier = BrowserCopier {}
 

@@ -16,7 +16,7 @@ const key = "table"
 pub data Table { recipe: Recipe, scene: Scene? }
 pub Table is Bytes
 
-live own: Table? = if session.has_own_figure {
+pub live own: Table? = if session.has_own_figure {
   Table { recipe: Recipe.of(session.world.experiment), scene: session.scene }
 } else {
   none
@@ -53,6 +53,12 @@ task bring_back {
 }
 
 pub fn read(text: Str) -> Table? { bytes.try_decode<Table>(try seal.unseal(text)) }
+
+// The stored table, unless this tab stored it or brought it back.
+pub fn other_tabs_table() -> Table? {
+  text = try Storage.get(:local, key)
+  if text == @removable { none } else { read(text) }
+}
 
 // A wall may yet take the figure back, so nothing is stored until it's finished.
 task store {

@@ -4,6 +4,7 @@ import extra/data_table
 import widgets/dialog
 import ./entry { Entry }
 import ./notebook
+import ./opening
 import ./piece { Piece }
 import ./plane
 import ./recipe { Recipe }
@@ -96,7 +97,7 @@ view Actions(id: Str, kept: Entry, on.close) {
     <button
       class="small"
       aria-label="Open {kept.name}"
-      on.click={if notebook.open(kept) { on.close() }}
+      on.click={if opening.open_kept(kept) { on.close() }}
     >
       "Open"
     </button>

@@ -59,7 +59,7 @@ pub view Help() {
           "Erase takes away the whole of the wall that you click, bends and all. One that begins just where the one before it ended is part of it. If the wall had stopped anything, the figure goes back to just before it did. The seeds that it took don't come back."
         </p>
         <p>
-          "Keep puts the experiment in a notebook in this browser, and Copy link gives an address that holds all of it. Either one opens paused, and Undo brings back the table that you had. A reload brings back a figure of your own, or a gallery figure that you've changed. If two tabs each have one, the later change wins."
+          "Keep puts the experiment in a notebook in this browser, and Copy link gives an address that holds all of it. Either one opens paused, and Undo brings back the table that you had. The page says so if that leaves your earlier figure out of the notebook. A reload brings back a figure of your own, or a gallery figure that you've changed. If two tabs each have one, the later change wins."
         </p>
         <p>
           "Compare, in the notebook, draws an entry's births as a line over the skyline, and names the first generation in which they differ from the table's. The buttons over the skyline copy each generation's births or total, or download them with each family's births."

@@ -6,7 +6,6 @@ import widgets/dialog
 import widgets/toasts
 import ./entry { Entry, Name, Specimen }
 import ./recipe { Recipe }
-import ./session
 
 const prefix = "notebook/"
 
@@ -94,15 +93,3 @@ pub var compared_key: Text? = none
 pub live compared: Entry? = if @compared_key is some(key) { find(key) } else { none }
 
 pub fn compare(key: Text?) { @compared_key = key }
-
-// ## Opening
-
-pub fn open(opened: Entry) -> Bool {
-  if opened.specimen.recipe.grow() is some(experiment) {
-    session.open(experiment)
-    return true
-  }
-
-  toasts.show("“{opened.name}” couldn't be read.", kind: :error)
-  false
-}

@@ -1,5 +1,5 @@
-import test_tabs { BrowserTab, open_tab }
-import ./driving { figures }
+import test_tabs { BrowserTab, css, open_tab, wait }
+import ./driving { click_at, figures, lay, open_paused }
 import ./keeping { copied_link, keep, open_entry, reload_asks, warns_of_earlier_figure }
 import ./racing { open_race, open_toothpick }
 
@@ -48,4 +48,71 @@ test "nothing is said or asked if the figure is kept, or is the one that's opene
   tab.visit(if is_kept { address } else { copied_link(tab) })
   expect not warns_of_earlier_figure(tab)
   expect not reload_asks(tab) and figures(tab)[1] == if is_kept { "43" } else { "626" }
+}
+
+// Toothpick and a rival, with 4 pieces in generation 2.
+fn open_own_figure() -> BrowserTab {
+  tab = open_paused("Toothpick")
+  click_at(tab, 30.0, 400.0)
+  lay(tab, 1)
+  tab
+}
+
+fn chosen(tab: BrowserTab) -> List<Text> { tab.texts(css(".gallery [aria-pressed=true]")) }
+
+test "a figure that only Undo has is told of too, and one that's been undone isn't" {
+  (address, tab) = (copied_link(open_toothpick(8)), open_own_figure())
+  is_undone = each(true, false)
+  tab.click(if is_undone { "Undo" } else { "Star" })
+  tab.visit(address)
+  expect warns_of_earlier_figure(tab) != is_undone
+  tab.click("Undo")
+  expect chosen(tab) == [if is_undone { "Toothpick" } else { "Star" }]
+  if not is_undone {
+    tab.click("Undo")
+    expect figures(tab)[..2] == ["2", "4"] and not warns_of_earlier_figure(tab)
+  }
+}
+
+test "a link in an idle tab leaves what a closed tab stored for Undo, and then its own table" {
+  (address, idle) = (copied_link(open_toothpick(8)), open_paused("Star"))
+  open_own_figure().close()
+  idle.visit(address)
+  expect figures(idle)[1] == "43" and warns_of_earlier_figure(idle)
+  idle.click("Undo")
+  expect figures(idle)[..2] == ["2", "4"] and not warns_of_earlier_figure(idle)
+  idle.click("Undo")
+  expect chosen(idle) == ["Star"]
+}
+
+test "leaving asks whatever is opened or changed next, until the figure is kept or back" {
+  set_time_limit(4m)
+  (address, tab) = (copied_link(open_toothpick(8)), open_own_figure())
+  other = open_tab("/")
+  other.set_frame_rate(1)
+  tab.visit(address)
+  keep(tab, "eight")
+  lay(tab, 1)
+  keep(tab, "nine")
+  open_entry(tab, "eight")
+  tab.click("Play")
+  tab.set_frame_rate(2)
+  wait(20s)
+  expect warns_of_earlier_figure(tab)
+
+  then = each("nothing", "kept", "undone")
+  if then == "kept" { keep(other, "mine") }
+  if then == "undone" {
+    for _ in 0..2 { tab.click("Undo") }
+    wait(1s)
+  }
+
+  expect warns_of_earlier_figure(tab) == (then == "nothing")
+  expect reload_asks(tab) == (then == "nothing")
+}
+
+test "a link that's refused says nothing of an earlier figure" {
+  tab = open_own_figure()
+  tab.visit("/#damaged")
+  expect not warns_of_earlier_figure(tab) and not reload_asks(tab)
 }

@@ -7,7 +7,7 @@ dd.broken { font: 12px/1.4 var(--font-sans); color: var(--rose); }
 .families dd { display: flex; align-items: center; gap: 7px; font-size: 15px; line-height: 1.35; }
 .notice { position: absolute; inset: auto 12px 12px 230px; display: grid; justify-items: end; gap: 6px; pointer-events: none; }
 .notice p { display: flex; align-items: center; gap: 12px; margin: 0; padding: 6px 14px; border: 1px solid var(--line); border-radius: 10px; background: var(--glass); font-size: 13px; pointer-events: auto; }
-.notice :is(.unlaid, .unstored) { pointer-events: none; }
+.notice :is(.unlaid, .unstored, .unkept) { pointer-events: none; }
 .notice button { flex: none; }
 
 @media (max-width: 760px) {

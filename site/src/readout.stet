@@ -1,6 +1,7 @@
-// The numbers that float over the figure, and the notices of what couldn't be laid, and why.
+// The numbers that float over the figure, and the notices of what couldn't be laid or may be lost.
 import ./comeback
 import ./experiment { Fate }
+import ./opening
 import ./scenes
 import ./session
 import ./tags { FamilyNumber }
@@ -47,6 +48,9 @@ pub view Notice() {
   <div class="notice" role="status">
     if comeback.has_failed {
       <p class="unstored">"This browser won't store your figure, so a reload will lose it."</p>
+    }
+    if opening.has_unkept_figure {
+      <p class="unkept">"Your earlier figure isn't in the notebook. Undo brings it back."</p>
     }
     <Unlaid fate={:crowded_out} reason="the figure had grown over"/>
     <Unlaid fate={:buried} reason="this piece thickens a wall over"/>

@@ -23,7 +23,10 @@ pub data Recipe {
 pub Recipe is Bytes
 
 pub fn Recipe.of(experiment: Experiment) -> Recipe {
-  plan = experiment.plan
+  Recipe.of_plan(experiment.plan, experiment.generation())
+}
+
+pub fn Recipe.of_plan(plan: Plan, generation: Size) -> Recipe {
   Recipe {
     lattice: plan.piece.lattice,
     sticks: plan.piece.sticks,
@@ -32,7 +35,7 @@ pub fn Recipe.of(experiment: Experiment) -> Recipe {
     walls: plan.walls,
     supply: plan.supply,
     first_dye: plan.first_dye,
-    generation: experiment.generation(),
+    generation,
   }
 }
 

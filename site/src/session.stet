@@ -31,7 +31,7 @@ var wall_end: Point? = none
 tested claim @wall_end is not none or @world.has_heeded_walls()
 
 // A moment to go back to. The figure is grown again from its plan, so this takes little room.
-data Bookmark { plan: Plan, generation: Size, scene: Scene? }
+pub data Bookmark { plan: Plan, generation: Size, scene: Scene? }
 
 // A held key and the tour both pile up steps, which mustn't crowd out someone's work.
 var history = History<Bookmark>.new(max_steps: 10_000)
@@ -213,8 +213,24 @@ pub fn write_down() -> Recipe {
   Recipe.of(@world.experiment)
 }
 
-pub fn open(take experiment: Experiment) {
-  remember(bookmark())
+// The figure of one's own that's on the table, or else the first that Undo would bring back.
+pub fn latest_own() -> Recipe? {
+  if @has_own_figure { return write_down() }
+  var moment = bookmark(), steps = copy @history
+  while steps.undo(edit moment) {
+    if moment.scene?.plan() != moment.plan { return Recipe.of_plan(moment.plan, moment.generation) }
+  }
+
+  none
+}
+
+// Undo gets another tab's figure too, which comes back before a gallery figure and after one's own.
+pub fn open(take experiment: Experiment, others: Bookmark?) {
+  table = some(bookmark())
+  for moment in if @has_own_figure { [others, table] } else { [table, others] } {
+    if moment is some(one) { remember(one) }
+  }
+
   show_paused(experiment, none)
   Window.scroll_into_view("stage")
 }

@@ -5,6 +5,7 @@ import widgets/toasts
 import ./comeback
 import ./copying
 import ./link { Refusal }
+import ./opening
 import ./session
 
 pub fn copy_link() {
@@ -30,7 +31,7 @@ task follow_link {
 }
 
 fn open(text: Str) {
-  session.open(link.read(text)) catch refusal {
+  opening.open(link.read(text)) catch refusal {
     toasts.show("{words_for(refusal)} Your table is as it was.", kind: :error, duration: 15s)
   }
 }
