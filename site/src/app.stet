@@ -11,6 +11,7 @@ import ./notebook_panel { NotebookPanel }
 import ./opening
 import ./pad { Pad }
 import ./readout { Notice, Readout }
+import ./second_click
 import ./session
 import ./skyline_panel { Repeats, Skyline }
 import ./stage { Stage }
@@ -29,7 +30,7 @@ claim never uses session.show_paused except [opening.open, comeback.bring_back]
 with Copier = BrowserCopier {}
 
 view Page() {
-  <main class="dark" on.keydown={help.press_key(event)}>
+  <main class="dark" on.mount={second_click.listen()} on.keydown={help.press_key(event)}>
     <div id="stage" class="stage">
       <Stage/>
       <Tags/>

@@ -63,9 +63,11 @@ fn press_twice(tab: BrowserTab, pair: Pair, at: (F64, F64)) {
   }
 }
 
+const speed = css("input[type=range]")
+
 // The stored table has the whole experiment, and the stage has what a tool may have said.
 fn state_of(tab: BrowserTab) -> List<Text> {
-  [tab.stored(:local, "table") else panic("it's a figure of one's own"), tab.value("Speed")]
+  [tab.stored(:local, "table") else panic("it's a figure of one's own"), tab.value(speed)]
     + tab.texts(css(".stage, .gallery [aria-pressed=true]"))
 }
 
@@ -106,7 +108,7 @@ test "a pair that closes a dialog from outside changes nothing, whatever it's ov
   (tab, pair) = (open_walled(), each(Pair.all))
   (bars, before) = (tab.bounding_box(css(".bars")), state_of(tab))
   places = [(1200.0, 400.0), (bars.x + 100.0, bars.y + bars.height - 2.0)]
-    + ["Stick from 0, 1 to 0, 2", "Hook", "Clear", "Speed", "Lay one generation"].map(
+    + ["Stick from 0, 1 to 0, 2", "Hook", "Clear", speed, "Lay one generation"].map(
       target => middle_of(tab, target)
     )
   for at in places {
