@@ -11,6 +11,9 @@ from chromium import open_page
 CASES = [
     ("stalled()", None),
     ("thicket(9)", ["186,500", "113,500"]),
+    ("shattered()", ["291,755", "8,245"]),
+    ("look_alike()", ["284,160", "15,840"]),
+    ("rays()", ["297,600", "2,400"]),
 ]
 
 
