@@ -2,7 +2,7 @@
 import ./figure { Figure, Laid, sprouts_are_ends }
 import ./lattice { Lattice, Point, Pose, origin }
 import ./piece { Piece, Stick }
-import ./symmetry { Symmetry, has_stick, is_balanced, looks_symmetric, maps_figure }
+import ./symmetry { Symmetry, has_stick, is_balanced, is_carried, looks_symmetric, maps_figure }
 
 pub data Loss { symmetry: Symmetry, generation: Size }
 
@@ -55,8 +55,9 @@ pub fn Balance.observe(edit self, figure: Figure) {
 
   if @kept.is_empty() { return }
   poses = Set.of(copies.map(laid => laid.pose))
+  var sticks: Set<Stick>? = none
   for one in replace(edit @kept, []) {
-    if has_symmetry(piece, copies, poses, one) {
+    if has_symmetry(piece, copies, poses, edit sticks, one) {
       @kept.push(one)
     } else {
       @lost.push(Loss { symmetry: one, generation })
@@ -99,20 +100,44 @@ fn suits(piece: Piece, candidate: Symmetry) -> Bool {
   not candidate.is_mirror or symmetry.has_mirror(piece)
 }
 
-// There are fewer poses than sticks, so the sticks are only looked at if the poses don't match.
-fn has_symmetry(piece: Piece, copies: [Laid], poses: Set<Pose>, candidate: Symmetry) -> Bool {
+// There are fewer poses than sticks, so a copy's sticks are only looked at if no copy is in the
+// image of its pose. All the `sticks` are gathered when that first happens, and serve for each
+// candidate.
+fn has_symmetry(
+  piece: Piece,
+  copies: [Laid],
+  poses: Set<Pose>,
+  edit sticks: Set<Stick>?,
+  candidate: Symmetry,
+) -> Bool {
   proved require every pose: Pose { poses.has(pose) == copies.any(laid => laid.pose == pose) }
+  proved require if sticks is some(found) { are_sticks_of(piece, copies, found) }
   claim result == looks_symmetric(piece, copies, candidate)
+  claim if sticks is some(found) { are_sticks_of(piece, copies, found) }
 
-  if suits(piece, candidate)
-      and poses.all(pose => poses.has(candidate.of_pose(piece.lattice, pose))) {
-    proof symmetry.copies_carry_sticks(piece, copies, candidate)
-    return true
+  proof symmetry.looks_symmetric_copy_by_copy(piece, copies, candidate)
+  is_suited = suits(piece, candidate)
+  for at, laid in copies {
+    invariant every done in copies[..at] { is_carried(piece, copies, candidate, done.pose) }
+    invariant if sticks is some(found) { are_sticks_of(piece, copies, found) }
+
+    if is_suited and poses.has(candidate.of_pose(piece.lattice, laid.pose)) {
+      proof symmetry.copy_carries_sticks(piece, copies, candidate, laid.pose)
+      continue
+    }
+
+    if sticks is none { sticks = sticks_of(piece, copies) }
+    all = sticks else panic("they've been gathered")
+    if not copy_fits(piece, laid.pose, candidate, all) { return false }
   }
 
-  sticks = sticks_of(piece, copies)
-  proof fitting_is_symmetry(piece, copies, sticks, candidate)
-  fits(piece.lattice, candidate, sticks)
+  true
+}
+
+fn copy_fits(piece: Piece, pose: Pose, candidate: Symmetry, sticks: Set<Stick>) -> Bool {
+  piece.sticks.all(
+    own => sticks.has(candidate.of_stick(piece.lattice, own.placed(piece.lattice, pose)).in_order())
+  )
 }
 
 spec fn are_sticks_of(piece: Piece, copies: [Laid], sticks: Set<Stick>) -> Bool {

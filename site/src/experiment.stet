@@ -99,7 +99,7 @@ pub spec fn has_kept_seeds(before: Plan, after: Plan, now: Size) -> Bool {
 }
 
 // Grows the plan to this generation. Walls that came later go up at that point, and later seeds
-// are still to come.
+// are still to come. A figure that stops sooner is left as it was then.
 pub fn Experiment.new(plan: Plan, generation: Size = 0) -> Experiment {
   claim has_kept_seeds(plan.brought_to(generation), result.plan, 0)
   claim result.generation() <= generation
@@ -116,7 +116,7 @@ pub fn Experiment.new(plan: Plan, generation: Size = 0) -> Experiment {
     if walls.get(now) is some(points) { experiment.raise(points) }
     experiment.sow()
     experiment.hasten_seeds()
-    if now < generation { _ = experiment.lay() }
+    if now == generation or not experiment.lay() { break }
   }
 
   experiment

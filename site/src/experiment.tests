@@ -14,6 +14,12 @@ test "an experiment says why it has stopped" {
   expect Experiment(toothpicks(22, walks: "0123"), 1).status() == :no_free_ends
 }
 
+test "a figure that stops short is left as it was then, whatever was to come" {
+  post = Wall { from: Point { x: 50, y: 0 }, to: Point { x: 50, y: 0 }, after: 9 }
+  stopped = Experiment(Plan { ..toothpicks(22), walls: [post] }, 1 << 40)
+  expect stopped.figure == Experiment(toothpicks(22), 5).figure
+}
+
 test "going back leaves a later seed to be laid in its own generation" {
   var experiment = Experiment(toothpicks(1000), 6)
   expect experiment.plant(Pose { at: Point { x: 20, y: 0 }, turn: 0 })

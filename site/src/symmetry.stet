@@ -119,7 +119,32 @@ pub spec fn looks_symmetric(piece: Piece, copies: [Laid], symmetry: Symmetry) ->
   }
 }
 
-// If each copy has an image among the copies, so does each stick.
+// The image of each stick of a copy in this pose is a stick of one of the copies.
+pub spec fn is_carried(piece: Piece, copies: [Laid], symmetry: Symmetry, pose: Pose) -> Bool {
+  every own in piece.sticks {
+    has_stick(piece, copies, symmetry.of_stick(piece.lattice, own.placed(piece.lattice, pose)))
+  }
+}
+
+pub proof fn looks_symmetric_copy_by_copy(piece: Piece, copies: [Laid], symmetry: Symmetry) {
+  claim looks_symmetric(piece, copies, symmetry)
+    == every laid in copies { is_carried(piece, copies, symmetry, laid.pose) }
+}
+
+// If a copy has an image among the copies, so does each of its sticks.
+pub proof fn copy_carries_sticks(piece: Piece, copies: [Laid], symmetry: Symmetry, pose: Pose) {
+  require not symmetry.is_mirror or is_two_sided(piece)
+  require any other in copies { other.pose == symmetry.of_pose(piece.lattice, pose) }
+  claim is_carried(piece, copies, symmetry, pose)
+
+  prove every own in piece.sticks {
+    has_stick(piece, copies, symmetry.of_stick(piece.lattice, own.placed(piece.lattice, pose)))
+  } by {
+    carries_point(piece.lattice, symmetry, pose, own.from)
+    carries_point(piece.lattice, symmetry, pose, own.to)
+  }
+}
+
 pub proof fn copies_carry_sticks(piece: Piece, copies: [Laid], symmetry: Symmetry) {
   require not symmetry.is_mirror or is_two_sided(piece)
   require every laid in copies {
@@ -128,18 +153,11 @@ pub proof fn copies_carry_sticks(piece: Piece, copies: [Laid], symmetry: Symmetr
 
   claim looks_symmetric(piece, copies, symmetry)
 
-  prove every laid in copies {
-    every own in piece.sticks {
-      has_stick(
-        piece,
-        copies,
-        symmetry.of_stick(piece.lattice, own.placed(piece.lattice, laid.pose)),
-      )
-    }
-  } by {
-    carries_point(piece.lattice, symmetry, laid.pose, own.from)
-    carries_point(piece.lattice, symmetry, laid.pose, own.to)
+  prove every laid in copies { is_carried(piece, copies, symmetry, laid.pose) } by {
+    copy_carries_sticks(piece, copies, symmetry, laid.pose)
   }
+
+  looks_symmetric_copy_by_copy(piece, copies, symmetry)
 }
 
 // ## A figure among walls
