@@ -1,5 +1,7 @@
-import test_tabs { css, open_tab, wait }
-import ./driving { figures, lay, open_paused }
+import test_tabs { BoundingBox, BrowserTab, css, open_tab, wait }
+import ./driving { figures, holds, lay, open_paused, overlaps }
+import ./keeping { keep }
+import ./racing { grow_to, open_toothpick, plant }
 
 with test_tabs
 
@@ -43,4 +45,40 @@ test "each rival's pieces are counted, beside its number and color" {
 
   tab.click("Snowflake")
   expect tab.count(css(".families dd")) == 0
+}
+
+// Each number and its name is in the window, on the figure, and under nothing.
+fn expect_readable(tab: BrowserTab, width: Int, height: Int) {
+  window = BoundingBox { x: 0.0, y: 0.0, width: F64(width), height: F64(height) }
+  stage = tab.bounding_box(css(".stage"))
+  covers = tab.bounding_boxes(css(".tools, .toolbar p, .looks, .families, .notice p, .toast"))
+  for box in tab.bounding_boxes(css(".readout > div:not(.families) > *")) {
+    expect holds(window, box) and holds(stage, box)
+    expect covers.all(cover => not overlaps(box, cover))
+  }
+
+  expect not tab.overflows_horizontally(css("html, .readout > div:not(.families) > *"))
+}
+
+test "the numbers are whole and uncovered on a phone that's held sideways" {
+  set_time_limit(4m)
+  (width, height) = each((844, 390), (800, 360), (932, 430), (667, 375))
+  tab = open_toothpick(16)
+  tab.resize(width, height)
+  expect figures(tab) == ["16", "171", "99,829", "2-fold, 2 mirrors"]
+  expect_readable(tab, width, height)
+
+  tab.resize(1280, 800)
+  name = "W".repeat(60)
+  keep(tab, name)
+  grow_to(tab, 20)
+  plant(tab, 80)
+  grow_to(tab, 30)
+  tab.resize(width, height)
+  expect_readable(tab, width, height)
+
+  for button in ["Notebook", "Compare {name}"] { tab.click(button) }
+  expect figures(tab) == ["30", "626", "99,374", "1 mirror"]
+  expect tab.is_visible("Broke in generation 21")
+  expect_readable(tab, width, height)
 }
