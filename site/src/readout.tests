@@ -1,7 +1,7 @@
 import test_tabs { BoundingBox, BrowserTab, css, open_tab, wait }
 import ./driving { figures, holds, lay, open_paused, overlaps }
-import ./keeping { keep }
-import ./racing { grow_to, open_toothpick, plant }
+import ./keeping { keep, open_entry, warns_of_earlier_figure }
+import ./racing { click_bar, grow_to, open_toothpick, plant }
 
 with test_tabs
 
@@ -70,8 +70,9 @@ test "the numbers are whole and uncovered on a phone that's held sideways" {
 
   tab.resize(1280, 800)
   name = "W".repeat(60)
+  grow_to(tab, 21)
   keep(tab, name)
-  grow_to(tab, 20)
+  click_bar(tab, 20)
   plant(tab, 80)
   grow_to(tab, 30)
   tab.resize(width, height)
@@ -81,4 +82,28 @@ test "the numbers are whole and uncovered on a phone that's held sideways" {
   expect figures(tab) == ["30", "626", "99,374", "1 mirror"]
   expect tab.is_visible("Broke in generation 21")
   expect_readable(tab, width, height)
+}
+
+test "the numbers are whole and uncovered in any window, with all else that the page can show" {
+  set_time_limit(4m)
+  (tab, name) = (open_toothpick(21), "W".repeat(60))
+  keep(tab, name)
+  click_bar(tab, 20)
+  plant(tab, 80)
+  grow_to(tab, 30)
+  keep(tab, "race")
+  lay(tab, 1)
+  tab.set_storage_full(true)
+  open_entry(tab, "race")
+  for button in ["Notebook", "Compare {name}"] { tab.click(button) }
+  expect warns_of_earlier_figure(tab) and tab.count(css(".notice p, .toast, .broken")) == 5
+
+  // Each side of every size at which the layout changes is here.
+  for width in [320, 500, 501, 568, 639, 640, 760, 761, 900, 901, 1280] {
+    for height in [320, 360, 430, 560, 561, 800] {
+      if width <= 501 and height < 560 { continue }
+      tab.resize(width, height)
+      expect_readable(tab, width, height)
+    }
+  }
 }
