@@ -50,6 +50,19 @@ canvas:focus-visible + .sight { display: block; }
   aside { border: 0; border-top: 1px solid var(--line); }
 }
 
+/* A phone on its side has no room for the skyline under the figure, so it scrolls beside it. */
+@media (min-width: 640px) and (max-height: 560px) {
+  main { grid-template: "footer stage" auto "aside stage" auto / max(288px, 30vw) minmax(0, 1fr); height: auto; }
+  .stage { position: sticky; top: 0; height: 100dvh; }
+  footer, aside { border: 0; border-right: 1px solid var(--line); }
+  footer { padding-inline: 8px; border-bottom: 1px solid var(--line); }
+}
+
+/* A toast stays to the right of the numbers. */
+@media (min-width: 761px) {
+  .toasts { max-width: calc(100vw - 470px); }
+}
+
 /* On a phone on its side the families' counts are beside the tools, which leaves no room for icons. */
 @media (min-width: 761px) and (max-width: 900px) and (max-height: 560px) {
   .tools .segmented svg { display: none; }

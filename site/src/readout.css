@@ -21,7 +21,7 @@ dd.broken { font: 12px/1.4 var(--font-sans); color: var(--rose); }
 }
 
 /* The tools and the colors take two rows here. */
-@media (max-width: 500px) {
+@media (max-width: 500px), (min-width: 640px) and (max-width: 760px) and (max-height: 560px) {
   .notice { bottom: 92px; }
 }
 

@@ -11,6 +11,6 @@ p { max-width: 204px; margin: 0; padding: 4px 9px; border-radius: 8px; backgroun
 }
 
 /* One row can't hold the tools and the colors, so the colors go above. */
-@media (max-width: 500px) {
+@media (max-width: 500px), (min-width: 640px) and (max-width: 760px) and (max-height: 560px) {
   .looks { bottom: 54px; right: 8px; left: auto; }
 }
