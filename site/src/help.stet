@@ -47,7 +47,7 @@ pub view Help() {
           "In each generation, a copy of the piece is laid at every marked end that nothing else touches. The copy's root, which is ringed on the pad, goes on the end, and it faces the way that the end points."
         </p>
         <p>
-          "All the ends are judged together, so each symmetry that's named over the figure lasts until a rival or a wall upsets it. Copies are never flipped over, so a mirror needs a piece whose left side is the image of its right. A generation is only laid if the box has enough pieces for all of it."
+          "All the ends are judged together, so each symmetry that's named over the figure lasts until a rival or a wall upsets it. Only those that the figure has had since generation 1 are named, so one that comes later isn't named. Copies are never flipped over, so a mirror needs a piece whose left side is the image of its right. A generation is only laid if the box has enough pieces for all of it."
         </p>
         <p>
           "The skyline counts each generation's births. Point at a repeat, or at a bar, to see those generations in the figure."

@@ -22,6 +22,7 @@ test "the help lists the keys" {
   expect tab.has_text(css("dialog"), "Going back leaves later seeds in their own generations")
   expect tab.has_text(css("dialog"), "Keep puts the experiment in a notebook")
   expect tab.has_text(css("dialog"), "Erase takes away the whole of the wall")
+  expect tab.has_text(css("dialog"), "one that comes later isn't named")
   expect tab.is_focused(css("dialog h2"))
   tab.click("Close")
   expect tab.count(css("dialog")) == 0
