@@ -63,6 +63,8 @@ fn lift(event: PointerEvent) {
   }
 }
 
+pub fn cancel() { @stroke = none }
+
 fn toggle_stick(stick: Stick) {
   changed = sketch.toggle_stick(@piece, stick)
   if changed.sticks.size > sketch.most_sticks {
@@ -120,7 +122,7 @@ view Drawing() {
     on.pointerdown={press(event)}
     on.pointermove={drag(event)}
     on.pointerup={lift(event)}
-    on.pointercancel={@stroke = none}
+    on.pointercancel={cancel()}
   >
     for point in sketch.pad_points(@piece.lattice) key point {
       at = plane.position(@piece.lattice, point)

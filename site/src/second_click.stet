@@ -1,6 +1,8 @@
 // When a click or a tap closes a dialog, the second of the pair would land on whatever was behind.
 // This takes that one's events before any part of the page hears them.
 import browser
+import ./hand
+import ./pad
 
 // The most pixels between the two of a pair. A finger is less steady than a mouse.
 const mouse_slip = 10.0
@@ -59,21 +61,14 @@ action wait_for_second() {
   await sleep(500ms)
 }
 
-// A system may be set to allow a slower double click. The browser only says so once the page has
-// heard the press, so that has to be taken back.
+// A system may be set to allow a slower double click. The browser only says so once the figure or
+// the pad has heard the press, so that has to be taken back.
 fn count_clicks(event: MouseEvent) {
-  is_late = event.detail > 1 and not @is_ignoring
-  if is_late and @follower is some(pointer) and event.target is some(target) {
+  if event.detail > 1 and not @is_ignoring and @follower is some(id) {
     @is_ignoring = true
-    cancel(target, pointer)
+    hand.cancel(PointerEvent { id })
+    pad.cancel()
   }
 
   filter(event)
-}
-
-action cancel(target: EventTarget, pointer: Int) {
-  overlap if running
-
-  event = browser.PointerEvent("pointercancel", pointer_id: pointer, bubbles: true)
-  _ = await target.dispatch_event(event)
 }
