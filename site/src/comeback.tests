@@ -1,5 +1,5 @@
 import test_tabs { BrowserTab, css, open_blank_tab, open_tab, wait }
-import ./driving { click_at, figures, lay, open_paused }
+import ./driving { click_at, figures, lay, open_paused, pause_at_start }
 import ./racing { click_bar, grow_to, has_said, open_race }
 
 with test_tabs
@@ -150,4 +150,21 @@ test "a stored figure that can't be read is reported, and the page starts afresh
   tab.store(:local, key, each("", "\{}", seal.seal("not a table")))
   tab.visit("/")
   expect has_said(tab, "The figure that you left couldn't be read.") and has_started_afresh(tab)
+}
+
+test "a stored figure that can't be read is reported at each load, until another is made" {
+  words = "The figure that you left couldn't be read."
+  tab = open_blank_tab()
+  tab.store(:local, key, "damaged")
+  tab.visit("/")
+  expect has_said(tab, words)
+  tab.click("Star")
+  tab.reload()
+  expect has_said(tab, words)
+
+  pause_at_start(tab, "Toothpick")
+  plant_rival(tab)
+  lay(tab, 1)
+  tab.reload()
+  expect figures(tab)[..2] == ["2", "4"] and tab.count(css(".toast, .notice p")) == 0
 }

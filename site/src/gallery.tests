@@ -14,6 +14,19 @@ test "left alone, the page goes on to the next figure once the box runs short" {
   expect tab.texts(css(".gallery [aria-pressed=true]")) == ["Snowflake"]
 }
 
+test "the tour goes on from the last figure to the first, and stays on" {
+  set_time_limit(2m)
+  tab = open_tab("/")
+  tab.set_frame_rate(4)
+  tab.type("Speed", "3")
+  for target in ["Doily", "Tour them all"] { tab.click(target) }
+  wait(12s)
+  expect tab.texts(css(".gallery [aria-pressed=true]")) == ["Doily"] and figures(tab)[0] == "496"
+  wait(8s)
+  expect tab.texts(css(".gallery [aria-pressed=true]")) == ["Toothpick"]
+  expect tab.is_checked("Tour them all")
+}
+
 test "the tour never takes away a figure that someone has made" {
   tab = open_tab("/")
   tab.set_frame_rate(4)

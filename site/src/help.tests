@@ -15,6 +15,22 @@ test "the keys step, start over, undo and pick a tool" {
   expect tab.attribute("Erase", "aria-pressed") == "true"
 }
 
+test "F makes the camera follow again, and so does 0 on the figure" {
+  tab = open_paused("Toothpick")
+  for key in ["f", "0"] {
+    tab.press_in(css("canvas"), "left")
+    expect tab.is_enabled("Show the whole figure")
+    tab.press(key)
+    expect tab.is_disabled("Show the whole figure")
+  }
+}
+
+test "a question mark opens the help" {
+  tab = open_paused("Toothpick")
+  tab.press("?")
+  expect tab.texts(css("dialog h2")) == ["How it works"]
+}
+
 test "the help lists the keys" {
   tab = open_tab("/")
   tab.click("How it works")

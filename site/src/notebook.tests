@@ -219,3 +219,13 @@ test "fifty entries with long names can be found and opened on a phone" {
   tab.click(css("tbody button", text: "Open"))
   expect figures(tab)[..2] == ["4", "11"] and tab.bounding_box(css(".stage")).y == 0.0
 }
+
+test "the fifty newest entries are listed first, and the oldest is on the next page" {
+  set_time_limit(4m)
+  tab = open_paused("Toothpick")
+  for k in 1..=51 { keeping.keep(tab, "e{k}") }
+  tab.click("Notebook")
+  expect tab.texts(css(".name")) == List.filled_by(50, k => "e{51 - k}")
+  tab.click("Next page")
+  expect tab.texts(css(".name")) == ["e1"]
+}

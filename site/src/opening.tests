@@ -1,7 +1,7 @@
 import test_tabs { BrowserTab, css, open_tab, wait }
 import ./driving { click_at, figures, lay, open_paused }
 import ./keeping { copied_link, keep, open_entry, reload_asks, warns_of_earlier_figure }
-import ./racing { open_race, open_toothpick }
+import ./racing { grow_to, open_race, open_toothpick, plant }
 
 with test_tabs
 
@@ -85,6 +85,24 @@ test "a link in an idle tab leaves what a closed tab stored for Undo, and then i
   expect chosen(idle) == ["Star"]
 }
 
+test "Undo brings back a tab's own figure first, and then the one that a closed tab stored" {
+  set_time_limit(4m)
+  (tab, other) = (open_toothpick(8), open_toothpick(20))
+  address = copied_link(tab)
+  plant(tab, 30)
+  expect grow_to(tab, 18) == "238"
+  plant(other, 80)
+  expect grow_to(other, 30) == "626"
+  other.close()
+
+  tab.visit(address)
+  expect figures(tab)[1] == "43" and warns_of_earlier_figure(tab)
+  tab.click("Undo")
+  expect figures(tab)[1] == "238" and warns_of_earlier_figure(tab)
+  tab.click("Undo")
+  expect figures(tab)[1] == "626" and not warns_of_earlier_figure(tab)
+}
+
 test "leaving asks whatever is opened or changed next, until the figure is kept or back" {
   set_time_limit(4m)
   (address, tab) = (copied_link(open_toothpick(8)), open_own_figure())
@@ -115,4 +133,18 @@ test "a link that's refused says nothing of an earlier figure" {
   tab = open_own_figure()
   tab.visit("/#damaged")
   expect not warns_of_earlier_figure(tab) and not reload_asks(tab)
+}
+
+// The browser words its own question at a reload. The page's is seen on going Back to an address
+// that differs in more than its fragment.
+test "the question names the earlier figure, unless the last one would be lost too" {
+  (address, tab) = (copied_link(open_toothpick(8)), open_tab("/?from=elsewhere"))
+  tab.visit(address.replace("/#", "/?from=elsewhere#"))
+  click_at(tab, 30.0, 400.0)
+  tab.visit(address)
+  is_put_away = each(true, false)
+  if is_put_away { tab.click("Star") }
+  for _ in 0..2 { tab.back() }
+  lost = if is_put_away { "the figures that you've made" } else { "your earlier figure" }
+  expect tab.browser_messages() == ["Leave, and lose {lost}?"]
 }

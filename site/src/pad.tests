@@ -99,3 +99,31 @@ test "a straight drag draws the same three sticks in any direction and at any sp
     }
   }
 }
+
+test "a thirteenth stick is refused, and changes nothing" {
+  tab = open_paused("Toothpick")
+  tab.click("Clear")
+  for tip in [(0.0, -3.0), (3.0, 0.0), (0.0, 3.0), (-3.0, 0.0)] {
+    drag_over(tab, ".pad svg", [(0.0, 0.0), tip])
+  }
+
+  expect laid_after(tab, 3) == "9" and figures(tab)[3] == "4-fold, 4 mirrors"
+  before = figures(tab)
+  click_pad(tab, 0.5, -1.0)
+  expect tab.is_visible("A piece can have up to 12 sticks.")
+  expect figures(tab) == before and tab.is_visible("Play")
+  expect tab.count(css("line[aria-checked=true]")) == 12
+
+  tab.click("Undo")
+  expect tab.count(css("line[aria-checked=true]")) == 11
+}
+
+// A half turn takes every stick to a stick from generation 4 on.
+test "a symmetry that comes after generation 1 isn't named, and isn't said to have broken" {
+  tab = open_paused("Toothpick")
+  for button in ["Triangles", "Clear"] { tab.click(button) }
+  drag_over(tab, ".pad svg", [(0.0, 0.0), (0.0, -1.0), (0.866, -1.5)])
+  drag_over(tab, ".pad svg", [(0.0, 0.0), (-1.732, 1.0)])
+  expect laid_after(tab, 20) == "494" and figures(tab)[3] == "None"
+  expect tab.count(css(".broken, .bars .break")) == 0
+}

@@ -28,6 +28,24 @@ test "growth stops when the box is short, says why, and goes on when it's refill
   expect figures(tab)[..3] == ["447", "100,783", "49,217"] and tab.count(css(".notice span")) == 0
 }
 
+test "the box can be refilled four times, and no more" {
+  set_time_limit(4m)
+  tab = open_tab("/")
+  tab.set_frame_rate(4)
+  tab.click("Toothpick")
+  tab.type("Speed", "3")
+  wait(10s)
+  for stops_in in ["505", "634", "734", "765"] {
+    tab.click("Add 50,000")
+    wait(3s)
+    expect figures(tab)[0] == stops_in
+  }
+
+  expect figures(tab)[1] == "298,283" and not tab.is_visible("Add 50,000")
+  expect tab.texts(css(".notice span"))
+    == ["The next generation takes 4,736 pieces, and the box has 1,717."]
+}
+
 test "starting over goes back to the seeds" {
   tab = open_paused("Snowflake")
   lay(tab, 2)
