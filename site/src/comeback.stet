@@ -1,30 +1,20 @@
 // Stores a figure of one's own as it changes, and brings it back when the page opens.
-import bytes { Bytes }
 import router
 import storage
 import widgets/toasts
 import ./notebook
 import ./recipe { Recipe }
-import ./scenes { Scene }
-import ./seal
 import ./session
+import ./snapshot { Snapshot }
 
 // All the tabs share this one key, so the later change wins.
 const key = "table"
 
-// `scene` is the gallery figure that it's a change of.
-pub data Table { recipe: Recipe, scene: Scene? }
-pub Table is Bytes
-
-pub live own: Table? = if session.has_own_figure {
-  Table { recipe: Recipe.of(session.world.experiment), scene: session.scene }
-} else {
-  none
-}
+pub live own: Snapshot? = if session.snapshot.is_own() { session.snapshot } else { none }
 
 // The table and its edition when they were last stored or brought back. Opening the page is no
 // change, so it mustn't write over another tab's.
-var noted: (Table?, Int)? = none
+var noted: (Snapshot?, Int)? = none
 
 // This tab's latest figure of its own, which only Undo may have now, and its text.
 var latest: (Recipe, Text)? = none
@@ -41,7 +31,7 @@ pub live has_started = @noted is not none
 task bring_back {
   @stored = Storage.get(:local, key)
   if @stored is some(text) {
-    if read(text) is some(table) and table.recipe.grow() is some(experiment) {
+    if snapshot.read(text) is some(table) and table.recipe.grow() is some(experiment) {
       session.show_paused(experiment, table.scene)
       (@latest, @removable) = ((table.recipe, text), text)
     } else {
@@ -52,12 +42,10 @@ task bring_back {
   @noted = (@own, session.world.edition)
 }
 
-pub fn read(text: Str) -> Table? { bytes.try_decode<Table>(try seal.unseal(text)) }
-
 // The stored table, unless this tab stored it or brought it back.
-pub fn other_tabs_table() -> Table? {
+pub fn other_tabs_table() -> Snapshot? {
   text = try Storage.get(:local, key)
-  if text == @removable { none } else { read(text) }
+  if text == @removable { none } else { snapshot.read(text) }
 }
 
 // A wall may yet take the figure back, so nothing is stored until it's finished.
@@ -67,7 +55,7 @@ task store {
     and @noted != (@own, session.world.edition)
 
   if @own is some(table) {
-    text = seal.seal(bytes.encode(table))
+    text = table.text()
     @latest = (table.recipe, text)
     @has_failed = not write(text)
     if not @has_failed { @removable = text }

@@ -1,6 +1,7 @@
 import test_tabs { BrowserTab, css, open_blank_tab, open_tab, wait }
 import ./driving { click_at, figures, lay, open_paused, pause_at_start }
 import ./racing { click_bar, grow_to, has_said, open_race }
+import ./seal
 
 with test_tabs
 

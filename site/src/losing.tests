@@ -2,10 +2,10 @@
 // is slow, so each test takes a few long walks.
 import random
 import test_tabs { BrowserTab, css }
-import ./comeback
 import ./driving { click_at, open_paused }
 import ./keeping { copied_link, keep, open_entry, reload_asks, warns_of_earlier_figure }
 import ./recipe { Recipe }
+import ./snapshot
 
 with test_tabs
 
@@ -36,7 +36,7 @@ fn has_own_figure(tab: BrowserTab) -> Bool { tab.count(css(".tag")) > 0 }
 
 fn stored(tab: BrowserTab) -> Text? { tab.stored(:local, "table") }
 
-fn stored_recipe(tab: BrowserTab) -> Recipe? { comeback.read(try stored(tab))?.recipe }
+fn stored_recipe(tab: BrowserTab) -> Recipe? { snapshot.read(try stored(tab))?.recipe }
 
 test "a tab with a gallery figure leaves what's stored, unless it has just put that figure away" {
   set_time_limit(5m)

@@ -6,7 +6,8 @@ import ./entry { Entry }
 import ./experiment { Experiment }
 import ./notebook
 import ./recipe { Recipe }
-import ./session { Bookmark }
+import ./session
+import ./snapshot { Snapshot }
 
 // Those that weren't in the notebook, and haven't been back on the table. Undo has each of them.
 var displaced: List<Recipe> = []
@@ -18,12 +19,12 @@ pub fn open(take experiment: Experiment) {
   if session.latest_own() is some(own) and is_newly_at_risk(own, opened) { @displaced.push(own) }
 
   // What another tab stored is about to be written over, and that tab may have been closed.
-  var others: Bookmark? = none
+  var others: Snapshot? = none
   if comeback.other_tabs_table() is some(table)
       and is_newly_at_risk(table.recipe, opened)
-      and table.recipe.grow() is some(grown) {
+      and table.recipe.grow() is not none {
     @displaced.push(table.recipe)
-    others = Bookmark { plan: grown.plan, generation: grown.generation(), scene: table.scene }
+    others = table
   }
 
   session.open(experiment, others)

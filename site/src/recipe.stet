@@ -39,6 +39,12 @@ pub fn Recipe.of_plan(plan: Plan, generation: Size) -> Recipe {
   }
 }
 
+// This trusts the recipe, so it's only for one that the page has just written, or has checked.
+pub fn Recipe.plan(self) -> Plan {
+  piece = Piece(@lattice, @sticks, @capped)
+  Plan { piece, seeds: @seeds, walls: @walls, supply: @supply, first_dye: @first_dye }
+}
+
 // Returns none if the page couldn't have made this experiment.
 pub fn Recipe.grow(self) -> Experiment? {
   // It's just what was written down, so no seed has moved and no generation is missing.
@@ -52,9 +58,7 @@ pub fn Recipe.grow(self) -> Experiment? {
   }
 
   if not (@fits_pad() and @has_possible_box() and @has_possible_seeds()) { return none }
-  piece = Piece(@lattice, @sticks, @capped)
-  plan = Plan { piece, seeds: @seeds, walls: @walls, supply: @supply, first_dye: @first_dye }
-  experiment = Experiment(plan, @generation)
+  experiment = Experiment(@plan(), @generation)
   is_faithful = Recipe.of(experiment) == self and experiment.figure.has_heeded_walls()
   if is_faithful and @first_dye < dyes.size { experiment } else { none }
 }

@@ -9,6 +9,7 @@ import ./news { News }
 import ./piece { Piece }
 import ./recipe { Recipe }
 import ./scenes { Scene, largest_supply, refill_size }
+import ./snapshot { Snapshot }
 import ./tint { Look }
 import ./world { World }
 
@@ -30,17 +31,15 @@ var wall_end: Point? = none
 // Once a wall has been drawn, no piece is left that it would have stopped.
 tested claim @wall_end is not none or @world.has_heeded_walls()
 
-// A moment to go back to. The figure is grown again from its plan, so this takes little room.
-pub data Bookmark { plan: Plan, generation: Size, scene: Scene? }
-
 // A held key and the tour both pile up steps, which mustn't crowd out someone's work.
-var history = History<Bookmark>.new(max_steps: 10_000)
+var history = History<Snapshot>.new(max_steps: 10_000)
 
 pub live is_building_wall = @wall_end is not none
 pub live can_undo = @history.can_undo()
 pub live generation = @world.experiment.generation()
 pub live status = @world.experiment.status()
 pub live has_rivals = (@world.experiment.plan.last_family() else 1) > 1
+pub live snapshot = Snapshot { recipe: Recipe.of(@world.experiment), scene: @scene }
 pub live can_refill = @world.experiment.plan.supply + refill_size <= largest_supply
 
 task keep_time {
@@ -121,7 +120,7 @@ pub fn plant(x: F64, y: F64) {
   (before, at) = (bookmark(), @world.camera.place_under(x, y))
   if @world.plant(at) { remember(before) } else { toasts.show("There's no room for a seed there.") }
 
-  mention_rewinding(before.generation, "so that the seed has room to grow")
+  mention_rewinding(before.recipe.generation, "so that the seed has room to grow")
 }
 
 // Positions are in pixels. The first is only used if this is the start of a wall.
@@ -142,7 +141,11 @@ pub fn finish_wall() {
 
 pub fn erase_wall(x: F64, y: F64) {
   (before, camera) = (bookmark(), @world.camera)
-  stretch = eraser.stretch_near(before.plan, camera.place_under(x, y), camera.scale) else {
+  stretch = eraser.stretch_near(
+    @world.experiment.plan,
+    camera.place_under(x, y),
+    camera.scale,
+  ) else {
     toasts.show("There's no wall there.")
     return
   }
@@ -150,7 +153,7 @@ pub fn erase_wall(x: F64, y: F64) {
   remember(before)
   @world.erase_wall(stretch)
   toasts.show("Wall erased.")
-  mention_rewinding(before.generation, "before that wall stopped anything")
+  mention_rewinding(before.recipe.generation, "before that wall stopped anything")
 }
 
 fn mention_rewinding(before: Size, reason: Str) {
@@ -173,17 +176,13 @@ task mention_seeds {
 
 // A key can be pressed in the middle of a drag, so this ends any wall that's being drawn. Otherwise
 // Undo could bring back lace that runs through it.
-fn bookmark() -> Bookmark {
+fn bookmark() -> Snapshot {
   if @wall_end.take() is not none { @world.heed_walls() }
-  Bookmark {
-    plan: @world.experiment.plan,
-    generation: @world.experiment.generation(),
-    scene: @scene,
-  }
+  @snapshot
 }
 
 // Whatever can be undone is someone's own work, so the tour mustn't take it away.
-fn remember(moment: Bookmark) {
+fn remember(moment: Snapshot) {
   @history.record(moment)
   @is_touring = false
 }
@@ -196,38 +195,33 @@ pub fn rewind(to: Size) {
 pub fn undo() {
   var moment = bookmark()
   if not @history.undo(edit moment) { return }
-  @world.replace(moment.plan, moment.generation)
-  (@scene, @is_touring, @known_seeds) = (moment.scene, false, moment.plan.seeds)
+  @world.replace(moment.recipe.plan(), moment.recipe.generation)
+  (@scene, @is_touring, @known_seeds) = (moment.scene, false, moment.recipe.seeds)
 }
 
 // ## Keeping and reopening
 
-live scene_plan = @scene?.plan()
-
-// The gallery doesn't have this figure.
-pub live has_own_figure = @scene_plan != @world.experiment.plan
-
 // A wall that's still being drawn is finished first, since it may take the figure back.
 pub fn write_down() -> Recipe {
   finish_wall()
-  Recipe.of(@world.experiment)
+  @snapshot.recipe
 }
 
 // The figure of one's own that's on the table, or else the first that Undo would bring back.
 pub fn latest_own() -> Recipe? {
-  if @has_own_figure { return write_down() }
+  if @snapshot.is_own() { return write_down() }
   var moment = bookmark(), steps = copy @history
   while steps.undo(edit moment) {
-    if moment.scene?.plan() != moment.plan { return Recipe.of_plan(moment.plan, moment.generation) }
+    if moment.is_own() { return moment.recipe }
   }
 
   none
 }
 
 // Undo gets another tab's figure too, which comes back before a gallery figure and after one's own.
-pub fn open(take experiment: Experiment, others: Bookmark?) {
+pub fn open(take experiment: Experiment, others: Snapshot?) {
   table = some(bookmark())
-  for moment in if @has_own_figure { [others, table] } else { [table, others] } {
+  for moment in if @snapshot.is_own() { [others, table] } else { [table, others] } {
     if moment is some(one) { remember(one) }
   }
 
