@@ -5,10 +5,9 @@ import widgets/tooltips
 import ./copying { BrowserCopier, Copier, CopyByHand }
 import ./gallery { Gallery }
 import ./help { Help }
-import ./comeback
 import ./notebook
 import ./notebook_panel { NotebookPanel }
-import ./opening
+import ./own_figure
 import ./pad { Pad }
 import ./readout { Notice, Readout }
 import ./second_click
@@ -20,12 +19,12 @@ import ./toolbar { Toolbar }
 import ./transport { Transport }
 
 // An entry is never written over, and is only erased after a yes. The table has a key of its own.
-claim never uses Storage.set except [notebook.add, notebook.erase, comeback.write]
+claim never uses Storage.set except [notebook.add, notebook.erase, own_figure.write]
 claim before Storage.set_if_unchanged(_, _, expected, _) { expected is none }
 claim before notebook.erase(_) { dialog.confirm returned true }
 
 // Only a reload, or the one function that watches over the earlier figure, opens an experiment.
-claim never uses session.show_paused except [opening.open, comeback.bring_back]
+claim never uses session.show_paused except [own_figure.open, own_figure.bring_back]
 
 with Copier = BrowserCopier {}
 

@@ -2,9 +2,10 @@
 import fields
 import extra/data_table
 import widgets/dialog
+import widgets/toasts
 import ./entry { Entry }
 import ./notebook
-import ./opening
+import ./own_figure
 import ./piece { Piece }
 import ./plane
 import ./recipe { Recipe }
@@ -86,6 +87,16 @@ pub view EntryList(on.close) {
 view Actions(id: Str, kept: Entry, on.close) {
   live is_compared = notebook.compared_key == id
 
+  fn put_on_table() {
+    experiment = kept.specimen.recipe.grow() else {
+      toasts.show("“{kept.name}” couldn't be read.", kind: :error)
+      return
+    }
+
+    own_figure.open(experiment)
+    on.close()
+  }
+
   fn toggle_comparing() {
     if @is_compared { return notebook.compare(none) }
     notebook.compare(id)
@@ -94,13 +105,7 @@ view Actions(id: Str, kept: Entry, on.close) {
   }
 
   <div class="actions">
-    <button
-      class="small"
-      aria-label="Open {kept.name}"
-      on.click={if opening.open_kept(kept) { on.close() }}
-    >
-      "Open"
-    </button>
+    <button class="small" aria-label="Open {kept.name}" on.click={put_on_table()}>"Open"</button>
     <button
       class="small"
       aria-label="Compare {kept.name}"

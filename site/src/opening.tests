@@ -1,3 +1,4 @@
+// What becomes of a figure of one's own when a link or an entry takes its place.
 import test_tabs { BrowserTab, css, open_tab, wait }
 import ./driving { click_at, figures, lay, open_paused }
 import ./keeping { copied_link, keep, open_entry, reload_asks, warns_of_earlier_figure }

@@ -1,7 +1,6 @@
 // The numbers that float over the figure, and the notices of what couldn't be laid or may be lost.
-import ./comeback
 import ./experiment { Fate }
-import ./opening
+import ./own_figure
 import ./scenes
 import ./session
 import ./tags { FamilyNumber }
@@ -46,10 +45,10 @@ pub view Notice() {
   live box = session.world.experiment.figure.box
 
   <div class="notice" role="status">
-    if comeback.has_failed {
+    if own_figure.has_failed_to_store {
       <p class="unstored">"This browser won't store your figure, so a reload will lose it."</p>
     }
-    if opening.has_unkept_figure {
+    if own_figure.is_earlier_at_risk {
       <p class="unkept">"Your earlier figure isn't in the notebook. Undo brings it back."</p>
     }
     <Unlaid fate={:crowded_out} reason="the figure had grown over"/>

@@ -9,7 +9,7 @@ import ./world { World }
 fn reopened(world: World) -> World {
   written = bytes.encode(Recipe.of(world.experiment))
   var again = World(Scene.star.plan())
-  again.open(bytes.try_decode<Recipe>(written)?.grow() else panic("the page made it"))
+  again.adopt(bytes.try_decode<Recipe>(written)?.grow() else panic("the page made it"))
   again
 }
 

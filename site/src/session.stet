@@ -1,9 +1,9 @@
 // The page's state, and each thing that a person can do to it.
 import extra/gestures { Motion }
-import extra/undo as undoing { History }
 import widgets/toasts
 import ./eraser
 import ./experiment { Experiment, Plan, Seed }
+import ./history
 import ./lattice { Point }
 import ./news { News }
 import ./piece { Piece }
@@ -31,11 +31,7 @@ var wall_end: Point? = none
 // Once a wall has been drawn, no piece is left that it would have stopped.
 tested claim @wall_end is not none or @world.has_heeded_walls()
 
-// A held key and the tour both pile up steps, which mustn't crowd out someone's work.
-var history = History<Snapshot>.new(max_steps: 10_000)
-
 pub live is_building_wall = @wall_end is not none
-pub live can_undo = @history.can_undo()
 pub live generation = @world.experiment.generation()
 pub live status = @world.experiment.status()
 pub live has_rivals = (@world.experiment.plan.last_family() else 1) > 1
@@ -183,7 +179,7 @@ fn bookmark() -> Snapshot {
 
 // Whatever can be undone is someone's own work, so the tour mustn't take it away.
 fn remember(moment: Snapshot) {
-  @history.record(moment)
+  history.record(moment)
   @is_touring = false
 }
 
@@ -193,44 +189,13 @@ pub fn rewind(to: Size) {
 }
 
 pub fn undo() {
-  var moment = bookmark()
-  if not @history.undo(edit moment) { return }
+  moment = history.step_back(bookmark()) else return
   @world.replace(moment.recipe.plan(), moment.recipe.generation)
   (@scene, @is_touring, @known_seeds) = (moment.scene, false, moment.recipe.seeds)
 }
 
-// ## Keeping and reopening
-
-// A wall that's still being drawn is finished first, since it may take the figure back.
-pub fn write_down() -> Recipe {
-  finish_wall()
-  @snapshot.recipe
-}
-
-// The figure of one's own that's on the table, or else the first that Undo would bring back.
-pub fn latest_own() -> Recipe? {
-  if @snapshot.is_own() { return write_down() }
-  var moment = bookmark(), steps = copy @history
-  while steps.undo(edit moment) {
-    if moment.is_own() { return moment.recipe }
-  }
-
-  none
-}
-
-// Undo gets another tab's figure too, which comes back before a gallery figure and after one's own.
-pub fn open(take experiment: Experiment, others: Snapshot?) {
-  table = some(bookmark())
-  for moment in if @snapshot.is_own() { [others, table] } else { [table, others] } {
-    if moment is some(one) { remember(one) }
-  }
-
-  show_paused(experiment, none)
-  Window.scroll_into_view("stage")
-}
-
 pub fn show_paused(take experiment: Experiment, begun_from: Scene?) {
-  @world.open(experiment)
+  @world.adopt(experiment)
   (@scene, @known_seeds) = (begun_from, @world.experiment.plan.seeds)
   (@is_playing, @is_touring) = (false, false)
 }

@@ -2,14 +2,15 @@
 import browser
 import router
 import widgets/toasts
-import ./comeback
 import ./copying
 import ./link { Refusal }
-import ./opening
+import ./own_figure
 import ./session
 
+// A wall that's still being drawn is finished first, since it may take the figure back.
 pub fn copy_link() {
-  recipe = session.write_down()
+  session.finish_wall()
+  recipe = session.snapshot.recipe
   if link.broken_limit(recipe) is some(limit) {
     toasts.show(
       "No link was copied, because a link can't have more than {limit.text()}. You can still keep this figure.",
@@ -24,16 +25,13 @@ pub fn copy_link() {
 // The link is taken off the address, so that a reload brings back what's been done since, and the
 // same link can be opened again. The stored table comes back first, so that Undo has it.
 task follow_link {
-  run while comeback.has_started and router.url.cut('#').1 is some(text) and not text.is_empty()
+  run while own_figure.has_started and router.url.cut('#').1 is some(text) and not text.is_empty()
 
-  open(text)
-  router.replace("/")
-}
-
-fn open(text: Str) {
-  opening.open(link.read(text)) catch refusal {
+  own_figure.open(link.read(text)) catch refusal {
     toasts.show("{words_for(refusal)} Your table is as it was.", kind: :error, duration: 15s)
   }
+
+  router.replace("/")
 }
 
 fn words_for(refusal: Refusal) -> Text {

@@ -1,6 +1,7 @@
 // The controls that float over the figure's corners.
 import icons { Icon }
 import ./hand { Tool }
+import ./history
 import ./session
 import ./tint { Look }
 
@@ -25,7 +26,7 @@ pub view Toolbar() {
         class="icon ghost small"
         aria-label="Undo"
         data-tip="Undo"
-        disabled={not session.can_undo}
+        disabled={not history.can_undo}
         on.click={session.undo()}
       >
         <Icon name={icons.undo_2}/>

@@ -83,7 +83,7 @@ pub fn World.replace(edit self, plan: Plan, generation: Size) {
 }
 
 // Puts a figure that's already grown on the table, and looks at the whole of it.
-pub fn World.open(edit self, take experiment: Experiment) {
+pub fn World.adopt(edit self, take experiment: Experiment) {
   claim identical(@experiment, old experiment) and @edition > old @edition
 
   unlaid = experiment.plan.seeds.filter(seed => seed.after >= experiment.generation())

@@ -1,3 +1,4 @@
+// What's stored for a reload. opening.tests has what a link or an entry displaces.
 import test_tabs { BrowserTab, css, open_blank_tab, open_tab, wait }
 import ./driving { click_at, figures, lay, open_paused, pause_at_start }
 import ./racing { click_bar, grow_to, has_said, open_race }
