@@ -2,6 +2,7 @@
 // erase walls.
 import extra/gestures
 import ./session
+import ./wall_drawing
 
 pub table Tool | label: Str | hint: Str {
   seed         | "Seed"     | "Click to plant a rival. Drag to look around, and scroll to zoom."
@@ -72,13 +73,13 @@ pub fn scroll(event: PointerEvent) {
 // What Enter will do in the middle of the window.
 pub live key_hint: Text = match @tool {
   :seed => "Enter plants a seed"
-  :wall if session.is_building_wall => "Enter ends the wall"
+  :wall if wall_drawing.is_under_way => "Enter ends the wall"
   :wall => "Enter begins a wall"
   :erase => "Enter erases a wall"
 }
 
 fn press_enter() {
-  (middle, is_wall_end) = (session.world.camera.size / 2, session.is_building_wall)
+  (middle, is_wall_end) = (session.world.camera.size / 2, wall_drawing.is_under_way)
   use_tool(middle.x, middle.y)
   if is_wall_end { session.finish_wall() }
 }

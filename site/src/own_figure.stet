@@ -9,6 +9,7 @@ import ./notebook
 import ./recipe { Recipe }
 import ./session
 import ./snapshot { Snapshot }
+import ./wall_drawing
 
 live on_table: Snapshot? = if session.snapshot.is_own() { session.snapshot } else { none }
 
@@ -49,7 +50,7 @@ task bring_back {
 // A wall may yet take the figure back, so nothing is stored until it's finished.
 task store {
   run while @has_started
-    and not session.is_building_wall
+    and not wall_drawing.is_under_way
     and @handled != (@on_table, session.world.edition)
 
   if @on_table is some(own) {
@@ -134,7 +135,7 @@ task notice_return {
 
 // ## When leaving asks
 
-live question: Text? = if @is_last_at_risk or session.is_building_wall {
+live question: Text? = if @is_last_at_risk or wall_drawing.is_under_way {
   "Leave, and lose the figures that you've made?"
 } else if @is_earlier_at_risk {
   "Leave, and lose your earlier figure?"

@@ -2,15 +2,15 @@
 import extra/gestures { Motion }
 import widgets/toasts
 import ./eraser
-import ./experiment { Experiment, Plan, Seed }
+import ./experiment { Experiment, Plan }
 import ./history
-import ./lattice { Point }
-import ./news { News }
 import ./piece { Piece }
 import ./recipe { Recipe }
 import ./scenes { Scene, largest_supply, refill_size }
+import ./seed_news
 import ./snapshot { Snapshot }
 import ./tint { Look }
+import ./wall_drawing
 import ./world { World }
 
 pub var world = World(Scene.toothpick.plan())
@@ -25,13 +25,9 @@ pub var speed = 0
 // The camera keeps still while a pointer is down, so that a wall goes where it's drawn.
 var is_camera_held = false
 
-// Where the wall that's being drawn has got to.
-var wall_end: Point? = none
-
 // Once a wall has been drawn, no piece is left that it would have stopped.
-tested claim @wall_end is not none or @world.has_heeded_walls()
+tested claim wall_drawing.is_under_way or @world.has_heeded_walls()
 
-pub live is_building_wall = @wall_end is not none
 pub live generation = @world.experiment.generation()
 pub live status = @world.experiment.status()
 pub live has_rivals = (@world.experiment.plan.last_family() else 1) > 1
@@ -63,34 +59,87 @@ task tour {
   @is_touring = true
 }
 
-// ## Starting
-
 pub fn set_touring(is_wanted: Bool) { @is_touring = is_wanted }
 
-fn begin(plan: Plan) {
-  remember(bookmark())
+// ## Each change is a step of Undo
+
+// A key can be pressed in the middle of a drag, so this ends any wall that's being drawn. Otherwise
+// Undo could bring back lace that runs through it.
+fn begin_change() {
+  wall_drawing.end(edit @world)
+  remember(@snapshot)
+}
+
+// Whatever can be undone is someone's own work, so the tour mustn't take it away.
+fn remember(before: Snapshot) {
+  history.record(before)
+  @is_touring = false
+}
+
+// ## Another figure
+
+type Arrival = fresh(Plan) | remembered(Recipe) | grown(Experiment)
+
+// This is the one way to put another figure on the table. Its seeds were asked for, so they're no
+// news.
+fn replace_figure(take arrival: Arrival, begun_from: Scene?) {
+  match take arrival {
+    :fresh(plan) => start(plan)
+    :remembered(recipe) => @world.replace(recipe.plan(), recipe.generation)
+    :grown(experiment) => @world.adopt(experiment)
+  }
+
+  @scene = begun_from
+  seed_news.take_as_known()
+}
+
+pub fn choose(chosen: Scene) {
+  begin_change()
+  replace_figure(:fresh(chosen.plan()), chosen)
+}
+
+pub fn start_afresh(plan: Plan) {
+  begin_change()
+  replace_figure(:fresh(plan), none)
+}
+
+pub fn undo() {
+  wall_drawing.end(edit @world)
+  earlier = history.step_back(@snapshot) else return
+  replace_figure(:remembered(earlier.recipe), earlier.scene)
+  @is_touring = false
+}
+
+// This makes no step of Undo, since own_figure.stet decides which figures need one.
+pub fn show_paused(take experiment: Experiment, begun_from: Scene?) {
+  replace_figure(:grown(experiment), begun_from)
+  (@is_playing, @is_touring) = (false, false)
+}
+
+// ## The same figure, from earlier on
+
+fn start(plan: Plan) {
   @world.replace(plan.with_even_start(), 0)
   @world.step()
   @world.camera.follow()
   @is_playing = true
 }
 
-pub fn choose(chosen: Scene) {
-  start_afresh(chosen.plan())
-  @scene = chosen
+pub fn restart() {
+  begin_change()
+  start(copy @world.experiment.plan)
 }
-
-pub fn restart() { begin(copy @world.experiment.plan) }
 
 // The seeds and walls stay where they are, so that one piece can be compared with another.
 pub fn use_piece(piece: Piece) {
-  begin(Plan { ..@world.experiment.plan, piece })
+  begin_change()
+  start(Plan { ..@world.experiment.plan, piece })
   @scene = none
 }
 
-pub fn start_afresh(plan: Plan) {
-  begin(plan)
-  (@scene, @known_seeds) = (none, @world.experiment.plan.seeds)
+pub fn rewind(to: Size) {
+  begin_change()
+  @world.rewind(min(to, @generation))
 }
 
 // ## Growing
@@ -106,42 +155,38 @@ pub fn step() {
 
 pub fn refill() {
   if not @can_refill { return }
-  remember(bookmark())
+  begin_change()
   @world.refill(refill_size)
 }
 
 // ## Seeds and walls
 
+// Positions are in pixels.
 pub fn plant(x: F64, y: F64) {
-  (before, at) = (bookmark(), @world.camera.place_under(x, y))
+  wall_drawing.end(edit @world)
+  (before, at) = (@snapshot, @world.camera.place_under(x, y))
   if @world.plant(at) { remember(before) } else { toasts.show("There's no room for a seed there.") }
 
   mention_rewinding(before.recipe.generation, "so that the seed has room to grow")
 }
 
-// Positions are in pixels. The first is only used if this is the start of a wall.
 pub fn extend_wall(from_x: F64, from_y: F64, x: F64, y: F64) {
-  to = @world.point_near(@world.camera.place_under(x, y))
-  if @wall_end == to { return }
-  if @wall_end is none { remember(bookmark()) }
-  @world.build_wall(@wall_end else @world.point_near(@world.camera.place_under(from_x, from_y)), to)
-  @wall_end = to
+  if not wall_drawing.is_under_way { begin_change() }
+  (from, to) = (@world.camera.place_under(from_x, from_y), @world.camera.place_under(x, y))
+  wall_drawing.extend(edit @world, from, to)
 }
 
+// A wall that another change cuts short just ends. This says so too, if it took the figure back.
 pub fn finish_wall() {
-  if @wall_end.take() is none { return }
-  before = @world.experiment.generation()
-  @world.heed_walls()
+  before = @generation
+  wall_drawing.end(edit @world)
   mention_rewinding(before, "before the figure reached your wall")
 }
 
 pub fn erase_wall(x: F64, y: F64) {
-  (before, camera) = (bookmark(), @world.camera)
-  stretch = eraser.stretch_near(
-    @world.experiment.plan,
-    camera.place_under(x, y),
-    camera.scale,
-  ) else {
+  wall_drawing.end(edit @world)
+  (before, at) = (@snapshot, @world.camera.place_under(x, y))
+  stretch = eraser.stretch_near(@world.experiment.plan, at, @world.camera.scale) else {
     toasts.show("There's no wall there.")
     return
   }
@@ -153,51 +198,7 @@ pub fn erase_wall(x: F64, y: F64) {
 }
 
 fn mention_rewinding(before: Size, reason: Str) {
-  now = @world.experiment.generation()
-  if now < before { toasts.show("Back to generation {now}, {reason}.") }
-}
-
-// The seeds as the person last knew them. Asking for another figure, or for Undo, makes no news.
-var known_seeds: List<Seed> = Scene.toothpick.plan().seeds
-
-task mention_seeds {
-  run while @wall_end is none and @known_seeds != @world.experiment.plan.seeds
-
-  seeds = @world.experiment.plan.seeds
-  for sentence in News.between(@known_seeds, seeds).sentences() { toasts.show(sentence) }
-  @known_seeds = seeds
-}
-
-// ## Going back
-
-// A key can be pressed in the middle of a drag, so this ends any wall that's being drawn. Otherwise
-// Undo could bring back lace that runs through it.
-fn bookmark() -> Snapshot {
-  if @wall_end.take() is not none { @world.heed_walls() }
-  @snapshot
-}
-
-// Whatever can be undone is someone's own work, so the tour mustn't take it away.
-fn remember(moment: Snapshot) {
-  history.record(moment)
-  @is_touring = false
-}
-
-pub fn rewind(to: Size) {
-  remember(bookmark())
-  @world.rewind(min(to, @world.experiment.generation()))
-}
-
-pub fn undo() {
-  moment = history.step_back(bookmark()) else return
-  @world.replace(moment.recipe.plan(), moment.recipe.generation)
-  (@scene, @is_touring, @known_seeds) = (moment.scene, false, moment.recipe.seeds)
-}
-
-pub fn show_paused(take experiment: Experiment, begun_from: Scene?) {
-  @world.adopt(experiment)
-  (@scene, @known_seeds) = (begun_from, @world.experiment.plan.seeds)
-  (@is_playing, @is_touring) = (false, false)
+  if @generation < before { toasts.show("Back to generation {@generation}, {reason}.") }
 }
 
 // ## Looking
