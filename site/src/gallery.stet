@@ -3,6 +3,7 @@ import ./piece { Piece }
 import ./plane
 import ./scenes { Scene }
 import ./session
+import ./tour
 
 pub view Gallery() {
   <section aria-labelledby="gallery-title">
@@ -10,12 +11,7 @@ pub view Gallery() {
       <h2 id="gallery-title">"Figures"</h2>
       <label>
         "Tour them all"
-        <input
-          type="checkbox"
-          role="switch"
-          checked={session.is_touring}
-          on.change={session.set_touring(checked)}
-        />
+        <input type="checkbox" role="switch" checked={tour.is_on} on.change={tour.switch(checked)}/>
       </label>
     </header>
     <div class="gallery">

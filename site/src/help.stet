@@ -2,6 +2,7 @@
 import widgets/dialog
 import widgets/shortcuts { Command }
 import ./hand
+import ./playback
 import ./session
 
 type Deed = play | step | restart | undo | follow | seed | wall | erase | help
@@ -24,7 +25,7 @@ var is_open = false
 pub fn press_key(event: KeyEvent) {
   deed = @listener.press(event, commands) else return
   match deed {
-    :play => session.toggle_playing()
+    :play => playback.toggle()
     :step => session.step()
     :restart => session.restart()
     :undo => session.undo()

@@ -1,26 +1,24 @@
-// The page's state, and each thing that a person can do to it.
+// The figure that's on the table, and each thing that a person can do to it. No other file changes
+// it.
 import extra/gestures { Motion }
 import widgets/toasts
 import ./eraser
 import ./experiment { Experiment, Plan }
 import ./history
 import ./piece { Piece }
+import ./playback
 import ./recipe { Recipe }
 import ./scenes { Scene, largest_supply, refill_size }
 import ./seed_news
 import ./snapshot { Snapshot }
 import ./tint { Look }
+import ./tour
 import ./wall_drawing
 import ./world { World }
 
 pub var world = World(Scene.toothpick.plan())
 pub var scene: Scene? = :toothpick
-pub var is_playing = true
-pub var is_touring = true
 pub var look = Look.veins
-
-// Each notch doubles the pace.
-pub var speed = 0
 
 // The camera keeps still while a pointer is down, so that a wall goes where it's drawn.
 var is_camera_held = false
@@ -34,33 +32,6 @@ pub live has_rivals = (@world.experiment.plan.last_family() else 1) > 1
 pub live snapshot = Snapshot { recipe: Recipe.of(@world.experiment), scene: @scene }
 pub live can_refill = @world.experiment.plan.supply + refill_size <= largest_supply
 
-task keep_time {
-  var last_frame = await Window.next_frame()
-  loop {
-    now = await Window.next_frame()
-
-    // A hidden tab gets no frames, so the gap is limited.
-    seconds = F32(min(now - last_frame, 250.0) / 1000.0)
-    pace: F32 = if @is_playing { F32(2).pow(F32(@speed)) } else { 0 }
-    @world.pass_time(seconds, pace)
-
-    // The camera has to hurry too, or a fast figure would grow out of the window.
-    if not @is_camera_held { @world.aim_camera(seconds * max(pace / 2, 1)) }
-    last_frame = now
-  }
-}
-
-// A finished figure is left for a while to be admired.
-task tour {
-  run while @is_touring and @is_playing and @status != :growing
-
-  await sleep(8s)
-  choose(@scene?.next() else :toothpick)
-  @is_touring = true
-}
-
-pub fn set_touring(is_wanted: Bool) { @is_touring = is_wanted }
-
 // ## Each change is a step of Undo
 
 // A key can be pressed in the middle of a drag, so this ends any wall that's being drawn. Otherwise
@@ -73,7 +44,7 @@ fn begin_change() {
 // Whatever can be undone is someone's own work, so the tour mustn't take it away.
 fn remember(before: Snapshot) {
   history.record(before)
-  @is_touring = false
+  tour.stop()
 }
 
 // ## Another figure
@@ -98,6 +69,13 @@ pub fn choose(chosen: Scene) {
   replace_figure(:fresh(chosen.plan()), chosen)
 }
 
+// This is a step of Undo too, but it's the tour's own, so the tour goes on.
+pub fn tour_to(next: Scene) {
+  wall_drawing.end(edit @world)
+  history.record(@snapshot)
+  replace_figure(:fresh(next.plan()), next)
+}
+
 pub fn start_afresh(plan: Plan) {
   begin_change()
   replace_figure(:fresh(plan), none)
@@ -107,13 +85,14 @@ pub fn undo() {
   wall_drawing.end(edit @world)
   earlier = history.step_back(@snapshot) else return
   replace_figure(:remembered(earlier.recipe), earlier.scene)
-  @is_touring = false
+  tour.stop()
 }
 
 // This makes no step of Undo, since own_figure.stet decides which figures need one.
 pub fn show_paused(take experiment: Experiment, begun_from: Scene?) {
   replace_figure(:grown(experiment), begun_from)
-  (@is_playing, @is_touring) = (false, false)
+  playback.pause()
+  tour.stop()
 }
 
 // ## The same figure, from earlier on
@@ -122,7 +101,7 @@ fn start(plan: Plan) {
   @world.replace(plan.with_even_start(), 0)
   @world.step()
   @world.camera.follow()
-  @is_playing = true
+  playback.play()
 }
 
 pub fn restart() {
@@ -144,12 +123,15 @@ pub fn rewind(to: Size) {
 
 // ## Growing
 
-pub fn toggle_playing() { @is_playing = not @is_playing }
+pub fn pass_time(seconds: F32, pace: F32) {
+  @world.pass_time(seconds, pace)
 
-pub fn set_speed(notch: Int) { @speed = notch }
+  // The camera has to hurry too, or a fast figure would grow out of the window.
+  if not @is_camera_held { @world.aim_camera(seconds * max(pace / 2, 1)) }
+}
 
 pub fn step() {
-  @is_playing = false
+  playback.pause()
   @world.step()
 }
 
@@ -209,7 +191,7 @@ pub fn hold_camera(is_held: Bool) { @is_camera_held = is_held }
 
 pub fn move_camera(motion: Motion) {
   @world.camera.move(motion)
-  @is_touring = false
+  tour.stop()
 }
 
 pub fn follow_figure() { @world.camera.follow() }

@@ -1,5 +1,6 @@
 // The buttons that start, stop and hurry the growth.
 import icons { Icon }
+import ./playback
 import ./session
 
 pub view Transport() {
@@ -14,10 +15,10 @@ pub view Transport() {
     </button>
     <button
       class="icon primary"
-      aria-label={if session.is_playing { "Pause" } else { "Play" }}
-      on.click={session.toggle_playing()}
+      aria-label={if playback.is_playing { "Pause" } else { "Play" }}
+      on.click={playback.toggle()}
     >
-      <Icon name={if session.is_playing { icons.pause } else { icons.play }}/>
+      <Icon name={if playback.is_playing { icons.pause } else { icons.play }}/>
     </button>
     <button
       class="icon ghost"
@@ -34,8 +35,8 @@ pub view Transport() {
       data-tip="Speed"
       min="-3"
       max="3"
-      value={session.speed}
-      on.input={session.set_speed(value)}
+      value={playback.speed}
+      on.input={playback.set_speed(value)}
     />
   </div>
 }
