@@ -8,7 +8,7 @@ import ./lattice { Point, Pose }
 import ./piece { Piece }
 import ./skyline { Skyline }
 import ./symmetry { is_balanced, is_clear_of_walls, looks_symmetric }
-import ./wall
+import ./wall { Segment }
 
 // Families are numbered in the order of planting. A figure may begin with several seeds of one.
 pub type Family = Int where it >= 1
@@ -17,15 +17,11 @@ pub type Family = Int where it >= 1
 // is of its `family`.
 pub data Seed { pose: Pose, after: Size = 0, family: Family = 1 }
 
-// One straight stretch of a wall. It `is_closed` if the wall that was drawn next has been erased,
-// so that what follows it now is another wall, wherever that begins.
-pub data Wall { from: Point, to: Point, after: Size = 0, is_closed: Bool = false }
-
 // Growth has no chance in it, so this is enough to grow the same figure again.
 pub data Plan {
   piece: Piece,
   seeds: List<Seed>,
-  walls: List<Wall> = [],
+  walls: List<Segment> = [],
   supply: Size,
   first_dye: Size = 0,
 }
@@ -72,10 +68,11 @@ pub spec fn is_undisturbed(sown: Set<Seed>, figure: Figure) -> Bool {
 pub fn Plan.brought_to(self, generation: Size) -> Plan {
   claim result == Plan { ..self, walls: result.walls } and result.walls.size == @walls.size
   claim every i, one in @walls {
-    result.walls[i] == if one.after <= generation { one } else { Wall { ..one, after: generation } }
+    result.walls[i]
+      == if one.after <= generation { one } else { Segment { ..one, after: generation } }
   }
 
-  Plan { ..self, walls: @walls.map(one => Wall { ..one, after: min(one.after, generation) }) }
+  Plan { ..self, walls: @walls.map(one => Segment { ..one, after: min(one.after, generation) }) }
 }
 
 // The plan for a fair race, in which every seed is laid in the first generation.
@@ -347,14 +344,14 @@ pub fn Experiment.plant(edit self, pose: Pose) -> ignorable Bool {
 pub fn Experiment.build_wall(edit self, from: Point, to: Point) {
   spec under = wall.points(old @plan.piece, from, to)
   claim has_walled(old @figure, @figure, under)
-  claim @plan.walls == old @plan.walls + [Wall { from, to, after: @generation() }]
+  claim @plan.walls == old @plan.walls + [Segment { from, to, after: @generation() }]
   claim @plan.seeds == (old @plan.seeds).filter(seed => not under.has(seed.pose.at))
   claim @skyline == old @skyline and identical(@balance, old @balance)
 
   points = wall.points(@plan.piece, from, to)
   @raise(points)
   @plan.seeds.retain(seed => not points.has(seed.pose.at))
-  @plan.walls.push(Wall { from, to, after: @generation() })
+  @plan.walls.push(Segment { from, to, after: @generation() })
 }
 
 fn Experiment.raise(edit self, points: Set<Point>) {

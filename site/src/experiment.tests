@@ -15,7 +15,7 @@ test "an experiment says why it has stopped" {
 }
 
 test "a figure that stops short is left as it was then, whatever was to come" {
-  post = Wall { from: Point { x: 50, y: 0 }, to: Point { x: 50, y: 0 }, after: 9 }
+  post = Segment { from: Point { x: 50, y: 0 }, to: Point { x: 50, y: 0 }, after: 9 }
   stopped = Experiment(Plan { ..toothpicks(22), walls: [post] }, 1 << 40)
   expect stopped.figure == Experiment(toothpicks(22), 5).figure
 }

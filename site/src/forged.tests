@@ -1,11 +1,12 @@
 // Links that are within the limits, and are made to take as long as possible to open.
 // test/forged_links.py times them on the built page.
-import ./experiment { Experiment, Plan, Seed, Wall }
+import ./experiment { Experiment, Plan, Seed }
 import ./lattice { Lattice, Point, Pose }
 import ./piece { Piece }
 import ./recipe { Recipe }
 import ./scenes { Scene }
 import ./symmetry { Symmetry }
+import ./wall { Segment }
 
 fn at(x: Int, y: Int) -> Point { Point { x: i32(x), y: i32(y) } }
 
@@ -35,7 +36,7 @@ pub fn thicket(generation: Size) -> Recipe {
 
 // It goes on putting up posts long after its box has run short.
 pub fn stalled() -> Recipe {
-  posts = List.filled_by(5_000, k => Wall { from: at(-100, k), to: at(-100, k), after: 100 + k })
+  posts = List.filled_by(5_000, k => Segment { from: at(-100, k), to: at(-100, k), after: 100 + k })
   Recipe { ..thicket(20_000), walls: posts }
 }
 
@@ -69,10 +70,10 @@ fn grown(recipe: Recipe, generation: Size) -> Experiment {
   )
 }
 
-// It goes as far as the box allows, and has 5,000 long stretches of wall that go up one by one.
+// It goes as far as the box allows, and has 5,000 long segments of wall that go up one by one.
 fn filled_up(recipe: Recipe) -> Recipe {
   generation = grown(recipe, 20_000).generation()
-  walls = List.filled_by(5_000, k => Wall {
+  walls = List.filled_by(5_000, k => Segment {
     from: at(400_000, 20 * k),
     to: at(400_010, 20 * k),
     after: k * generation / 5_000,
@@ -90,7 +91,7 @@ pub fn shattered() -> Recipe {
   after = whole.generation - 1
   end = grown(whole, after).figure.frontier.sprouts.keys().max_by(pose => pose.at.x)?.at
     else panic("it's growing")
-  Recipe { ..whole, walls: whole.walls[1..] + [Wall { from: end, to: end, after }] }
+  Recipe { ..whole, walls: whole.walls[1..] + [Segment { from: end, to: end, after }] }
 }
 
 // Each generation has a late ring of seeds whose sticks are symmetric, though they all face one

@@ -1,7 +1,8 @@
 import shading { vec2 }
-import ./experiment { Seed, Wall }
+import ./experiment { Seed }
 import ./lattice { Point, origin }
 import ./piece { Piece }
+import ./wall { Segment }
 
 // The toothpick at the origin has a wall by one end, and its rival is in the open.
 fn rivals() -> Experiment {
@@ -9,7 +10,7 @@ fn rivals() -> Experiment {
     Seed { pose: Pose { at: origin, turn: 0 }, family: 4 },
     Seed { pose: Pose { at: Point { x: 0, y: 30 }, turn: 0 }, family: 1 },
   ]
-  walls = [Point { x: 1, y: 1 }, Point { x: -1, y: 1 }].map(at => Wall { from: at, to: at })
+  walls = [Point { x: 1, y: 1 }, Point { x: -1, y: 1 }].map(at => Segment { from: at, to: at })
   Experiment(Plan { piece: Piece.of_walks(:square, "1 3"), seeds, walls, supply: 100 }, 3)
 }
 

@@ -1,7 +1,7 @@
-import ./eraser
-import ./experiment { Plan, Seed, Wall }
+import ./experiment { Plan, Seed }
 import ./piece { Piece, Stick }
 import ./scenes { Scene }
+import ./wall { Segment }
 
 fn plain() -> Recipe { Recipe.of(Experiment(Scene.toothpick.plan(), 4)) }
 
@@ -26,13 +26,13 @@ test "a link that someone already has still opens" {
 }
 
 test "two walls that meet are still two in a link, once the one drawn between them is erased" {
-  drawn: List<Wall> = [
-    Wall { from: at(9, 9), to: at(9, 20) },
-    Wall { from: at(-9, 9), to: at(-9, 20) },
-    Wall { from: at(9, 20), to: at(20, 20) },
+  drawn: List<Segment> = [
+    Segment { from: at(9, 9), to: at(9, 20) },
+    Segment { from: at(-9, 9), to: at(-9, 20) },
+    Segment { from: at(9, 20), to: at(20, 20) },
   ]
-  opened = read(write(Recipe { ..plain(), walls: eraser.without_wall(drawn, 1) }))
-  expect eraser.without_wall(opened.plan.walls, 0) == [drawn[2]]
+  opened = read(write(Recipe { ..plain(), walls: wall.without_wall(drawn, 1) }))
+  expect wall.without_wall(opened.plan.walls, 0) == [drawn[2]]
 }
 
 // A recipe that has this much of what the limit is on.
@@ -50,9 +50,12 @@ fn with_amount(limit: Limit, amount: Int) -> Recipe {
     :families => Recipe { ..plain(), seeds: [scenes.seed(0, 0, 0, family: amount)] }
     :walls => Recipe {
       ..plain(),
-      walls: List.filled_by(amount, k => Wall { from: at(k, 9), to: at(k + 1, 9) }),
+      walls: List.filled_by(amount, k => Segment { from: at(k, 9), to: at(k + 1, 9) }),
     }
-    :wall_length => Recipe { ..plain(), walls: [Wall { from: at(9, 9), to: at(10, 8 + amount) }] }
+    :wall_length => Recipe {
+      ..plain(),
+      walls: [Segment { from: at(9, 9), to: at(10, 8 + amount) }],
+    }
     :distance => Recipe { ..plain(), seeds: [scenes.seed(i32(1 - amount), -1, 0)] }
   }
 }

@@ -63,12 +63,12 @@ fn mirror_line(world: World, symmetry: Symmetry, color: Rgb) -> MirrorLine? {
 const mortar = srgb(0x04060c)
 const stone = srgb(0x8d99b8)
 
-data Stretch { from: Vec2, to: Vec2 }
+data Stroke { from: Vec2, to: Vec2 }
 
-// All the outlines are drawn before any stone, so that stretches which meet look like one wall.
+// All the outlines are drawn before any stone, so that segments which meet look like one wall.
 pub fn draw_walls(edit pass: RenderPass, world: World, pixel: F32) {
   piece = world.experiment.plan.piece
-  stretches = gpu.Buffer.of(world.experiment.plan.walls.map(one => Stretch {
+  strokes = gpu.Buffer.of(world.experiment.plan.walls.map(one => Stroke {
     from: plane.position(piece.lattice, one.from),
     to: plane.position(piece.lattice, one.to),
   }))
@@ -76,13 +76,13 @@ pub fn draw_walls(edit pass: RenderPass, world: World, pixel: F32) {
   half_width = max(wall.radius(piece) - 0.1, pixel * 2.2)
   for (color, radius) in [(mortar, half_width + max(0.1, pixel * 1.5)), (stone, half_width)] {
     pass.draw_quads(
-      stretches,
+      strokes,
       :alpha,
-      stretch => Quad.stroke(stretch.from, stretch.to, radius + pixel),
-      (fragment, stretch) => {
+      stroke => Quad.stroke(stroke.from, stroke.to, radius + pixel),
+      (fragment, stroke) => {
         at = fragment.position_2d()
         speckle = (noise(at * 1.7) + noise(at * 9) - 1) * smoothstep(0.3, 0.05, pixel)
-        edge = smoothstep(pixel, -pixel, distance_to_segment(at, stretch.from, stretch.to) - radius)
+        edge = smoothstep(pixel, -pixel, distance_to_segment(at, stroke.from, stroke.to) - radius)
         (color * (0.7 + speckle * 0.2)).with_alpha(edge)
       },
     )

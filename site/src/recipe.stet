@@ -2,11 +2,12 @@
 // pieces themselves are left out.
 import bytes { Bytes }
 import ./dyes { dyes }
-import ./experiment { Experiment, Plan, Seed, Wall }
+import ./experiment { Experiment, Plan, Seed }
 import ./lattice { Lattice, Point }
 import ./piece { Piece, Stick }
 import ./scenes { full_box, largest_supply, refill_size }
 import ./sketch
+import ./wall { Segment }
 
 // One can come from anywhere, so nothing is known of it until it's been grown.
 pub data Recipe {
@@ -14,7 +15,7 @@ pub data Recipe {
   sticks: List<Stick>,
   capped: List<Point>,
   seeds: List<Seed>,
-  walls: List<Wall>,
+  walls: List<Segment>,
   supply: Size,
   first_dye: Size,
   generation: Size,

@@ -33,7 +33,7 @@ test "each figure of the gallery is grown again, and so is a surprise" {
 
 type Near = i32 where -12 <= it <= 12
 
-// A wall is drawn in two stretches, and the figure may grow while it's being drawn.
+// A wall is drawn in two segments, and the figure may grow while it's being drawn.
 type Move =
   | grow
   | refill
@@ -124,7 +124,7 @@ fn with_seed(recipe: Recipe, seed: Seed) -> Recipe {
 }
 
 fn with_post(recipe: Recipe, post: Point, after: Size) -> Recipe {
-  Recipe { ..recipe, walls: [Wall { from: post, to: post, after }] }
+  Recipe { ..recipe, walls: [Segment { from: post, to: post, after }] }
 }
 
 test "what the page couldn't make is refused, though something very like it isn't" {

@@ -1,7 +1,8 @@
 // Figures to begin from.
-import ./experiment { Family, Plan, Seed, Wall }
+import ./experiment { Family, Plan, Seed }
 import ./lattice { Lattice, Point, Pose, Turn }
 import ./piece { Piece }
+import ./wall { Segment }
 
 pub const full_box = 100_000
 pub const refill_size = 50_000
@@ -61,13 +62,13 @@ pub fn ring(lattice: Lattice, radius: i32) -> List<Seed> {
 }
 
 // Some sides of three hexagons, one inside another.
-fn garden_walls() -> List<Wall> {
+fn garden_walls() -> List<Segment> {
   sides(30, [0, 2, 4]) + sides(70, [1, 2, 4, 5]) + sides(130, [0, 1, 3])
 }
 
-fn sides(radius: i32, turns: [Turn]) -> List<Wall> {
+fn sides(radius: i32, turns: [Turn]) -> List<Segment> {
   (lattice, corner) = (Lattice.triangular, Point { x: radius, y: 0 })
-  turns.map(turn => Wall {
+  turns.map(turn => Segment {
     from: lattice.rotate(corner, turn),
     to: lattice.rotate(corner, lattice.add_turns(turn, 1)),
   })

@@ -168,13 +168,13 @@ pub fn finish_wall() {
 pub fn erase_wall(x: F64, y: F64) {
   wall_drawing.end(edit @world)
   (before, at) = (@snapshot, @world.camera.place_under(x, y))
-  stretch = eraser.stretch_near(@world.experiment.plan, at, @world.camera.scale) else {
+  segment = eraser.segment_near(@world.experiment.plan, at, @world.camera.scale) else {
     toasts.show("There's no wall there.")
     return
   }
 
   remember(before)
-  @world.erase_wall(stretch)
+  @world.erase_wall(segment)
   toasts.show("Wall erased.")
   mention_rewinding(before.recipe.generation, "before that wall stopped anything")
 }

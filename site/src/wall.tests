@@ -3,6 +3,7 @@ import ./figure { Figure }
 import ./experiment { Plan, Seed }
 import ./lattice { Lattice, Pose, Turn, origin }
 import ./samples { Doodle }
+import ./scenes { Scene }
 import ./world { World }
 
 test "a wall for toothpicks is one point thick" {
@@ -25,7 +26,7 @@ test "no piece grows through a wall, at any slant" (
   expect figure.laid.all(laid => (laid.pose.at.x - 6) * 30 < laid.pose.at.y * slant)
 }
 
-test "a stretch stands on each point that's within its thickness, and on no other" (
+test "a segment stands on each point that's within its thickness, and on no other" (
   doodle: Doodle,
   from: (Slant, Slant),
   to: (Slant, Slant),
@@ -56,7 +57,7 @@ fn side(from: Point, to: Point, point: Point) -> Int {
   Int(along.x) * out.y - Int(along.y) * out.x
 }
 
-// Passing through a bend counts, as crossing both of the stretches that meet there.
+// Passing through a bend counts, as crossing both of the segments that meet there.
 fn crosses(root: Point, tip: Point, from: Point, to: Point) -> Bool {
   side(from, to, root) * side(from, to, tip) < 0
     and side(root, tip, from) * side(root, tip, to) <= 0
@@ -92,14 +93,14 @@ test "no piece grows through a bent wall that's drawn over the lace, and nor doe
   next: Doodle,
   head_start: Few,
   start: (Start, Start),
-  stretches: [(Nudge, Nudge, Bool); 9],
+  segments: [(Nudge, Nudge, Bool); 9],
 ) {
   set_time_limit(2m)
   var world = lone_seed(doodle.piece(), 300), from = Point { x: start.0, y: start.1 }
   grow(edit world, head_start)
 
   // The figure goes on growing while the wall is drawn.
-  for (x, y, grows) in stretches {
+  for (x, y, grows) in segments {
     to = from.plus(Point { x, y })
     world.build_wall(from, to)
     if grows { world.step() }
@@ -163,4 +164,55 @@ test "a wall over a seed goes back further if it has to stop an earlier piece" {
   world.build_wall(Point { x: 5, y: 80 }, Point { x: 5, y: 5 })
   world.heed_walls()
   expect world.experiment.generation() == 10 and world.experiment.plan.seeds.size == 1
+}
+
+// ## Whole walls
+
+fn segment(from: i32, to: i32) -> Segment {
+  Segment { from: Point { x: from, y: 0 }, to: Point { x: to, y: 0 } }
+}
+
+fn ends(walls: [Segment]) -> List<(Point, Point)> { walls.map(one => (one.from, one.to)) }
+
+test "Garden has seven walls" {
+  walls = Scene.garden.plan().walls
+  expect Set.of(List.filled_by(walls.size, k => extent(walls, k))).size == 7
+}
+
+test "a wall goes on only from the end of the segment just before it" {
+  walls = [segment(0, 0), segment(0, 1), segment(1, 2), segment(3, 2), segment(3, 4), segment(2, 5)]
+  expect List.filled_by(6, k => extent(walls, k))
+    == [(0, 3), (0, 3), (0, 3), (3, 4), (4, 5), (5, 6)]
+}
+
+test "two walls stay apart when the one that was drawn between them is erased" {
+  left = without_wall([segment(0, 1), segment(7, 8), segment(1, 2)], 1)
+  expect ends(without_wall(left, 0)) == ends([segment(1, 2)])
+  expect ends(without_wall(left, 1)) == ends([segment(0, 1)])
+}
+
+// So few points make segments meet often.
+type Spot = i32 where 0 <= it <= 2
+
+// The slow model numbers each wall as it's drawn, and never looks at where the old ones lie.
+test "whatever is drawn and erased, each click takes just the wall that was drawn there" (
+  moves: [(Spot, Spot, u8?); 14],
+) {
+  var walls = List<Segment>(), numbered = List<(Int, Segment)>(), latest: (Int, Point)? = none
+  for turn, (from, to, click) in moves {
+    if click is some(k) and k % 2 == 0 and not walls.is_empty() {
+      picked = k / 2 % walls.size
+      erased = numbered[picked].0
+      walls = without_wall(walls, picked)
+      numbered.retain(((number, _)) => number != erased)
+    } else {
+      drawn = segment(from, to)
+      number = if latest is some((before, end)) and end == drawn.from { before } else { turn }
+      walls.push(drawn)
+      numbered.push((number, drawn))
+      latest = (number, drawn.to)
+    }
+
+    expect ends(walls) == ends(numbered.map(((_, one)) => one))
+  }
 }

@@ -2,13 +2,12 @@
 import shading { Vec2 }
 import ./camera { Camera }
 import ./comparison
-import ./eraser
-import ./experiment { Experiment, Plan, Seed, Wall, has_advanced, has_kept_seeds, is_stalled }
+import ./experiment { Experiment, Plan, Seed, has_advanced, has_kept_seeds, is_stalled }
 import ./figure { has_refilled, has_walled }
 import ./lattice { Point, Pose }
 import ./lineage { Lineage }
 import ./plane
-import ./wall
+import ./wall { Segment }
 
 // `unfolded` goes from 0 to 1 as the newest generation opens out. `edition` changes whenever the
 // figure is replaced, so that the picture knows to begin again. `awaited` has the places of the
@@ -176,7 +175,7 @@ pub fn World.build_wall(edit self, from: Point, to: Point) {
     seed => not wall.points(before.plan.piece, from, to).has(seed.pose.at)
   )
   claim @experiment.plan.walls
-    == before.plan.walls + [Wall { from, to, after: before.generation() }]
+    == before.plan.walls + [Segment { from, to, after: before.generation() }]
 
   @experiment.build_wall(from, to)
 }
@@ -200,13 +199,13 @@ pub fn World.heed_walls(edit self) {
   if stopped_in is some(generation) { @rewind(generation - 1) } else { @experiment.hasten_seeds() }
 }
 
-// Takes away the wall that has this stretch. If the figure would have been different without it, it
+// Takes away the wall that has this segment. If the figure would have been different without it, it
 // goes back to just before the first difference.
-pub fn World.erase_wall(edit self, stretch: Size) {
-  require stretch < @experiment.plan.walls.size
+pub fn World.erase_wall(edit self, segment: Size) {
+  require segment < @experiment.plan.walls.size
   spec before = old @experiment
   spec left =
-    Plan { ..before.plan, walls: eraser.without_wall(before.plan.walls, stretch) }.brought_to(1)
+    Plan { ..before.plan, walls: wall.without_wall(before.plan.walls, segment) }.brought_to(1)
 
   // It's the figure that the other walls and the same seeds give, so the erased one stops nothing.
   claim any generation in 0..=before.generation() {
@@ -223,7 +222,7 @@ pub fn World.erase_wall(edit self, stretch: Size) {
   claim @edition > old @edition
 
   // A later wall may stand on the same points, so the others are up from the first generation on.
-  walls = eraser.without_wall(@experiment.plan.walls, stretch)
+  walls = wall.without_wall(@experiment.plan.walls, segment)
   plan = Plan { ..@experiment.plan, walls }.brought_to(1)
   now = @experiment.generation()
   var regrown = Experiment(plan, now)

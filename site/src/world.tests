@@ -207,10 +207,10 @@ fn expect_alike(one: World, other: World) {
 
 // The generations that stay are as they were laid. But a wall that was up from the very start may
 // have kept a symmetry from being named, so `past` is brought up to date.
-fn erase(edit world: World, edit past: List<World>, stretch: Size) {
+fn erase(edit world: World, edit past: List<World>, segment: Size) {
   plan = copy world.experiment.plan
-  first = eraser.extent(plan.walls, stretch).0
-  world.erase_wall(stretch)
+  first = wall.extent(plan.walls, segment).0
+  world.erase_wall(segment)
   expect world.experiment.plan.seeds == plan.seeds and world.has_heeded_walls()
   for generation in 0..=world.experiment.generation() {
     var back = copy world
