@@ -1,8 +1,7 @@
 // An experiment as it's watched: it grows in time, and the camera follows it.
 import shading { Vec2 }
 import ./camera { Camera }
-import ./comparison
-import ./experiment { Experiment, Plan, Seed, has_advanced, has_kept_seeds, is_stalled }
+import ./experiment { Experiment, Plan, has_advanced, has_kept_seeds, is_stalled }
 import ./figure { has_refilled, has_walled }
 import ./lattice { Point, Pose }
 import ./lineage { Lineage }
@@ -11,7 +10,7 @@ import ./wall { Segment }
 
 // `unfolded` goes from 0 to 1 as the newest generation opens out. `edition` changes whenever the
 // figure is replaced, so that the picture knows to begin again. `awaited` has the places of the
-// seeds that were then still to come, which the camera keeps in view.
+// seeds that the camera keeps in view, though they weren't laid then.
 pub type World {
   pub readonly experiment: Experiment,
   pub readonly lineage: Lineage = Lineage(),
@@ -78,23 +77,31 @@ pub fn World.step(edit self) {
 pub fn World.replace(edit self, plan: Plan, generation: Size) {
   claim identical(@experiment, Experiment(plan, generation)) and @edition > old @edition
 
-  @show(Experiment(plan, generation), plan.seeds.filter(seed => seed.after > generation))
+  @show(Experiment(plan, generation), awaited_places(plan, generation))
 }
 
 // Puts a figure that's already grown on the table, and looks at the whole of it.
 pub fn World.adopt(edit self, take experiment: Experiment) {
   claim identical(@experiment, old experiment) and @edition > old @edition
 
-  unlaid = experiment.plan.seeds.filter(seed => seed.after >= experiment.generation())
-  @show(experiment, unlaid)
+  awaited = awaited_places(experiment.plan, experiment.generation(), is_unseen: true)
+  @show(experiment, awaited)
   @camera.follow()
 }
 
-fn World.show(edit self, take experiment: Experiment, awaited: [Seed]) {
-  (@experiment, @lineage, @unfolded) = (experiment, Lineage(), 1)
+fn World.show(edit self, take experiment: Experiment, take awaited: List<Vec2>) {
+  (@experiment, @lineage, @unfolded, @awaited) = (experiment, Lineage(), 1, awaited)
   @lineage.catch_up(@experiment)
   @edition += 1
-  @awaited = awaited.map(seed => plane.position(@experiment.plan.piece.lattice, seed.pose.at))
+}
+
+// Each seed that's still to come is awaited. One that's the next to be laid is as it was when it
+// had just been planted, and planting doesn't move the camera. So that one is only awaited if the
+// figure `is_unseen`, as a link's or an entry's is, and nothing else would show where it lies.
+fn awaited_places(plan: Plan, generation: Size, is_unseen: Bool = false) -> List<Vec2> {
+  plan.seeds
+    .filter(seed => seed.after > generation or (is_unseen and seed.after == generation))
+    .map(seed => plane.position(plan.piece.lattice, seed.pose.at))
 }
 
 pub fn World.refill(edit self, count: Size) {
@@ -229,11 +236,7 @@ pub fn World.erase_wall(edit self, segment: Size) {
 
   // The first generation that the wall changed has more births without it, or is too big for the
   // box.
-  unchanged = match comparison.compare(regrown.figure.births, @experiment.figure.births) {
-    :agree(through) => through
-    :differ(generation, _, _) => generation - 1
-  }
-
+  unchanged = regrown.figure.births.common_prefix(@experiment.figure.births).size
   if unchanged < now { regrown = Experiment(plan, unchanged) }
-  @show(regrown, plan.seeds.filter(seed => seed.after > unchanged))
+  @show(regrown, awaited_places(plan, unchanged))
 }

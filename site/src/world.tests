@@ -1,3 +1,4 @@
+import ./experiment { Seed }
 import ./lattice { Pose, origin }
 import ./piece { Piece }
 import ./samples { Doodle }
@@ -148,6 +149,16 @@ test "the camera keeps a seed that's still to come in view" {
   world.rewind(10)
   world.aim_camera(10)
   expect world.camera.place_under(0.0, 0.0).x < -5 and world.camera.place_under(800.0, 0.0).x > 80
+}
+
+test "going back to when a seed was planted moves the camera no more than planting it did" {
+  var planted = grown(20)
+  expect planted.plant(shading.vec2(80, 0))
+  var back = copy planted
+  back.rewind(20)
+  planted.aim_camera(10)
+  back.aim_camera(10)
+  expect back.camera == planted.camera and back.camera.place_under(800.0, 0.0).x < 80
 }
 
 test "a seed or a wall that comes too late leaves a later rival in its own generation" {
