@@ -54,16 +54,22 @@ pub fn Balance.observe(edit self, figure: Figure) {
   }
 
   if @kept.is_empty() { return }
+
+  // There are fewer poses than sticks, and they settle most generations.
   poses = Set.of(copies.map(laid => laid.pose))
-  var sticks: Set<Stick>? = none
+  if @kept.all(one => moves_whole_copies(piece, copies, poses, one)) { return }
+
+  sticks = sticks_of(piece, copies)
   for one in replace(edit @kept, []) {
-    if has_symmetry(piece, copies, poses, edit sticks, one) {
+    if has_symmetry(piece, copies, poses, sticks, one) {
       @kept.push(one)
     } else {
       @lost.push(Loss { symmetry: one, generation })
     }
   }
 }
+
+// ## The first generation
 
 fn first_symmetries(figure: Figure, sticks: Set<Stick>) -> List<Symmetry> {
   proved require are_sticks_of(figure.piece, figure.laid, sticks) and not sticks.is_empty()
@@ -96,43 +102,55 @@ fn starts_with(figure: Figure, sticks: Set<Stick>, candidate: Symmetry) -> Bool 
     and sprouts.all((pose, _) => sprouts.has(candidate.of_pose(lattice, pose)))
 }
 
+// A mirror only takes a copy to a copy if the piece is two-sided.
 fn suits(piece: Piece, candidate: Symmetry) -> Bool {
   not candidate.is_mirror or symmetry.has_mirror(piece)
 }
 
-// There are fewer poses than sticks, so a copy's sticks are only looked at if no copy is in the
-// image of its pose. All the `sticks` are gathered when that first happens, and serve for each
-// candidate.
+// ## Later generations
+
+spec fn are_poses_of(copies: [Laid], poses: Set<Pose>) -> Bool {
+  every pose: Pose { poses.has(pose) == copies.any(laid => laid.pose == pose) }
+}
+
+// Whether the candidate takes every copy to a copy. If it doesn't, the sticks may still have it.
+fn moves_whole_copies(piece: Piece, copies: [Laid], poses: Set<Pose>, candidate: Symmetry) -> Bool {
+  proved require are_poses_of(copies, poses)
+  claim if result { looks_symmetric(piece, copies, candidate) }
+
+  if not suits(piece, candidate) { return false }
+  if not copies.all(laid => poses.has(candidate.of_pose(piece.lattice, laid.pose))) { return false }
+  proof symmetry.copies_carry_sticks(piece, copies, candidate)
+  true
+}
+
+// A copy's sticks are only looked at if no copy is in the image of its pose.
 fn has_symmetry(
   piece: Piece,
   copies: [Laid],
   poses: Set<Pose>,
-  edit sticks: Set<Stick>?,
+  sticks: Set<Stick>,
   candidate: Symmetry,
 ) -> Bool {
-  proved require every pose: Pose { poses.has(pose) == copies.any(laid => laid.pose == pose) }
-  proved require if sticks is some(found) { are_sticks_of(piece, copies, found) }
+  proved require are_poses_of(copies, poses) and are_sticks_of(piece, copies, sticks)
   claim result == looks_symmetric(piece, copies, candidate)
-  claim if sticks is some(found) { are_sticks_of(piece, copies, found) }
 
   proof symmetry.looks_symmetric_copy_by_copy(piece, copies, candidate)
   is_suited = suits(piece, candidate)
   for at, laid in copies {
     invariant every done in copies[..at] { is_carried(piece, copies, candidate, done.pose) }
-    invariant if sticks is some(found) { are_sticks_of(piece, copies, found) }
 
     if is_suited and poses.has(candidate.of_pose(piece.lattice, laid.pose)) {
       proof symmetry.copy_carries_sticks(piece, copies, candidate, laid.pose)
-      continue
+    } else if not copy_fits(piece, laid.pose, candidate, sticks) {
+      return false
     }
-
-    if sticks is none { sticks = sticks_of(piece, copies) }
-    all = sticks else panic("they've been gathered")
-    if not copy_fits(piece, laid.pose, candidate, all) { return false }
   }
 
   true
 }
+
+// ## Looking at sticks
 
 fn copy_fits(piece: Piece, pose: Pose, candidate: Symmetry, sticks: Set<Stick>) -> Bool {
   piece.sticks.all(
@@ -171,6 +189,8 @@ proof fn fitting_is_symmetry(piece: Piece, copies: [Laid], sticks: Set<Stick>, o
   require are_sticks_of(piece, copies, sticks)
   claim fits(piece.lattice, one, sticks) == looks_symmetric(piece, copies, one)
 }
+
+// ## The center, and the words
 
 // This adds up both points of each stick.
 fn sum_of(sticks: Set<Stick>) -> Point {

@@ -7,7 +7,7 @@ import ./figure {
 import ./lattice { Point, Pose }
 import ./piece { Piece }
 import ./skyline { Skyline }
-import ./symmetry { is_balanced, is_clear_of_walls, looks_symmetric }
+import ./symmetry { Symmetry, is_balanced, is_clear_of_walls, looks_symmetric }
 import ./wall { Segment }
 
 // Families are numbered in the order of planting. A figure may begin with several seeds of one.
@@ -185,6 +185,18 @@ pub spec fn has_advanced(before: Experiment, after: Experiment) -> Bool {
   }
 }
 
+// Each symmetry that the page `named` goes on being named if the newest sticks have it, and is
+// otherwise lost in this generation.
+pub spec fn has_kept_or_lost(named: [Symmetry], after: Experiment) -> Bool {
+  every one in named {
+    if looks_symmetric(after.figure.piece, after.figure.newest(), one) {
+      after.balance.kept.has(one)
+    } else {
+      after.balance.lost.has(Loss { symmetry: one, generation: after.generation() })
+    }
+  }
+}
+
 // There's nothing to lay, and yet some seed is still to come.
 pub spec fn is_stalled(experiment: Experiment) -> Bool {
   experiment.figure.needed() == 0
@@ -200,17 +212,7 @@ pub fn Experiment.grow(edit self) -> ignorable Bool {
   }
 
   claim has_kept_seeds(old @plan, @plan, @generation())
-
-  // The page goes on naming a symmetry for as long as the new sticks have it.
-  claim if result and @generation() > 1 {
-    every one in old @balance.kept {
-      if looks_symmetric(@figure.piece, @figure.newest(), one) {
-        @balance.kept.has(one)
-      } else {
-        @balance.lost.has(Loss { symmetry: one, generation: @generation() })
-      }
-    }
-  }
+  claim if result and @generation() > 1 { has_kept_or_lost(old @balance.kept, self) }
 
   if not @lay() { return false }
   spec grown = @figure
@@ -281,17 +283,7 @@ fn Experiment.lay(edit self) -> Bool {
   claim result == (old @status() == :growing)
   claim if result { has_grown(old @figure, @figure) } else { identical(self, old self) }
   claim @plan == old @plan
-
-  // The page goes on naming a symmetry for as long as the new sticks have it.
-  claim if result and @generation() > 1 {
-    every one in old @balance.kept {
-      if looks_symmetric(@figure.piece, @figure.newest(), one) {
-        @balance.kept.has(one)
-      } else {
-        @balance.lost.has(Loss { symmetry: one, generation: @generation() })
-      }
-    }
-  }
+  claim if result and @generation() > 1 { has_kept_or_lost(old @balance.kept, self) }
 
   spec before = @figure
   count = @figure.needed()
