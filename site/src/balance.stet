@@ -104,7 +104,7 @@ fn starts_with(figure: Figure, sticks: Set<Stick>, candidate: Symmetry) -> Bool 
 
 // A mirror only takes a copy to a copy if the piece is two-sided.
 fn suits(piece: Piece, candidate: Symmetry) -> Bool {
-  not candidate.is_mirror or symmetry.has_mirror(piece)
+  not candidate.is_mirror or symmetry.check_two_sided(piece)
 }
 
 // ## Later generations

@@ -1,4 +1,15 @@
-// The ways to turn or mirror the whole table, and the proof that growth keeps each of them.
+// The ways to turn or mirror the whole table, and the proofs that growth keeps them.
+//
+// Three things can have a symmetry:
+// - `looks_symmetric` is about the sticks, as they're seen. It's what the page's "Symmetry" names.
+//   It needn't last, since sticks don't show which ends will sprout.
+// - `is_balanced` is about the points that pieces touch and the free ends, and leaves out the
+//   walls. By `growth_keeps_balance`, it lasts until a piece touches a wall, and till then each new
+//   generation `looks_symmetric`. That's how Experiment proves when a named symmetry can be lost.
+// - `is_symmetric` is about all that growth depends on, which takes in the walls and the waiting
+//   seeds. By `growth_keeps_symmetry`, it lasts even where pieces touch walls.
+//
+// A mirror also asks something of the piece, as the part on two-sided pieces says.
 import ./figure { Figure, Laid, has_grown, has_walled, is_covered, sprouts_are_ends }
 import ./frontier { Frontier, covers, follows, has_end, is_free_end, will_be_touched, will_sprout }
 import ./lattice { Lattice, Point, Pose, Turn, origin }
@@ -31,24 +42,28 @@ pub fn Symmetry.inverse(self, lattice: Lattice) -> Symmetry {
   Symmetry { ..back, shift: origin.minus(back.of_point(lattice, @shift)) }
 }
 
-const flip = Symmetry { is_mirror: true, turn: 0 }
-
+// ## Two-sided pieces
 // Copies are never flipped over, so a figure is only sure to keep a mirror if its piece has one
 // that runs through the root, along the way that it faces.
-pub spec fn is_own_mirror_image(piece: Piece) -> Bool {
+
+const flip = Symmetry { is_mirror: true, turn: 0 }
+
+// Its points and its ends have that mirror. Those are all that growth looks at.
+pub spec fn grows_two_sided(piece: Piece) -> Bool {
   (every point in piece.points { piece.points.has(flip.of_point(piece.lattice, point)) })
     and (every end in piece.ends { piece.ends.has(flip.of_pose(piece.lattice, end)) })
 }
 
-// The same, and stick for stick too.
+// Its sticks have it too, so that the figure is also seen to have it.
 pub spec fn is_two_sided(piece: Piece) -> Bool {
-  is_own_mirror_image(piece) and every stick in piece.sticks {
+  grows_two_sided(piece) and every stick in piece.sticks {
     (from, to) = (piece.lattice.mirror(stick.from), piece.lattice.mirror(stick.to))
     piece.sticks.has(Stick { from, to }) or piece.sticks.has(Stick { from: to, to: from })
   }
 }
 
-pub fn has_mirror(piece: Piece) -> Bool {
+// A spec function can't be run, so this is how the page finds that out.
+pub fn check_two_sided(piece: Piece) -> Bool {
   claim result == is_two_sided(piece)
 
   lattice = piece.lattice
@@ -61,6 +76,8 @@ pub fn has_mirror(piece: Piece) -> Bool {
     and piece.points.all(point => piece.points.has(flip.of_point(lattice, point)))
     and piece.ends.all(end => piece.ends.has(flip.of_pose(lattice, end)))
 }
+
+// ## The frontier, walls and all
 
 spec fn maps_sprouts(lattice: Lattice, symmetry: Symmetry, frontier: Frontier) -> Bool {
   every pose, _ in frontier.sprouts {
@@ -79,13 +96,17 @@ pub spec fn is_symmetric(lattice: Lattice, symmetry: Symmetry, frontier: Frontie
 }
 
 // A symmetric start stays symmetric. Figure.grow claims `follows`, so this covers every generation.
+//
+// No other proof uses this, since it's itself the rule that SPEC.md gives. `growth_keeps_balance`
+// doesn't cover it: that says nothing once a piece touches a wall, even a symmetric one, or while a
+// seed is waiting, or of a mirror that only the piece's points and ends have.
 pub proof fn growth_keeps_symmetry(
   piece: Piece,
   symmetry: Symmetry,
   before: Frontier,
   after: Frontier,
 ) {
-  require not symmetry.is_mirror or is_own_mirror_image(piece)
+  require not symmetry.is_mirror or grows_two_sided(piece)
   require is_symmetric(piece.lattice, symmetry, before)
   require follows(piece, before, after)
   claim is_symmetric(piece.lattice, symmetry, after)
@@ -119,71 +140,13 @@ pub spec fn looks_symmetric(piece: Piece, copies: [Laid], symmetry: Symmetry) ->
   }
 }
 
-// The image of each stick of a copy in this pose is a stick of one of the copies.
-pub spec fn is_carried(piece: Piece, copies: [Laid], symmetry: Symmetry, pose: Pose) -> Bool {
-  every own in piece.sticks {
-    has_stick(piece, copies, symmetry.of_stick(piece.lattice, own.placed(piece.lattice, pose)))
-  }
-}
-
-pub proof fn looks_symmetric_copy_by_copy(piece: Piece, copies: [Laid], symmetry: Symmetry) {
-  claim looks_symmetric(piece, copies, symmetry)
-    == every laid in copies { is_carried(piece, copies, symmetry, laid.pose) }
-}
-
-// If a copy has an image among the copies, so does each of its sticks.
-pub proof fn copy_carries_sticks(piece: Piece, copies: [Laid], symmetry: Symmetry, pose: Pose) {
-  require not symmetry.is_mirror or is_two_sided(piece)
-  require any other in copies { other.pose == symmetry.of_pose(piece.lattice, pose) }
-  claim is_carried(piece, copies, symmetry, pose)
-
-  prove every own in piece.sticks {
-    has_stick(piece, copies, symmetry.of_stick(piece.lattice, own.placed(piece.lattice, pose)))
-  } by {
-    carries_point(piece.lattice, symmetry, pose, own.from)
-    carries_point(piece.lattice, symmetry, pose, own.to)
-  }
-}
-
-pub proof fn copies_carry_sticks(piece: Piece, copies: [Laid], symmetry: Symmetry) {
-  require not symmetry.is_mirror or is_two_sided(piece)
-  require every laid in copies {
-    any other in copies { other.pose == symmetry.of_pose(piece.lattice, laid.pose) }
-  }
-
-  claim looks_symmetric(piece, copies, symmetry)
-
-  prove every laid in copies { is_carried(piece, copies, symmetry, laid.pose) } by {
-    copy_carries_sticks(piece, copies, symmetry, laid.pose)
-  }
-
-  looks_symmetric_copy_by_copy(piece, copies, symmetry)
-}
-
-// ## A figure among walls
+// ## The pieces and their free ends, apart from the walls
 
 pub spec fn maps_pieces(figure: Figure, symmetry: Symmetry) -> Bool {
   every point: Point {
     if is_covered(figure.piece, figure.laid, point) {
       is_covered(figure.piece, figure.laid, symmetry.of_point(figure.piece.lattice, point))
     }
-  }
-}
-
-pub proof fn sticks_carry_points(figure: Figure, symmetry: Symmetry) {
-  (piece, lattice) = (figure.piece, figure.piece.lattice)
-
-  require not piece.sticks.is_empty() and looks_symmetric(piece, figure.laid, symmetry)
-
-  claim maps_pieces(figure, symmetry)
-
-  prove every laid in figure.laid {
-    every own in piece.sticks {
-      image = symmetry.of_stick(lattice, own.placed(lattice, laid.pose))
-      is_covered(piece, figure.laid, image.from) and is_covered(piece, figure.laid, image.to)
-    }
-  } by {
-    prove has_stick(piece, figure.laid, own.placed(lattice, laid.pose))
   }
 }
 
@@ -204,7 +167,7 @@ pub spec fn is_clear_of_walls(figure: Figure) -> Bool {
   every point in figure.walls { not is_covered(figure.piece, figure.laid, point) }
 }
 
-// A wall makes no difference until a piece touches it.
+// A wall makes no difference until a piece touches it, so here the walls can be anywhere.
 pub proof fn growth_keeps_balance(before: Figure, after: Figure, symmetry: Symmetry) {
   require is_balanced(before, symmetry) and has_grown(before, after) and is_clear_of_walls(after)
   claim is_balanced(after, symmetry)
@@ -218,6 +181,7 @@ pub proof fn growth_keeps_balance(before: Figure, after: Figure, symmetry: Symme
   copies_carry_sticks(after.piece, after.newest(), symmetry)
 }
 
+// Nor does building one, if it's clear of the pieces.
 pub proof fn clear_wall_keeps_balance(before: Figure, after: Figure, points: Set<Point>) {
   require has_walled(before, after, points)
   claim if is_clear_of_walls(after) {

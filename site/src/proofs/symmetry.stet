@@ -1,4 +1,4 @@
-// The lemmas behind growth_keeps_symmetry and growth_keeps_balance.
+// The lemmas behind growth_keeps_symmetry and growth_keeps_balance, and behind balance.stet's claims.
 part of symmetry
 
 // ## The laws of the lattice
@@ -110,7 +110,7 @@ proof fn carries_end(lattice: Lattice, symmetry: Symmetry, laid: Pose, own: Pose
 }
 
 proof fn keeps_covering(piece: Piece, symmetry: Symmetry, laid: Pose, point: Point) {
-  require not symmetry.is_mirror or is_own_mirror_image(piece)
+  require not symmetry.is_mirror or grows_two_sided(piece)
   require covers(piece, laid, point)
   claim covers(
     piece,
@@ -124,7 +124,7 @@ proof fn keeps_covering(piece: Piece, symmetry: Symmetry, laid: Pose, point: Poi
 }
 
 proof fn keeps_end(piece: Piece, symmetry: Symmetry, laid: Pose, end: Pose) {
-  require not symmetry.is_mirror or is_own_mirror_image(piece)
+  require not symmetry.is_mirror or grows_two_sided(piece)
   require has_end(piece, laid, end)
   claim has_end(piece, symmetry.of_pose(piece.lattice, laid), symmetry.of_pose(piece.lattice, end))
 
@@ -133,10 +133,70 @@ proof fn keeps_end(piece: Piece, symmetry: Symmetry, laid: Pose, end: Pose) {
   }
 }
 
+// ## Sticks
+
+// The image of each stick of a copy in this pose is a stick of one of the copies.
+pub spec fn is_carried(piece: Piece, copies: [Laid], symmetry: Symmetry, pose: Pose) -> Bool {
+  every own in piece.sticks {
+    has_stick(piece, copies, symmetry.of_stick(piece.lattice, own.placed(piece.lattice, pose)))
+  }
+}
+
+pub proof fn looks_symmetric_copy_by_copy(piece: Piece, copies: [Laid], symmetry: Symmetry) {
+  claim looks_symmetric(piece, copies, symmetry)
+    == every laid in copies { is_carried(piece, copies, symmetry, laid.pose) }
+}
+
+// If a copy has an image among the copies, so does each of its sticks.
+pub proof fn copy_carries_sticks(piece: Piece, copies: [Laid], symmetry: Symmetry, pose: Pose) {
+  require not symmetry.is_mirror or is_two_sided(piece)
+  require any other in copies { other.pose == symmetry.of_pose(piece.lattice, pose) }
+  claim is_carried(piece, copies, symmetry, pose)
+
+  prove every own in piece.sticks {
+    has_stick(piece, copies, symmetry.of_stick(piece.lattice, own.placed(piece.lattice, pose)))
+  } by {
+    carries_point(piece.lattice, symmetry, pose, own.from)
+    carries_point(piece.lattice, symmetry, pose, own.to)
+  }
+}
+
+pub proof fn copies_carry_sticks(piece: Piece, copies: [Laid], symmetry: Symmetry) {
+  require not symmetry.is_mirror or is_two_sided(piece)
+  require every laid in copies {
+    any other in copies { other.pose == symmetry.of_pose(piece.lattice, laid.pose) }
+  }
+
+  claim looks_symmetric(piece, copies, symmetry)
+
+  prove every laid in copies { is_carried(piece, copies, symmetry, laid.pose) } by {
+    copy_carries_sticks(piece, copies, symmetry, laid.pose)
+  }
+
+  looks_symmetric_copy_by_copy(piece, copies, symmetry)
+}
+
+pub proof fn sticks_carry_points(figure: Figure, symmetry: Symmetry) {
+  (piece, lattice) = (figure.piece, figure.piece.lattice)
+
+  require not piece.sticks.is_empty() and looks_symmetric(piece, figure.laid, symmetry)
+
+  claim maps_pieces(figure, symmetry)
+
+  prove every laid in figure.laid {
+    every own in piece.sticks {
+      image = symmetry.of_stick(lattice, own.placed(lattice, laid.pose))
+      is_covered(piece, figure.laid, image.from) and is_covered(piece, figure.laid, image.to)
+    }
+  } by {
+    prove has_stick(piece, figure.laid, own.placed(lattice, laid.pose))
+  }
+}
+
 // ## Generations
 
 spec fn is_symmetric_by(piece: Piece, there: Symmetry, back: Symmetry, frontier: Frontier) -> Bool {
-  (is_own_mirror_image(piece) or not (there.is_mirror or back.is_mirror))
+  (grows_two_sided(piece) or not (there.is_mirror or back.is_mirror))
     and undoes(piece.lattice, there, back)
     and undoes(piece.lattice, back, there)
     and maps_sprouts(piece.lattice, there, frontier)
