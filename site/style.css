@@ -1,4 +1,5 @@
 @import "stet/look";
+@import "./layouts.css";
 
 @palette { color: #ffc46b; gray: cool }
 
@@ -24,8 +25,8 @@
 body { margin: 0; color: var(--ink); background: var(--panel); }
 .muted { color: var(--soft); }
 
-main { display: grid; grid-template: "aside stage" minmax(0, 1fr) "aside footer" auto / 288px minmax(0, 1fr); height: 100dvh; color: var(--ink); background: var(--panel); }
-aside { grid-area: aside; display: flex; flex-direction: column; gap: 14px; padding: 16px 18px; overflow-y: auto; border-right: 1px solid var(--line); }
+main { color: var(--ink); background: var(--panel); }
+aside { display: flex; flex-direction: column; gap: 14px; padding: 16px 18px; overflow-y: auto; }
 aside header p { margin: 4px 0 0; font-size: 13px; }
 aside > button { margin-top: auto; }
 dialog { width: min(44rem, 100vw - 2rem); max-width: none; }
@@ -33,37 +34,12 @@ dialog:is(.naming, .confirm) { width: min(26rem, 100vw - 2rem); overflow-wrap: a
 dialog p { margin: 0; }
 h1 { margin: 0; font: 21px/1.2 var(--font-heading); color: var(--gold); }
 h2 { margin: 0; font: 16px/1.3 var(--font-heading); }
-footer { grid-area: footer; padding: 8px 14px 6px; border-top: 1px solid var(--line); }
 .controls { display: flex; flex-wrap: wrap; align-items: center; gap: 4px 12px; }
 
-.stage { grid-area: stage; position: relative; overflow: hidden; background: #080b16; }
+.stage { overflow: hidden; background: #080b16; }
 canvas { position: absolute; inset: 0; width: 100%; height: 100%; touch-action: none; cursor: crosshair; outline-offset: -2px; }
 .sight { display: none; position: absolute; top: 50%; left: 50%; width: 18px; height: 18px; translate: -50% -50%; border: 2px solid white; border-radius: 50%; box-shadow: 0 0 0 2px var(--panel); pointer-events: none; }
 .sight span { position: absolute; top: 26px; left: 50%; translate: -50%; padding: 2px 8px; border-radius: 8px; background: var(--glass); font-size: 12px; white-space: nowrap; }
 canvas:focus-visible + .sight { display: block; }
 .toasts { --toasts-inset: 118px 12px auto auto; }
 .no-gpu { pointer-events: none; position: absolute; inset: 45% 20% auto; text-align: center; }
-
-@media (max-width: 760px) {
-  main { grid-template: "stage" 62dvh "footer" auto "aside" auto / minmax(0, 1fr); height: auto; }
-  .notebook td.entry-actions { flex: 1 0 100%; order: 9; justify-content: start; }
-  aside { border: 0; border-top: 1px solid var(--line); }
-}
-
-/* A phone on its side has no room for the skyline under the figure, so it scrolls beside it. */
-@media (min-width: 640px) and (max-height: 560px) {
-  main { grid-template: "footer stage" auto "aside stage" auto / max(288px, 30vw) minmax(0, 1fr); height: auto; }
-  .stage { position: sticky; top: 0; height: 100dvh; }
-  footer, aside { border: 0; border-right: 1px solid var(--line); }
-  footer { padding-inline: 8px; border-bottom: 1px solid var(--line); }
-}
-
-/* A toast stays to the right of the numbers. */
-@media (min-width: 761px) {
-  .toasts { max-width: calc(100vw - 470px); }
-}
-
-/* On a phone on its side the families' counts are beside the tools, which leaves no room for icons. */
-@media (min-width: 761px) and (max-width: 900px) and (max-height: 560px) {
-  .tools .segmented svg { display: none; }
-}

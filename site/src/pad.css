@@ -15,7 +15,3 @@ line[aria-checked=true] { stroke: var(--gold); stroke-opacity: 1; }
 .end[aria-checked=true] { fill: #8ff0a4; stroke: #8ff0a440; stroke-width: 0.2; }
 :is(line, .end):focus { outline: none; }
 :is(line, .end):focus-visible { stroke: white; stroke-opacity: 1; }
-
-@media (max-width: 760px) {
-  svg { width: 290px; }
-}

@@ -116,7 +116,7 @@ test "the numbers are whole and uncovered in any window, with all else that the 
   for button in ["Notebook", "Compare {name}"] { tab.click(button) }
   expect warns_of_earlier_figure(tab) and tab.count(css(".notice p, .toast, .broken")) == 5
 
-  // Each side of every size at which the layout changes is here.
+  // Each side of every size that layouts.css names is here.
   for width in [320, 500, 501, 568, 639, 640, 760, 761, 900, 901, 1280] {
     for height in [320, 360, 430, 560, 561, 800] {
       if width <= 501 and height < 560 { continue }

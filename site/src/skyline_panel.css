@@ -31,7 +31,3 @@ path { vector-effect: non-scaling-stroke; }
 .swags path { fill: none; stroke: var(--faint); opacity: 0.6; }
 .swags path.featured { stroke: var(--ink); opacity: 0.9; }
 .swags span { position: absolute; bottom: -3px; translate: -50%; padding: 0 6px; background: var(--panel); font-size: 11.5px; white-space: nowrap; }
-
-@media (max-width: 760px), (max-height: 560px) {
-  .repeats { flex-basis: 100%; }
-}

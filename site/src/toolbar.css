@@ -2,15 +2,3 @@
 .tools { display: flex; align-items: center; gap: 2px; padding: 4px; border: 1px solid var(--line); border-radius: 11px; background: var(--glass); pointer-events: auto; }
 p { max-width: 204px; margin: 0; padding: 4px 9px; border-radius: 8px; background: var(--glass); font-size: 12px; text-align: right; }
 .looks { position: absolute; bottom: 12px; left: 14px; }
-
-@media (max-width: 760px) {
-  .looks { bottom: 12px; left: 6px; }
-  .looks button { padding-inline: 6px; }
-  .toolbar { top: auto; bottom: 8px; right: 8px; }
-  p { display: none; }
-}
-
-/* One row can't hold the tools and the colors, so the colors go above. */
-@media (max-width: 500px), (min-width: 640px) and (max-width: 760px) and (max-height: 560px) {
-  .looks { bottom: 54px; right: 8px; left: auto; }
-}
