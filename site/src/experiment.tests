@@ -1,17 +1,13 @@
-import ./lattice { origin }
+import ./samples { lone_seed, toothpicks }
 
-fn toothpicks(supply: Size, walks: Str = "1 3") -> Plan {
-  Plan {
-    piece: Piece.of_walks(:square, walks),
-    seeds: [Seed { pose: Pose { at: origin, turn: 0 } }],
-    supply,
-  }
-}
+// A ring has no end that sprouts, and a single stick grows a straight line.
+const ring = Piece.of_walks(:square, "0123")
+const stick = Piece.of_walks(:square, "0")
 
 test "an experiment says why it has stopped" {
   expect Experiment(toothpicks(23), 5).status() == :growing
   expect Experiment(toothpicks(22), 5).status() == :short_of_pieces
-  expect Experiment(toothpicks(22, walks: "0123"), 1).status() == :no_free_ends
+  expect Experiment(lone_seed(ring, 22), 1).status() == :no_free_ends
 }
 
 test "a figure that stops short is left as it was then, whatever was to come" {
@@ -30,14 +26,14 @@ test "going back leaves a later seed to be laid in its own generation" {
   expect earlier.figure.births == [1, 2, 4, 4, 4, 8, 13]
 }
 
-// These pieces have no end that sprouts, so each generation has only seeds.
+// With rings, each generation has only seeds.
 test "only the earliest seeds come early, and one that's crowded out holds up no other" {
   seeds = [(0, 0), (10, 9), (20, 5), (1, 3), (30, 5), (40, 30)].map(((x, after)) => Seed {
     pose: Pose { at: Point { x: i32(x), y: 0 }, turn: 0 },
     after,
   })
 
-  var experiment = Experiment(Plan { ..toothpicks(100, walks: "0123"), seeds })
+  var experiment = Experiment(Plan { ..lone_seed(ring, 100), seeds })
   while experiment.grow() {}
   expect experiment.figure.births == [1, 2, 1, 1]
   expect experiment.plan.seeds.map(seed => seed.after) == [0, 2, 1, 1, 1, 3]
@@ -79,11 +75,11 @@ test "the plan grows the same figure again, whatever was done along the way" (mo
     == Set.of(experiment.figure.frontier.sprouts.keys())
 }
 
-// One stick grows a straight line. The time limit is what's being tested.
+// The time limit is what's being tested.
 test "a thin figure goes back twenty times without a long wait" {
   set_time_limit(30s)
   for generation in reverse 3980..4000 {
-    experiment = Experiment(toothpicks(100_000, walks: "0"), generation)
+    experiment = Experiment(lone_seed(stick), generation)
     expect experiment.figure.laid.size == 2 * generation - 1
   }
 }

@@ -1,13 +1,9 @@
-import ./lattice { Lattice, Turn, origin }
-
-fn toothpicks(supply: Size) -> Figure {
-  var figure = Figure(Piece.of_walks(:square, "1 3"), supply)
-  figure.plant(Pose { at: origin, turn: 0 })
-  figure
-}
+import ./experiment { Experiment }
+import ./lattice { Lattice, Turn }
+import ./samples { toothpicks }
 
 test "a generation that's one piece short isn't begun, and is laid whole once it fits" {
-  var figure = toothpicks(22)
+  var figure = Experiment(toothpicks(22)).figure
   while figure.grow() {}
   expect figure.births == [1, 2, 4, 4, 4] and figure.box == 7 and figure.needed() == 8
 
@@ -16,7 +12,7 @@ test "a generation that's one piece short isn't begun, and is laid whole once it
 }
 
 test "a wall on one end leaves the other to grow" {
-  var figure = toothpicks(100)
+  var figure = Experiment(toothpicks(100)).figure
   expect figure.grow()
   figure.build_wall(Set.of([Point { x: 0, y: 1 }]))
   expect figure.grow()
@@ -24,7 +20,7 @@ test "a wall on one end leaves the other to grow" {
 }
 
 test "a seed can't be planted on a piece" {
-  var figure = toothpicks(100)
+  var figure = Experiment(toothpicks(100)).figure
   expect figure.grow()
   expect not figure.plant(Pose { at: Point { x: 0, y: 1 }, turn: 0 })
 }

@@ -4,11 +4,10 @@ import ./experiment { Experiment, Plan, Seed }
 import ./lattice { Lattice, Point, Pose }
 import ./piece { Piece }
 import ./recipe { Recipe }
+import ./samples { at }
 import ./scenes { Scene }
 import ./symmetry { Symmetry }
 import ./wall { Segment }
-
-fn at(x: Int, y: Int) -> Point { Point { x: i32(x), y: i32(y) } }
 
 // This is on the table beforehand.
 pub fn race() -> Recipe {

@@ -1,11 +1,10 @@
 import ./experiment { Plan, Seed }
 import ./piece { Piece, Stick }
+import ./samples { at }
 import ./scenes { Scene }
 import ./wall { Segment }
 
 fn plain() -> Recipe { Recipe.of(Experiment(Scene.toothpick.plan(), 4)) }
-
-fn at(x: Int, y: Int) -> Point { Point { x: i32(x), y: i32(y) } }
 
 test "a link is refused wherever it's cut short or changed" {
   text = write(Recipe.of(Experiment(Scene.garden.plan(), 3)))

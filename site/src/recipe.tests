@@ -1,7 +1,7 @@
 import shading
 import ./lattice { Pose, origin }
 import ./plane
-import ./samples { Doodle }
+import ./samples { Doodle, at, expect_same_experiment }
 import ./scenes { Scene }
 import ./surprise
 import ./world { World }
@@ -13,21 +13,11 @@ fn reopened(world: World) -> World {
   again
 }
 
-fn expect_alike(one: World, other: World) {
-  expect one.experiment.plan == other.experiment.plan and one.lineage == other.lineage
-  expect one.experiment.figure == other.experiment.figure
-  expect one.experiment.skyline == other.experiment.skyline
-  expect one.experiment.balance == other.experiment.balance
-  expect one.experiment.plan.seeds.all(
-    seed => one.experiment.fate(seed) == other.experiment.fate(seed)
-  )
-}
-
 test "each figure of the gallery is grown again, and so is a surprise" {
   for plan in Scene.all.map(scene => scene.plan()) + List.filled_by(9, k => surprise.plan(k)) {
     var world = World(plan)
     world.rewind(12)
-    expect_alike(world, reopened(world))
+    expect_same_experiment(world, reopened(world))
   }
 }
 
@@ -90,13 +80,13 @@ test "whatever was done, the experiment is the same when it's reopened, and grow
   for move in script {
     make(edit world, move, drawn(other.piece_on(doodle.lattice)))
     var again = reopened(world), original = copy world
-    expect_alike(original, again)
+    expect_same_experiment(original, again)
     for _ in 0..3 {
       original.step()
       again.step()
     }
 
-    expect_alike(original, again)
+    expect_same_experiment(original, again)
   }
 }
 
@@ -108,8 +98,6 @@ test "the camera takes in a seed that's the next to be laid" {
   again.aim_camera(10)
   expect again.camera.place_under(0.0, 0.0).x < -9 and again.camera.place_under(800.0, 0.0).x > 80
 }
-
-fn at(x: i32, y: i32) -> Point { Point { x, y } }
 
 fn with_walks(recipe: Recipe, walks: Str) -> Recipe {
   Recipe { ..recipe, sticks: Piece.of_walks(:square, walks).sticks }

@@ -1,8 +1,8 @@
 import shading
 import ./figure { Figure }
-import ./experiment { Plan, Seed }
+import ./experiment { Plan }
 import ./lattice { Lattice, Pose, Turn, origin }
-import ./samples { Doodle }
+import ./samples { Doodle, lone_seed, toothpicks }
 import ./scenes { Scene }
 import ./world { World }
 
@@ -80,10 +80,6 @@ fn grow(edit world: World, generations: Int) {
   for _ in 0..generations { world.step() }
 }
 
-fn lone_seed(piece: Piece, supply: Size) -> World {
-  World(Plan { piece, seeds: [Seed { pose: Pose { at: origin, turn: 0 } }], supply })
-}
-
 type Start = i32 where -8 <= it <= 8
 type Nudge = i32 where -3 <= it <= 3
 type Few = Int where 0 <= it <= 8
@@ -96,7 +92,7 @@ test "no piece grows through a bent wall that's drawn over the lace, and nor doe
   segments: [(Nudge, Nudge, Bool); 9],
 ) {
   set_time_limit(2m)
-  var world = lone_seed(doodle.piece(), 300), from = Point { x: start.0, y: start.1 }
+  var world = World(lone_seed(doodle.piece(), 300)), from = Point { x: start.0, y: start.1 }
   grow(edit world, head_start)
 
   // The figure goes on growing while the wall is drawn.
@@ -136,8 +132,8 @@ test "a figure that's ringed by a wall stays inside, with a short piece and then
 ) {
   set_time_limit(2m)
   lattice = doodle.lattice
-  var world =
-    lone_seed(Piece.of_walks(lattice, if lattice == :square { "1 3" } else { "0 2 4" }), 3000)
+  short = Piece.of_walks(lattice, if lattice == :square { "1 3" } else { "0 2 4" })
+  var world = World(lone_seed(short, 3000))
   grow(edit world, head_start * 3)
   draw_ring(edit world, distances)
   for piece in [world.experiment.plan.piece, doodle.piece()] {
@@ -154,7 +150,7 @@ test "a figure that's ringed by a wall stays inside, with a short piece and then
 }
 
 test "a wall over a seed goes back further if it has to stop an earlier piece" {
-  var world = lone_seed(Piece.of_walks(:square, "1 3"), 1000)
+  var world = World(toothpicks(1000))
   grow(edit world, 20)
   expect world.plant(shading.vec2(80, 0))
   grow(edit world, 10)

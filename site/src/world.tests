@@ -1,26 +1,20 @@
-import ./experiment { Seed }
-import ./lattice { Pose, origin }
+import ./lattice { Pose }
 import ./piece { Piece }
-import ./samples { Doodle }
-
-fn toothpicks(supply: Size = 100_000) -> World {
-  seeds: List<Seed> = [Seed { pose: Pose { at: origin, turn: 0 } }]
-  World(Plan { piece: Piece.of_walks(:square, "1 3"), seeds, supply })
-}
+import ./samples { Doodle, expect_same_experiment, expect_same_figure, lone_seed, toothpicks }
 
 fn run_for(edit world: World, seconds: Int, frames_per_second: Int = 10) {
   for _ in 0..seconds * frames_per_second { world.pass_time(1 / F32(frames_per_second)) }
 }
 
 test "the pace of growth doesn't depend on the frame rate" {
-  var smooth = toothpicks(), jerky = toothpicks()
+  var smooth = World(toothpicks()), jerky = World(toothpicks())
   run_for(edit smooth, 10, frames_per_second: 120)
   run_for(edit jerky, 10)
   expect smooth.experiment.generation() == 27 and jerky.experiment.generation() == 27
 }
 
 test "nothing is laid while it's paused, except by a step" {
-  var world = toothpicks()
+  var world = World(toothpicks())
   world.pass_time(5, pace: 0)
   world.step()
   world.pass_time(5, pace: 0)
@@ -28,7 +22,7 @@ test "nothing is laid while it's paused, except by a step" {
 }
 
 fn grown(generation: Size, supply: Size = 100_000) -> World {
-  var world = toothpicks(supply)
+  var world = World(toothpicks(supply))
   world.rewind(generation)
   world
 }
@@ -91,7 +85,7 @@ test "erasing a wall goes back only if it has stopped a piece, and then to just 
   (from, to) = each((4, 4), (9, 9), (10, 9), (30, 9))
   var world = walled_in(from)
   world.erase_wall(0)
-  expect_alike(world, grown(to))
+  expect_same_experiment(world, grown(to))
 }
 
 test "erasing a wall goes back if the box couldn't have held the generation without it" {
@@ -99,7 +93,7 @@ test "erasing a wall goes back if the box couldn't have held the generation with
   var world = walled_in(10, supply: 53)
   expect world.experiment.generation() == 10
   world.erase_wall(0)
-  expect_alike(world, grown(9, supply: 53))
+  expect_same_experiment(world, grown(9, supply: 53))
   expect world.experiment.status() == :short_of_pieces
 }
 
@@ -200,22 +194,6 @@ type Move =
   | go_back(u8)
   | change_piece
 
-// All that the page shows or will grow from, in the order that it's drawn in.
-fn expect_same_figure(one: World, other: World) {
-  (figure, again) = (one.experiment.figure, other.experiment.figure)
-  expect figure.laid == again.laid and figure.births == again.births and figure.box == again.box
-  expect figure.frontier == again.frontier and figure.walls == again.walls
-  expect figure.frontier.sprouts.keys() == again.frontier.sprouts.keys()
-  expect one.lineage == other.lineage
-  expect one.experiment.skyline == other.experiment.skyline
-}
-
-fn expect_alike(one: World, other: World) {
-  expect_same_figure(one, other)
-  expect one.experiment.plan == other.experiment.plan
-  expect one.experiment.balance == other.experiment.balance
-}
-
 // The generations that stay are as they were laid. But a wall that was up from the very start may
 // have kept a symmetry from being named, so `past` is brought up to date.
 fn erase(edit world: World, edit past: List<World>, segment: Size) {
@@ -243,7 +221,7 @@ fn played(edit world: World, moves: [Move], pieces: [Piece; 2]) -> List<World> {
       :plant(x, y) => {
         before = copy world
         if not world.plant(plane.position(pieces[0].lattice, Point { x, y })) {
-          expect_alike(before, world)
+          expect_same_experiment(before, world)
         }
       }
       :wall(x, y, to_x, to_y) => {
@@ -263,7 +241,7 @@ fn played(edit world: World, moves: [Move], pieces: [Piece; 2]) -> List<World> {
     // This is how Undo comes back to a moment, which may have seeds waiting.
     var undone = copy world
     undone.replace(world.experiment.plan, world.experiment.generation())
-    expect_alike(world, undone)
+    expect_same_experiment(world, undone)
 
     past.truncate(world.experiment.generation() + 1)
     for _ in 0..if move == :grow { 3 } else { 1 } {
@@ -283,7 +261,7 @@ test "Undo and going back show the figure as it was, and it grows on the same, w
 ) {
   set_time_limit(3m)
   pieces = [doodle.piece(), other.piece_on(doodle.lattice)]
-  var world = World(Plan { ..toothpicks(20 + Size(supply)).experiment.plan, piece: pieces[0] })
+  var world = World(lone_seed(pieces[0], 20 + Size(supply)))
   var script: List<Move> = [:grow]
   script.extend(moves)
   past = played(edit world, script, pieces)
