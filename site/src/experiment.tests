@@ -1,3 +1,4 @@
+import ./moves { Move }
 import ./samples { lone_seed, toothpicks }
 
 // A ring has no end that sprouts, and a single stick grows a straight line.
@@ -40,15 +41,16 @@ test "only the earliest seeds come early, and one that's crowded out holds up no
   expect experiment.fate(experiment.plan.seeds[3]) == :crowded_out
 }
 
-type Near = i32 where -8 <= it <= 8
-type Move = grow | refill(u8) | plant(Near, Near) | wall(Near, Near, Near, Near)
+type Tried = Move where it is :grow | :add_pieces(_) | :plant(_, _) | :wall(_, _, _, _)
 
-test "the plan grows the same figure again, whatever was done along the way" (moves: [Move; 12]) {
+// These are made on the bare experiment. Unlike a world, it takes a seed right beside a piece, and
+// keeps lace that a wall is drawn across.
+test "the plan grows the same figure again, whatever was done along the way" (moves: [Tried; 12]) {
   var experiment = Experiment(toothpicks(40), 1)
   for move in moves {
-    match move {
+    match move.within(8) {
       :grow => experiment.grow()
-      :refill(count) => experiment.refill(count)
+      :add_pieces(count) => experiment.refill(count)
       :plant(x, y) => experiment.plant(Pose { at: Point { x, y }, turn: 1 })
       :wall(x, y, to_x, to_y) => {
         experiment.build_wall(Point { x, y }, Point { x: to_x, y: to_y })
@@ -65,6 +67,7 @@ test "the plan grows the same figure again, whatever was done along the way" (mo
           experiment.hasten_seeds()
         }
       }
+      else => panic("it isn't tried here")
     }
   }
 

@@ -2,8 +2,8 @@
 // the world grows its plan again.
 import ./experiment { Family, Plan, Seed }
 import ./lattice { Point, Pose, origin }
+import ./moves { Move, Near, free_ends, make }
 import ./piece { Piece }
-import ./plane
 import ./samples { Doodle }
 import ./wall
 import ./world { World }
@@ -57,103 +57,83 @@ fn Model.next(edit self) -> List<Member> {
   @next()
 }
 
-fn build_posts(edit world: World, edit model: Model, posts: [Point]) {
+fn Model.put_posts(edit self, posts: [Point]) {
   for post in posts {
-    world.build_wall(post, post)
-    number = (model.latest?.wall else 0) + (if model.latest?.at == post { 0 } else { 1 })
-    model.posts.push(Post { at: post, wall: number })
-    model.latest = model.posts.last()
-    under = wall.points(model.piece, post, post)
-    model.seeds.retain(seed => not under.has(seed.pose.at))
+    number = (@latest?.wall else 0) + (if @latest?.at == post { 0 } else { 1 })
+    @posts.push(Post { at: post, wall: number })
+    @latest = @posts.last()
+    under = wall.points(@piece, post, post)
+    @seeds.retain(seed => not under.has(seed.pose.at))
   }
 
-  world.heed_walls()
-  walls = model.walls()
-  stopped = model.generations.find_where(members => members.any(one => walls.has(one.pose.at)))
-  if stopped is some(count) { model.generations.truncate(count) }
+  walls = @walls()
+  stopped = @generations.find_where(members => members.any(one => walls.has(one.pose.at)))
+  if stopped is some(count) { @generations.truncate(count) }
 }
 
 // It keeps the generations that would have been laid just the same without the wall.
-fn erase_post(edit world: World, edit model: Model, k: Size) {
-  (erased, laid) = (model.posts[k].wall, replace(edit model.generations, []))
-  model.posts.retain(post => post.wall != erased)
+fn Model.erase_post(edit self, k: Size) {
+  (erased, laid) = (@posts[k].wall, replace(edit @generations, []))
+  @posts.retain(post => post.wall != erased)
   for members in laid {
-    if model.next() != members { break }
-    model.generations.push(members)
+    if @next() != members { break }
+    @generations.push(members)
   }
-
-  world.erase_wall(k)
 }
 
-type Near = i32 where -9 <= it <= 9
-type Close = i32 where -4 <= it <= 4
+type Modeled = Move
+  where it is :grow
+    | :plant(_, _)
+    | :go_back(1..=5)
+    | :post(_, _)
+    | :post_on_seed(_)
+    | :posts_on_free_ends
+    | :erase(_)
+    | :change_piece
 
-type Move =
-  | grow
-  | plant(Near, Near)
-  | go_back(u8)
-  | post(Near, Near)
-  | post_on_seed(u8)
-  | posts_on_free_ends
-  | erase(u8)
-  | change_piece
-
-fn make(edit world: World, edit model: Model, move: Move, other: Piece) {
+// The world has made the move, from `before` to `after`.
+fn Model.follow(edit self, move: Modeled, before: World, after: World, other: Piece) {
   match move {
     :grow => {
-      world.step()
-      due = model.next()
-      if not due.is_empty() { model.generations.push(due) }
+      due = @next()
+      if not due.is_empty() { @generations.push(due) }
     }
     :plant(x, y) => {
-      // Other tests say when a seed is refused, and how far back it takes the figure.
-      if not world.plant(plane.position(other.lattice, Point { x, y })) { return }
-      model.generations.truncate(world.experiment.generation())
-      pose = Pose { at: Point { x, y }, turn: model.seeds.size % other.lattice.ways }
-      family = (model.seeds.last()?.family else 0) + 1
-      model.seeds.push(Seed { pose, after: model.generations.size, family })
+      // Other tests say how far back a seed takes the figure.
+      @generations.truncate(after.experiment.generation())
+      pose = Pose { at: Point { x, y }, turn: @seeds.size % other.lattice.ways }
+      family = (@seeds.last()?.family else 0) + 1
+      @seeds.push(Seed { pose, after: @generations.size, family })
     }
-    :go_back(count) => {
-      model.generations.truncate(max(model.generations.size - 1 - count % 5, 0))
-      world.rewind(model.generations.size)
-    }
-    :post(x, y) => build_posts(edit world, edit model, [Point { x, y }])
-    :post_on_seed(k) => if not model.seeds.is_empty() {
-      build_posts(edit world, edit model, [model.seeds[k % model.seeds.size].pose.at])
-    }
-    :posts_on_free_ends => {
-      sprouts = world.experiment.figure.frontier.sprouts
-      build_posts(
-        edit world,
-        edit model,
-        sprouts.filter((_, parent) => parent is not none).map((pose, _) => pose.at),
-      )
-    }
-    :erase(k) => if not model.posts.is_empty() {
-      erase_post(edit world, edit model, k % model.posts.size)
-    }
+    :go_back(count) => @generations.truncate(max(@generations.size - count, 0))
+    :post(x, y) => @put_posts([Point { x, y }])
+    :post_on_seed(k) => if not @seeds.is_empty() { @put_posts([@seeds[k % @seeds.size].pose.at]) }
+    :posts_on_free_ends => @put_posts(free_ends(before))
+    :erase(k) => if not @posts.is_empty() { @erase_post(k % @posts.size) }
     :change_piece => {
-      world.replace(Plan { ..world.experiment.plan, piece: other }.with_even_start(), 0)
-      (model.piece, model.generations) = (other, [])
-      for edit seed in model.seeds { seed.after = 0 }
+      (@piece, @generations) = (other, [])
+      for edit seed in @seeds { seed.after = 0 }
     }
+    else => panic("the model has no such move")
   }
 }
+
+type Close = i32 where -4 <= it <= 4
 
 test "seeds are laid, kept, moved, taken and counted as the slow model says" (
   doodle: Doodle,
   other: Doodle,
   rivals: [(Near, Near); 3],
-  moves: [Move; 8],
+  moves: [Modeled; 8],
 ) {
   set_time_limit(3m)
   var model = Model { piece: doodle.piece(), seeds: [Seed { pose: Pose { at: origin, turn: 0 } }] }
   var world = World(Plan { piece: model.piece, seeds: model.seeds, supply: 100_000 })
 
   // It begins with some seeds still to come, and grows on at the end so that their time comes.
-  var script: List<Move> = [:grow, :grow]
+  var script: List<Modeled> = [:grow, :grow]
   for (x, y) in rivals { script.extend([:grow, :plant(x, y)]) }
-  script.push(:go_back(3))
+  script.push(:go_back(4))
   script.extend(moves)
   script.extend([:grow, :grow, :grow])
   expect_as_modeled(edit world, edit model, script, other.piece_on(doodle.lattice))
@@ -164,22 +144,25 @@ test "erasing goes back, and grows on, as the slow model says" (
   doodle: Doodle,
   rival: (Near, Near),
   posts: [(Close, Close); 3],
-  moves: [Move; 2],
+  moves: [Modeled; 2],
   clicks: [u8; 3],
 ) {
   set_time_limit(3m)
   var model = Model { piece: doodle.piece(), seeds: [Seed { pose: Pose { at: origin, turn: 0 } }] }
   var world = World(Plan { piece: model.piece, seeds: model.seeds, supply: 100_000 })
-  var script: List<Move> = [:grow, :plant(rival.0, rival.1)]
+  var script: List<Modeled> = [:grow, :plant(rival.0, rival.1)]
   for (x, y) in posts { script.extend([:post(x, y), :grow]) }
   script.extend(moves)
   for k in clicks { script.extend([:grow, :grow, :erase(k)]) }
   expect_as_modeled(edit world, edit model, script, doodle.piece())
 }
 
-fn expect_as_modeled(edit world: World, edit model: Model, script: [Move], other: Piece) {
-  for move in script {
-    make(edit world, edit model, move, other)
+fn expect_as_modeled(edit world: World, edit model: Model, script: [Modeled], other: Piece) {
+  for move in script.map(one => one.within(9)) {
+    before = copy world
+
+    // Other tests say when a seed is refused.
+    if make(edit world, move, other) { model.follow(move, before, world, other) }
     figure = world.experiment.figure
     expect Set.of(figure.frontier.sprouts.keys()) == Set.of(model.next().map(one => one.pose))
     expect world.experiment.plan.seeds == model.seeds

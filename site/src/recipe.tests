@@ -1,6 +1,6 @@
 import shading
 import ./lattice { Pose, origin }
-import ./plane
+import ./moves { Move, Near, make }
 import ./samples { Doodle, at, expect_same_experiment }
 import ./scenes { Scene }
 import ./surprise
@@ -21,46 +21,16 @@ test "each figure of the gallery is grown again, and so is a surprise" {
   }
 }
 
-type Near = i32 where -12 <= it <= 12
-
-// A wall is drawn in two segments, and the figure may grow while it's being drawn.
-type Move =
-  | grow
-  | refill
-  | plant(Near, Near)
-  | wall(Near, Near, Near, Near, Bool)
-  | posts_on_free_ends
-  | erase(u8)
-  | go_back(u8)
-  | change_piece
-
-fn make(edit world: World, move: Move, other: Piece) {
-  match move {
-    :grow => for _ in 0..3 { world.step() }
-    :refill => if world.experiment.plan.supply < largest_supply { world.refill(refill_size) }
-    :plant(x, y) => _ = world.plant(plane.position(other.lattice, Point { x, y }))
-    :wall(x, y, to_x, to_y, grows) => {
-      world.build_wall(Point { x, y }, Point { x, y: to_y })
-      if grows { world.step() }
-      world.build_wall(Point { x, y: to_y }, Point { x: to_x, y: to_y })
-      world.heed_walls()
-    }
-    :posts_on_free_ends => {
-      for pose, parent in copy world.experiment.figure.frontier.sprouts {
-        if parent is not none { world.build_wall(pose.at, pose.at) }
-      }
-
-      world.heed_walls()
-    }
-    :erase(k) => if not world.experiment.plan.walls.is_empty() {
-      world.erase_wall(k % world.experiment.plan.walls.size)
-    }
-    :go_back(count) => world.rewind(max(world.experiment.generation() - 1 - count % 5, 0))
-    :change_piece => {
-      world.replace(Plan { ..world.experiment.plan, piece: other }.with_even_start(), 0)
-    }
-  }
-}
+// A recipe's box has to be one that the page could fill, so there's no `add_pieces` here.
+type Tried = Move
+  where it is :grow
+    | :refill
+    | :plant(_, _)
+    | :bent_wall(_, _, _, _, _)
+    | :posts_on_free_ends
+    | :erase(_)
+    | :go_back(1..=5)
+    | :change_piece
 
 // A doodle can have more sticks than the pad allows.
 fn drawn(piece: Piece) -> Piece {
@@ -71,14 +41,17 @@ test "whatever was done, the experiment is the same when it's reopened, and grow
   doodle: Doodle,
   other: Doodle,
   rival: (Near, Near),
-  moves: [Move; 7],
+  moves: [Tried; 7],
 ) {
   set_time_limit(3m)
   var world = World(scenes.alone(drawn(doodle.piece())))
-  var script: List<Move> = [:grow, :plant(rival.0, rival.1)]
+  var script: List<Tried> = [:grow, :plant(rival.0, rival.1)]
   script.extend(moves)
   for move in script {
-    make(edit world, move, drawn(other.piece_on(doodle.lattice)))
+    for _ in 0..if move == :grow { 3 } else { 1 } {
+      make(edit world, move, drawn(other.piece_on(doodle.lattice)))
+    }
+
     var again = reopened(world), original = copy world
     expect_same_experiment(original, again)
     for _ in 0..3 {

@@ -1,5 +1,7 @@
 import ./lattice { Pose }
+import ./moves { Move, make }
 import ./piece { Piece }
+import ./recipe { Recipe }
 import ./samples { Doodle, expect_same_experiment, expect_same_figure, lone_seed, toothpicks }
 
 fn run_for(edit world: World, seconds: Int, frames_per_second: Int = 10) {
@@ -183,64 +185,49 @@ test "a wall that covers the last free ends moves no seed if going back frees ot
   expect world.experiment.generation() == 1 and world.experiment.plan.seeds[1].after == 20
 }
 
-type Near = i32 where -14 <= it <= 14
-
-type Move =
-  | grow
-  | refill(u8)
-  | plant(Near, Near)
-  | wall(Near, Near, Near, Near)
-  | erase(u8)
-  | go_back(u8)
-  | change_piece
+type Tried = Move
+  where it is :grow
+    | :add_pieces(_)
+    | :plant(_, _)
+    | :wall(_, _, _, _)
+    | :erase(_)
+    | :go_back(0..=3)
+    | :change_piece
 
 // The generations that stay are as they were laid. But a wall that was up from the very start may
 // have kept a symmetry from being named, so `past` is brought up to date.
-fn erase(edit world: World, edit past: List<World>, segment: Size) {
-  plan = copy world.experiment.plan
-  first = wall.extent(plan.walls, segment).0
-  world.erase_wall(segment)
-  expect world.experiment.plan.seeds == plan.seeds and world.has_heeded_walls()
+fn expect_erased(world: World, before: Plan, edit past: List<World>, segment: Size) {
+  first = wall.extent(before.walls, segment).0
+  expect world.experiment.plan.seeds == before.seeds and world.has_heeded_walls()
   for generation in 0..=world.experiment.generation() {
     var back = copy world
     back.rewind(generation)
     then = replace(edit past[generation], back)
     expect back.experiment.figure.laid == then.experiment.figure.laid
     expect back.lineage == then.lineage and back.experiment.skyline == then.experiment.skyline
-    expect back.experiment.balance == then.experiment.balance or plan.walls[first].after == 0
+    expect back.experiment.balance == then.experiment.balance or before.walls[first].after == 0
   }
 }
 
-// Returns the world as each generation was laid, with the empty table first.
-fn played(edit world: World, moves: [Move], pieces: [Piece; 2]) -> List<World> {
-  var past: List<World> = [world]
-  for move in moves {
-    match move {
-      :grow => {}
-      :refill(count) => world.refill(count)
-      :plant(x, y) => {
-        before = copy world
-        if not world.plant(plane.position(pieces[0].lattice, Point { x, y })) {
-          expect_same_experiment(before, world)
-        }
-      }
-      :wall(x, y, to_x, to_y) => {
-        world.build_wall(Point { x, y }, Point { x: to_x, y: to_y })
-        world.heed_walls()
-      }
-      :erase(k) => if not world.experiment.plan.walls.is_empty() {
-        erase(edit world, edit past, k % world.experiment.plan.walls.size)
-      }
-      :go_back(count) => world.rewind(max(world.experiment.generation() - count % 4, 0))
-      :change_piece => {
-        piece = pieces[if world.experiment.plan.piece == pieces[0] { 1 } else { 0 }]
-        world.replace(Plan { ..world.experiment.plan, piece }.with_even_start(), 0)
-      }
+// Grows the world, and then makes the moves. Returns it as each generation was laid, with the empty
+// table first.
+fn played(edit world: World, moves: [Tried], pieces: [Piece; 2]) -> List<World> {
+  var past: List<World> = [world], script: List<Tried> = [:grow]
+  script.extend(moves)
+  for move in script {
+    before = copy world
+    plan = before.experiment.plan
+    other = pieces[if plan.piece == pieces[0] { 1 } else { 0 }]
+
+    // Growing is left to the loop below, which notes each generation.
+    if move != :grow and not make(edit world, move, other) { expect_same_experiment(before, world) }
+    if move is :erase(k) and not plan.walls.is_empty() {
+      expect_erased(world, plan, edit past, k % plan.walls.size)
     }
 
     // This is how Undo comes back to a moment, which may have seeds waiting.
     var undone = copy world
-    undone.replace(world.experiment.plan, world.experiment.generation())
+    undone.replace(Recipe.of(world.experiment).plan(), world.experiment.generation())
     expect_same_experiment(world, undone)
 
     past.truncate(world.experiment.generation() + 1)
@@ -256,15 +243,13 @@ fn played(edit world: World, moves: [Move], pieces: [Piece; 2]) -> List<World> {
 test "Undo and going back show the figure as it was, and it grows on the same, whatever was done" (
   doodle: Doodle,
   other: Doodle,
-  moves: [Move; 7],
+  moves: [Tried; 7],
   supply: u8,
 ) {
   set_time_limit(3m)
   pieces = [doodle.piece(), other.piece_on(doodle.lattice)]
   var world = World(lone_seed(pieces[0], 20 + Size(supply)))
-  var script: List<Move> = [:grow]
-  script.extend(moves)
-  past = played(edit world, script, pieces)
+  past = played(edit world, moves, pieces)
   plan = world.experiment.plan
   for generation, then in past {
     var back = copy world
@@ -329,7 +314,7 @@ fn root_of(world: World, number: Size) -> Pose {
   if laid.parent is some(parent) { root_of(world, parent) } else { laid.pose }
 }
 
-test "each planted seed has a count of just what grew from it" (doodle: Doodle, moves: [Move; 5]) {
+test "each planted seed has a count of just what grew from it" (doodle: Doodle, moves: [Tried; 5]) {
   set_time_limit(3m)
   piece = doodle.piece()
   var world = World(Plan { piece, seeds: [], supply: 200 })
@@ -340,9 +325,7 @@ test "each planted seed has a count of just what grew from it" (doodle: Doodle, 
     }))
   }
 
-  var script: List<Move> = [:grow]
-  script.extend(moves)
-  _ = played(edit world, script, [piece, piece])
+  _ = played(edit world, moves, [piece, piece])
   roots = List.filled_by(world.experiment.figure.laid.size, number => root_of(world, number))
   plan = world.experiment.plan
   census = world.lineage.census(plan)
