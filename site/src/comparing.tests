@@ -1,7 +1,8 @@
 import test_tabs { BrowserTab, css }
-import ./driving { figures, lay, open_paused, pause_at_start }
-import ./keeping { answer, delete_entry, keep }
-import ./racing { click_bar, grow_to, open_toothpick, plant, put_post }
+import ./driving {
+  answer, click_bar, delete_entry, figures, grow_to, keep, lay, open_paused, open_toothpick,
+  pause_at_start, plant, put_post,
+}
 import ./samples { numbers_in }
 
 with test_tabs

@@ -1,7 +1,6 @@
 import test_tabs { css }
 import ./copying { Copier }
-import ./driving { ShutCopier, open_paused }
-import ./racing { click_bar, open_race, open_toothpick, put_post }
+import ./driving { ShutCopier, click_bar, open_paused, open_race, open_toothpick, put_post }
 
 with test_tabs
 

@@ -1,8 +1,10 @@
 // The Erase tool, as the page shows and says it. Places are in sticks from the first seed, to the
 // right and down.
 import test_tabs { BrowserTab, css, open_blank_tab, wait }
-import ./driving { click_at, figures, open_paused, pause_at_start }
-import ./racing { generation, grow_to, has_said, open_toothpick, plant, tags, use_tool }
+import ./driving {
+  click_at, figures, generation, grow_to, has_said, open_paused, open_toothpick, pause_at_start,
+  plant, tags, use_tool,
+}
 
 with test_tabs
 

@@ -3,7 +3,6 @@ import ./driving { click_at, drag_over, figures, lay, open_paused }
 
 with test_tabs
 
-// With no GPU the camera takes the canvas to be 800 by 600, and the first seed is in its middle.
 test "a click plants a rival, which breaks the symmetry, and Undo takes it away" {
   tab = open_paused("Toothpick")
   lay(tab, 3)

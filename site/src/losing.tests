@@ -2,8 +2,9 @@
 // is slow, so each test takes a few long walks.
 import random
 import test_tabs { BrowserTab, css }
-import ./driving { click_at, open_paused }
-import ./keeping { copied_link, keep, open_entry, reload_asks, warns_of_earlier_figure }
+import ./driving {
+  click_at, copied_link, keep, open_entry, open_paused, reload_asks, warns_of_earlier_figure,
+}
 import ./recipe { Recipe }
 import ./snapshot
 

@@ -1,8 +1,9 @@
 import test_tabs { BrowserTab, css, open_tab, wait }
-import ./driving { click_at, figures, lay, open_paused }
+import ./driving {
+  answer, click_at, click_bar, delete_entry, figures, grow_to, lay, listed, open_entry, open_paused,
+  open_race, open_toothpick, tags,
+}
 import ./experiment { Experiment }
-import ./keeping { answer, delete_entry, listed, open_entry }
-import ./racing { click_bar, grow_to, has_said, open_race, open_toothpick, tags }
 import ./scenes { Scene }
 import ./seal
 
@@ -12,7 +13,7 @@ test "an entry outlasts a reload, opens paused, grows on as it would have, and s
   set_time_limit(4m)
   tab = open_race()
   click_bar(tab, 10)
-  keeping.keep(tab, "early")
+  driving.keep(tab, "early")
   tab.click("Star")
   tab.reload()
   expect tab.browser_messages().is_empty()
@@ -27,7 +28,7 @@ test "an entry outlasts a reload, opens paused, grows on as it would have, and s
 
 test "opening an entry shows the whole figure, and is one step of Undo" {
   tab = open_paused("Snowflake")
-  keeping.keep(tab, "ring")
+  driving.keep(tab, "ring")
   tab.click("Hook")
   tab.press_in(css("canvas"), "left")
   open_entry(tab, "ring")
@@ -52,14 +53,14 @@ test "what's kept is the figure when Keep was pressed, though it grows while it'
 test "two tabs keep each other's entries, and a name that's used again asks first" {
   set_time_limit(4m)
   (one, other) = (open_toothpick(8), open_race())
-  keeping.keep(one, "a")
-  keeping.keep(other, "b")
+  driving.keep(one, "a")
+  driving.keep(other, "b")
   for tab in [one, other] {
     tab.reload()
     expect listed(tab) == ["b 30 626", "a 8 43"]
   }
 
-  keeping.keep(other, " a ")
+  driving.keep(other, " a ")
   expect other.is_visible("Replace “a”?")
   answer(other, "Cancel")
   expect listed(one) == ["b 30 626", "a 8 43"]
@@ -71,7 +72,7 @@ test "two tabs keep each other's entries, and a name that's used again asks firs
 
 test "a name that's blank or too long is refused" {
   tab = open_toothpick(2)
-  keeping.keep(tab, each("   ", "x".repeat(61)))
+  driving.keep(tab, each("   ", "x".repeat(61)))
   expect tab.has_text(css("dialog"), "A name needs 1 to 60 characters")
   tab.click("Cancel")
   expect listed(tab).is_empty()
@@ -79,15 +80,15 @@ test "a name that's blank or too long is refused" {
 
 test "a yes covers only the entry that was asked about, whatever another tab does meanwhile" {
   (one, other) = (open_toothpick(2), open_toothpick(3))
-  keeping.keep(one, "a")
+  driving.keep(one, "a")
   is_deleting = each(true, false)
   if is_deleting {
     for button in ["Notebook", "Delete a"] { one.click(button) }
   } else {
-    keeping.keep(one, "a")
+    driving.keep(one, "a")
   }
 
-  keeping.keep(other, "a")
+  driving.keep(other, "a")
   answer(other, "Replace")
   answer(one, if is_deleting { "Delete" } else { "Replace" })
   expect listed(other) == ["a 3 7"] and one.is_visible("Replace “a”?") != is_deleting
@@ -100,7 +101,7 @@ fn stored_entry(name: Name, number: Int) -> Text {
 test "a tab that missed another's entry still keeps it, and asks about its name" {
   tab = open_toothpick(2)
   tab.store(:unsent, "notebook/x", stored_entry("a", 7), is_heard: false)
-  keeping.keep(tab, "a")
+  driving.keep(tab, "a")
   answer(tab, "Cancel")
   tab.type("Name", "b")
   tab.press("enter")
@@ -109,7 +110,7 @@ test "a tab that missed another's entry still keeps it, and asks about its name"
 
 test "deleting asks, and takes just that entry" {
   tab = open_toothpick(2)
-  for name in ["a", "b"] { keeping.keep(tab, name) }
+  for name in ["a", "b"] { driving.keep(tab, name) }
   for button in ["Notebook", "Delete a"] { tab.click(button) }
   answer(tab, "Cancel")
   tab.click("Close")
@@ -128,7 +129,7 @@ test "an entry that can't be read is reported, costs no other, and stays until i
   tab.store(:unsent, "notebook/y", damaged)
   tab.reload()
   tab.click("Pause")
-  keeping.keep(tab, "b")
+  driving.keep(tab, "b")
   expect tab.is_visible(words)
     and listed(tab).size == 2
     and tab.stored(:unsent, "notebook/y") == damaged
@@ -141,10 +142,10 @@ test "an entry that can't be read is reported, costs no other, and stays until i
 
 test "if the browser won't store an entry, the page says so and the old one stays" {
   tab = open_toothpick(2)
-  keeping.keep(tab, "a")
+  driving.keep(tab, "a")
   lay(tab, 1)
   tab.set_storage_full(true)
-  keeping.keep(tab, "a")
+  driving.keep(tab, "a")
   answer(tab, "Replace")
   expect tab.is_visible("This browser wouldn't store it, so it hasn't been kept.")
   tab.click("Cancel")
@@ -154,7 +155,7 @@ test "if the browser won't store an entry, the page says so and the old one stay
 test "leaving asks unless the latest figure is kept just as it was left" {
   tab = open_paused("Toothpick")
   click_at(tab, 30.0, 400.0)
-  keeping.keep(tab, "a")
+  driving.keep(tab, "a")
   then = each("nothing", "grown", "deleted")
   if then == "grown" { lay(tab, 1) }
   tab.click("Star")
@@ -223,7 +224,7 @@ test "fifty entries with long names can be found and opened on a phone" {
 test "the fifty newest entries are listed first, and the oldest is on the next page" {
   set_time_limit(4m)
   tab = open_paused("Toothpick")
-  for k in 1..=51 { keeping.keep(tab, "e{k}") }
+  for k in 1..=51 { driving.keep(tab, "e{k}") }
   tab.click("Notebook")
   expect tab.texts(css(".name")) == List.filled_by(50, k => "e{51 - k}")
   tab.click("Next page")

@@ -1,8 +1,9 @@
 // What becomes of a figure of one's own when a link or an entry takes its place.
 import test_tabs { BrowserTab, css, open_tab, wait }
-import ./driving { click_at, figures, lay, open_paused }
-import ./keeping { copied_link, keep, open_entry, reload_asks, warns_of_earlier_figure }
-import ./racing { grow_to, open_race, open_toothpick, plant }
+import ./driving {
+  click_at, copied_link, figures, grow_to, keep, lay, open_entry, open_paused, open_race,
+  open_toothpick, plant, reload_asks, warns_of_earlier_figure,
+}
 
 with test_tabs
 

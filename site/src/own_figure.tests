@@ -1,7 +1,8 @@
 // What's stored for a reload. opening.tests has what a link or an entry displaces.
 import test_tabs { BrowserTab, css, open_blank_tab, open_tab, wait }
-import ./driving { click_at, figures, lay, open_paused, pause_at_start }
-import ./racing { click_bar, grow_to, has_said, open_race }
+import ./driving {
+  click_at, click_bar, figures, grow_to, has_said, lay, open_paused, open_race, pause_at_start,
+}
 import ./seal
 
 with test_tabs

@@ -1,7 +1,8 @@
 import test_tabs { BoundingBox, BrowserTab, css, open_tab, wait }
-import ./driving { figures, holds, lay, open_paused, overlaps }
-import ./keeping { keep, open_entry, warns_of_earlier_figure }
-import ./racing { click_bar, grow_to, open_toothpick, plant }
+import ./driving {
+  click_bar, figures, grow_to, holds, keep, lay, open_entry, open_paused, open_toothpick, overlaps,
+  plant, warns_of_earlier_figure,
+}
 
 with test_tabs
 

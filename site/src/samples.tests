@@ -1,4 +1,5 @@
-// Plans and pieces for the tests to begin from, and ways to compare and read back what comes of them.
+// Plans and pieces for the tests to begin from, and ways to compare and read back what comes of
+// them.
 import ./experiment { Plan }
 import ./lattice { Lattice, Point, Turn }
 import ./piece { Piece }

@@ -1,8 +1,6 @@
 import test_tabs { BrowserTab, css, wait }
 import ./copying { Copier }
-import ./driving { ShutCopier, figures }
-import ./keeping { keep, open_entry }
-import ./racing { counts, open_toothpick, put_post }
+import ./driving { ShutCopier, counts, figures, keep, open_entry, open_toothpick, plant, put_post }
 
 with test_tabs
 
@@ -138,7 +136,7 @@ test "a pair that answers a question changes nothing behind it" {
 test "a click somewhere else works at once, and so does a double click with no dialog" {
   tab = open_walled()
   for button in ["Seed", "Notebook", "Close"] { tab.click(button) }
-  racing.plant(tab, -300)
+  plant(tab, -300)
   expect counts(tab).size == 2
   tab.double_click("Lay one generation")
   expect figures(tab)[0] == "18"

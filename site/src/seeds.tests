@@ -1,10 +1,9 @@
 // What becomes of the seeds, as the page shows and says it. Places are in sticks from the first
 // seed, to the right and down.
 import test_tabs { BrowserTab, css, wait }
-import ./driving { figures, holds, overlaps }
-import ./racing {
-  click_bar, counts, generation, grow_to, has_said, open_race, open_toothpick, plant, point_at,
-  put_post, tags, use_tool,
+import ./driving {
+  click_bar, counts, figures, generation, grow_to, has_said, holds, open_race, open_toothpick,
+  overlaps, plant, point_at, put_post, tags, use_tool,
 }
 
 with test_tabs

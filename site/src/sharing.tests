@@ -1,10 +1,11 @@
 import test_tabs { css, open_tab, wait }
 import ./copying { Copier }
-import ./driving { ShutCopier, figures, open_paused }
+import ./driving {
+  ShutCopier, click_at, click_bar, copied_link, counts, figures, grow_to, has_said, open_paused,
+  open_race, open_toothpick, plant, point_at, tags,
+}
 import ./experiment { Experiment }
-import ./keeping { copied_link }
 import ./piece { Piece }
-import ./racing { click_bar, counts, grow_to, has_said, open_race, open_toothpick, plant, tags }
 import ./recipe { Recipe }
 import ./scenes { Scene }
 
@@ -81,7 +82,7 @@ test "a wall that's still being drawn is finished before the link is made" {
   tab = open_toothpick(16)
   tab.click("Wall")
   for i, down in [-40, 40] {
-    racing.point_at(tab, 4, down)
+    point_at(tab, 4, down)
     if i == 0 { tab.pointer_down() }
   }
 
@@ -109,7 +110,7 @@ test "copying says so if the figure is beyond a link's limits" {
   tab = open_tab(
     "/#{link.write(Recipe { ..plain, seeds: [scenes.seed(0, 0, 0, family: 1_000_000)] })}"
   )
-  driving.click_at(tab, 30.0, 400.0)
+  click_at(tab, 30.0, 400.0)
   tab.click("Copy link")
   expect has_said(tab, "can't have more than 1,000,000 as a family's number")
     and tab.copied() is none

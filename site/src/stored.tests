@@ -1,8 +1,7 @@
 // What people already have in their browsers and links. Each text here was written by an earlier
 // version of the page, and has to open as the same experiment and be written the same again.
 import test_tabs { css, open_blank_tab, open_tab }
-import ./driving { figures, pause_at_start }
-import ./keeping { copied_link, listed, open_entry }
+import ./driving { copied_link, figures, listed, open_entry, pause_at_start }
 
 with test_tabs
 

@@ -1,4 +1,4 @@
-// The lemmas behind growth_keeps_symmetry and growth_keeps_balance, and behind balance.stet's claims.
+// The lemmas behind the proofs in symmetry.stet and balance.stet.
 part of symmetry
 
 // ## The laws of the lattice
