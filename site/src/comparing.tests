@@ -1,15 +1,11 @@
 import test_tabs { BrowserTab, css }
 import ./driving {
-  answer, click_bar, delete_entry, figures, grow_to, keep, lay, open_paused, open_toothpick,
-  pause_at_start, plant, put_post,
+  answer, click_bar, compare, delete_entry, figures, grow_to, keep, lay, open_paused,
+  open_toothpick, pause_at_start, plant, put_post,
 }
 import ./samples { numbers_in }
 
 with test_tabs
-
-fn compare(tab: BrowserTab, name: Str) {
-  for button in ["Notebook", "Compare {name}"] { tab.click(button) }
-}
 
 fn verdict(tab: BrowserTab) -> List<Text> { tab.texts(css(".verdict")) }
 

@@ -11,6 +11,14 @@ pub fn open_paused(scene: Str) -> BrowserTab {
   tab
 }
 
+// Toothpick is playing at full speed, on the tour.
+pub fn open_hurried() -> BrowserTab {
+  tab = open_tab("/")
+  tab.set_frame_rate(4)
+  tab.type("Speed", "3")
+  tab
+}
+
 // It's paused, and zoomed out.
 pub fn open_toothpick(generation: Int) -> BrowserTab {
   tab = open_paused("Toothpick")
@@ -58,6 +66,9 @@ pub fn click_bar(tab: BrowserTab, bar: Int) {
 // and the first seed is in its middle.
 
 pub fn click_at(tab: BrowserTab, x: F64, y: F64) { drag_over(tab, "canvas", [(x, y)]) }
+
+// This place is well clear of a figure that has only just begun.
+pub fn plant_rival(tab: BrowserTab) { click_at(tab, 30.0, 400.0) }
 
 pub fn drag_over(tab: BrowserTab, target: Str, path: [(F64, F64)]) {
   for i, (x, y) in path {
@@ -126,6 +137,10 @@ pub fn delete_entry(tab: BrowserTab, name: Str) {
   tab.click("Close")
 }
 
+pub fn compare(tab: BrowserTab, name: Str) {
+  for button in ["Notebook", "Compare {name}"] { tab.click(button) }
+}
+
 // The link's address on this site.
 pub fn copied_link(tab: BrowserTab) -> Text {
   tab.click("Copy link")
@@ -134,11 +149,13 @@ pub fn copied_link(tab: BrowserTab) -> Text {
   "/#{whole.cut_text("/#").1 else panic("it has a fragment")}"
 }
 
-// Reloads, and returns whether the browser asked first.
+// Reloads, and returns whether the browser asked first. It mustn't have said anything else.
 pub fn reload_asks(tab: BrowserTab) -> Bool {
   before = tab.browser_messages().size
   tab.reload()
-  tab.browser_messages()[before..] == ["Leave site?"]
+  messages = tab.browser_messages()
+  expect messages.size <= before + 1 and messages.all(message => message == "Leave site?")
+  messages.size > before
 }
 
 // A browser that won't copy anything.
@@ -156,6 +173,15 @@ pub fn figures(tab: BrowserTab) -> List<Text> {
 }
 
 pub fn generation(tab: BrowserTab) -> Int { figures(tab)[0].to_int() else panic("it's a number") }
+
+// The gallery's figure whose button is pressed, if there is one.
+pub fn chosen_scene(tab: BrowserTab) -> Text? {
+  pressed = tab.texts(css(".gallery [aria-pressed=true]"))
+  expect pressed.size <= 1
+  pressed.first()
+}
+
+pub fn sticks_on_pad(tab: BrowserTab) -> Int { tab.count(css("line[aria-checked=true]")) }
 
 // How many pieces each family has.
 pub fn counts(tab: BrowserTab) -> List<Text> { tab.texts(css(".families .count")) }

@@ -3,7 +3,7 @@
 import test_tabs { BrowserTab, css, open_blank_tab, wait }
 import ./driving {
   click_at, figures, generation, grow_to, has_said, open_paused, open_toothpick, pause_at_start,
-  plant, tags, use_tool,
+  plant, reload_asks, tags, use_tool, zoom_out,
 }
 
 with test_tabs
@@ -16,6 +16,8 @@ fn erase(tab: BrowserTab, right: Int, down: Int) { use_tool(tab, "Erase", [(righ
 fn toasts(tab: BrowserTab) -> List<Text> {
   tab.texts(css(".toast")).map(text => text.replace(" ×", "")).reversed()
 }
+
+// ## What a click erases
 
 test "an erased wall stops nothing, and one Undo brings it back" {
   set_time_limit(4m)
@@ -84,7 +86,7 @@ test "a seed that a wall took stays gone" {
 test "seven clicks erase all of Garden's walls" {
   set_time_limit(4m)
   tab = open_paused("Garden")
-  for _ in 0..6 { tab.press_in(css("canvas"), "-") }
+  zoom_out(tab)
   if each(true, false) {
     // Each is a corner of one of the three hexagons.
     corners = [(0, -30), (26, 15), (-26, 15), (61, -35), (-61, 35), (0, -130), (0, 130)]
@@ -96,7 +98,7 @@ test "seven clicks erase all of Garden's walls" {
   }
 }
 
-// ## Beyond the ticket's cases
+// ## Going back, and playing on
 
 test "a wall that has stopped pieces takes the figure back, and one Undo brings both back" {
   set_time_limit(4m)
@@ -125,6 +127,8 @@ test "a playing figure plays on" {
   expect has_said(tab, "Wall erased.") and tab.is_visible("Pause") and generation(tab) > 3
 }
 
+// ## Fingers and keys
+
 test "a drag over a wall moves the view, and a tap erases it" {
   set_time_limit(4m)
   tab = open_toothpick(2)
@@ -148,14 +152,15 @@ test "Enter erases the wall in the middle, and all that a pair of Enters drew" {
   expect toasts(tab) == ["Wall erased.", "There's no wall there."] and grow_to(tab, 8) == "43"
 }
 
+// ## Reloading
+
 test "an erased wall stays gone after a reload, and the rest of Garden comes back" {
   set_time_limit(4m)
   tab = open_paused("Garden")
-  for _ in 0..6 { tab.press_in(css("canvas"), "-") }
+  zoom_out(tab)
   erase(tab, 0, -30)
   pieces = grow_to(tab, 30)
-  tab.reload()
-  expect figures(tab)[..2] == ["30", pieces] and tab.browser_messages().is_empty()
+  expect not reload_asks(tab) and figures(tab)[..2] == ["30", pieces]
 
   pause_at_start(tab, "Garden")
   expect grow_to(tab, 30) != pieces

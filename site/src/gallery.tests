@@ -1,29 +1,25 @@
 import test_tabs { css, open_tab, wait }
-import ./driving { figures }
+import ./driving { chosen_scene, figures, open_hurried }
 
 with test_tabs
 
 test "left alone, the page goes on to the next figure once the box runs short" {
   set_time_limit(2m)
-  tab = open_tab("/")
-  tab.set_frame_rate(4)
-  tab.type("Speed", "3")
+  tab = open_hurried()
   wait(12s)
-  expect tab.texts(css(".gallery [aria-pressed=true]")) == ["Toothpick"]
+  expect chosen_scene(tab) == "Toothpick"
   wait(8s)
-  expect tab.texts(css(".gallery [aria-pressed=true]")) == ["Snowflake"]
+  expect chosen_scene(tab) == "Snowflake"
 }
 
 test "the tour goes on from the last figure to the first, and stays on" {
   set_time_limit(2m)
-  tab = open_tab("/")
-  tab.set_frame_rate(4)
-  tab.type("Speed", "3")
+  tab = open_hurried()
   for target in ["Doily", "Tour them all"] { tab.click(target) }
   wait(12s)
-  expect tab.texts(css(".gallery [aria-pressed=true]")) == ["Doily"] and figures(tab)[0] == "496"
+  expect chosen_scene(tab) == "Doily" and figures(tab)[0] == "496"
   wait(8s)
-  expect tab.texts(css(".gallery [aria-pressed=true]")) == ["Toothpick"]
+  expect chosen_scene(tab) == "Toothpick"
   expect tab.is_checked("Tour them all")
 }
 
@@ -47,20 +43,16 @@ test "a surprise is a new figure that grows" {
 test "the tour leaves a figure that has been refilled, or brought back by Undo" {
   set_time_limit(2m)
   (button, after) = each(("Add 50,000", 10s), ("Undo", 20s))
-  tab = open_tab("/")
-  tab.set_frame_rate(4)
-  tab.type("Speed", "3")
+  tab = open_hurried()
   wait(after)
   tab.click(button)
   wait(14s)
-  expect tab.texts(css(".gallery [aria-pressed=true]")) == ["Toothpick"]
+  expect chosen_scene(tab) == "Toothpick"
 }
 
 test "Undo after a refill keeps the piece that was drawn before it" {
   set_time_limit(2m)
-  tab = open_tab("/")
-  tab.set_frame_rate(4)
-  tab.type("Speed", "3")
+  tab = open_hurried()
   tab.press_in("Stick from 0, 0 to 1, 0", "space")
   wait(10s)
   before = figures(tab)

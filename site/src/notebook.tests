@@ -1,7 +1,7 @@
 import test_tabs { BrowserTab, css, open_tab, wait }
 import ./driving {
-  answer, click_at, click_bar, delete_entry, figures, grow_to, lay, listed, open_entry, open_paused,
-  open_race, open_toothpick, tags,
+  answer, chosen_scene, click_bar, delete_entry, figures, grow_to, lay, listed, open_entry,
+  open_paused, open_race, open_toothpick, plant_rival, reload_asks, tags,
 }
 import ./experiment { Experiment }
 import ./scenes { Scene }
@@ -15,8 +15,7 @@ test "an entry outlasts a reload, opens paused, grows on as it would have, and s
   click_bar(tab, 10)
   driving.keep(tab, "early")
   tab.click("Star")
-  tab.reload()
-  expect tab.browser_messages().is_empty()
+  expect not reload_asks(tab)
 
   open_entry(tab, "early")
   wait(1s)
@@ -34,7 +33,7 @@ test "opening an entry shows the whole figure, and is one step of Undo" {
   open_entry(tab, "ring")
   expect figures(tab)[..2] == ["1", "6"] and tab.is_disabled("Show the whole figure")
   tab.click("Undo")
-  expect tab.texts(css(".gallery [aria-pressed=true]")) == ["Hook"]
+  expect chosen_scene(tab) == "Hook"
 
   tab.click("Notebook")
   expect tab.name_of(css(".thumbnail")) == "3 sticks on triangles"
@@ -154,14 +153,13 @@ test "if the browser won't store an entry, the page says so and the old one stay
 
 test "leaving asks unless the latest figure is kept just as it was left" {
   tab = open_paused("Toothpick")
-  click_at(tab, 30.0, 400.0)
+  plant_rival(tab)
   driving.keep(tab, "a")
   then = each("nothing", "grown", "deleted")
   if then == "grown" { lay(tab, 1) }
   tab.click("Star")
   if then == "deleted" { delete_entry(tab, "a") }
-  tab.reload()
-  expect tab.browser_messages().is_empty() == (then == "nothing")
+  expect reload_asks(tab) == (then != "nothing")
 }
 
 fn tab_to(tab: BrowserTab, control: Str) {

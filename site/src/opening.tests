@@ -1,8 +1,8 @@
 // What becomes of a figure of one's own when a link or an entry takes its place.
 import test_tabs { BrowserTab, css, open_tab, wait }
 import ./driving {
-  click_at, copied_link, figures, grow_to, keep, lay, open_entry, open_paused, open_race,
-  open_toothpick, plant, reload_asks, warns_of_earlier_figure,
+  chosen_scene, copied_link, figures, grow_to, keep, lay, open_entry, open_paused, open_race,
+  open_toothpick, plant, plant_rival, reload_asks, warns_of_earlier_figure,
 }
 
 with test_tabs
@@ -55,12 +55,10 @@ test "nothing is said or asked if the figure is kept, or is the one that's opene
 // Toothpick and a rival, with 4 pieces in generation 2.
 fn open_own_figure() -> BrowserTab {
   tab = open_paused("Toothpick")
-  click_at(tab, 30.0, 400.0)
+  plant_rival(tab)
   lay(tab, 1)
   tab
 }
-
-fn chosen(tab: BrowserTab) -> List<Text> { tab.texts(css(".gallery [aria-pressed=true]")) }
 
 test "a figure that only Undo has is told of too, and one that's been undone isn't" {
   (address, tab) = (copied_link(open_toothpick(8)), open_own_figure())
@@ -69,7 +67,7 @@ test "a figure that only Undo has is told of too, and one that's been undone isn
   tab.visit(address)
   expect warns_of_earlier_figure(tab) != is_undone
   tab.click("Undo")
-  expect chosen(tab) == [if is_undone { "Toothpick" } else { "Star" }]
+  expect chosen_scene(tab) == if is_undone { "Toothpick" } else { "Star" }
   if not is_undone {
     tab.click("Undo")
     expect figures(tab)[..2] == ["2", "4"] and not warns_of_earlier_figure(tab)
@@ -84,7 +82,7 @@ test "a link in an idle tab leaves what a closed tab stored for Undo, and then i
   idle.click("Undo")
   expect figures(idle)[..2] == ["2", "4"] and not warns_of_earlier_figure(idle)
   idle.click("Undo")
-  expect chosen(idle) == ["Star"]
+  expect chosen_scene(idle) == "Star"
 }
 
 test "Undo brings back a tab's own figure first, and then the one that a closed tab stored" {
@@ -142,7 +140,7 @@ test "a link that's refused says nothing of an earlier figure" {
 test "the question names the earlier figure, unless the last one would be lost too" {
   (address, tab) = (copied_link(open_toothpick(8)), open_tab("/?from=elsewhere"))
   tab.visit(address.replace("/#", "/?from=elsewhere#"))
-  click_at(tab, 30.0, 400.0)
+  plant_rival(tab)
   tab.visit(address)
   is_put_away = each(true, false)
   if is_put_away { tab.click("Star") }

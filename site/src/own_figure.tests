@@ -1,13 +1,12 @@
 // What's stored for a reload. opening.tests has what a link or an entry displaces.
 import test_tabs { BrowserTab, css, open_blank_tab, open_tab, wait }
 import ./driving {
-  click_at, click_bar, figures, grow_to, has_said, lay, open_paused, open_race, pause_at_start,
+  chosen_scene, click_bar, figures, grow_to, has_said, lay, open_hurried, open_paused, open_race,
+  pause_at_start, plant_rival, reload_asks,
 }
 import ./seal
 
 with test_tabs
-
-fn plant_rival(tab: BrowserTab) { click_at(tab, 30.0, 400.0) }
 
 fn has_started_afresh(tab: BrowserTab) -> Bool {
   tab.is_checked("Tour them all") and tab.is_visible("Pause") and tab.count(css(".tag")) == 0
@@ -15,10 +14,8 @@ fn has_started_afresh(tab: BrowserTab) -> Bool {
 
 test "a refilled Garden comes back with its walls and its box" {
   set_time_limit(4m)
-  tab = open_tab("/")
-  tab.set_frame_rate(4)
+  tab = open_hurried()
   tab.click("Garden")
-  tab.type("Speed", "3")
   wait(9s)
   for button in ["Pause", "Add 50,000"] { tab.click(button) }
   tab.reload()
@@ -34,9 +31,9 @@ test "a figure that's playing comes back in the generation that it had reached" 
   tab.click("Play")
   wait(4s)
   before = figures(tab)
-  tab.reload()
+  expect not reload_asks(tab)
   wait(2s)
-  expect figures(tab) == before and before[0] == "8" and tab.browser_messages().is_empty()
+  expect figures(tab) == before and before[0] == "8"
 }
 
 test "a figure doesn't come back once it's been undone, or the gallery or the tour has replaced it" {
@@ -50,8 +47,7 @@ test "a figure doesn't come back once it's been undone, or the gallery or the to
     button => tab.click(button)
   }
 
-  tab.reload()
-  expect has_started_afresh(tab) and tab.browser_messages() == ["Leave site?"]
+  expect reload_asks(tab) and has_started_afresh(tab)
 }
 
 test "with two tabs the later change wins, and the other asks before it's left" {
@@ -60,8 +56,7 @@ test "with two tabs the later change wins, and the other asks before it's left" 
   lay(other, 1)
   lay(one, 2)
   before = figures(one)
-  other.reload()
-  expect figures(other) == before and other.browser_messages() == ["Leave site?"]
+  expect reload_asks(other) and figures(other) == before
 
   other.click("Star")
   one.reload()
@@ -83,11 +78,9 @@ test "a tab that only looks at the gallery leaves another tab's figure stored" {
 test "a figure that a reload brought back goes once the gallery replaces it, and leaving asks" {
   set_time_limit(4m)
   tab = open_race()
-  tab.reload()
+  expect not reload_asks(tab)
   tab.click("Star")
-  expect tab.browser_messages().is_empty()
-  tab.reload()
-  expect has_started_afresh(tab) and tab.browser_messages() == ["Leave site?"]
+  expect reload_asks(tab) and has_started_afresh(tab)
 }
 
 test "the gallery leaves a figure that the tab hasn't heard of, or that it has already put away" {
@@ -112,15 +105,12 @@ test "the gallery takes away the last figure that could be stored" {
 
 test "another tab's tour is no change" {
   set_time_limit(4m)
-  touring = open_tab("/")
-  touring.set_frame_rate(4)
-  touring.type("Speed", "3")
+  touring = open_hurried()
   tab = open_paused("Toothpick")
   plant_rival(tab)
   wait(20s)
-  expect touring.texts(css(".gallery [aria-pressed=true]")) == ["Snowflake"]
-  tab.reload()
-  expect tab.count(css(".tag")) == 2 and tab.browser_messages().is_empty()
+  expect chosen_scene(touring) == "Snowflake"
+  expect not reload_asks(tab) and tab.count(css(".tag")) == 2
 }
 
 test "a wall that's still being drawn isn't stored, so leaving asks" {
@@ -130,8 +120,7 @@ test "a wall that's still being drawn isn't stored, so leaving asks" {
   before = figures(tab)
   tab.press("w")
   tab.press_in(css("canvas"), "enter")
-  tab.reload()
-  expect figures(tab) == before and tab.browser_messages() == ["Leave site?"]
+  expect reload_asks(tab) and figures(tab) == before
 }
 
 test "the page says when the browser won't store the figure, and asks before it's lost" {
@@ -144,8 +133,7 @@ test "the page says when the browser won't store the figure, and asks before it'
   tab.set_storage_full(not has_room_again)
   lay(tab, 1)
   expect has_said(tab, words) != has_room_again
-  tab.reload()
-  expect tab.browser_messages().is_empty() == has_room_again
+  expect reload_asks(tab) != has_room_again
 }
 
 test "a stored figure that can't be read is reported, and the page starts afresh" {

@@ -1,5 +1,5 @@
 import test_tabs { BrowserTab, css }
-import ./driving { drag_over, figures, lay, open_paused }
+import ./driving { drag_over, figures, lay, open_paused, sticks_on_pad }
 
 with test_tabs
 
@@ -29,7 +29,7 @@ test "a drag draws a hook on the cleared pad" {
   expect tab.is_visible("No end is free. Plant a seed, or change the piece.")
 
   drag_over(tab, ".pad svg", [(0.0, 0.0), (0.0, -1.0), (0.0, -2.0), (1.0, -2.0)])
-  expect tab.count(css("line[aria-checked=true]")) == 3
+  expect sticks_on_pad(tab) == 3
   expect tab.attribute("Sprout at 2, 1", "aria-checked") == "true"
   expect laid_after(tab, 3) == "5"
 }
@@ -46,7 +46,7 @@ test "a right click leaves the piece alone" {
   tab = open_paused("Toothpick")
   tab.point_at(css(".pad svg"), 0.5, 0.0)
   tab.right_click(css(".pad svg"))
-  expect tab.count(css("line[aria-checked=true]")) == 2
+  expect sticks_on_pad(tab) == 2
 }
 
 test "no stick is drawn between two fingers" {
@@ -56,7 +56,7 @@ test "no stick is drawn between two fingers" {
   tab.finger_down(css(".pad svg"), 1.0, -1.0, finger: 2)
   tab.finger_move(css(".pad svg"), 1.1, 0.1, finger: 1)
   for finger in [1, 2] { tab.finger_up(finger: finger) }
-  expect tab.count(css("line[aria-checked=true]")) == 2
+  expect sticks_on_pad(tab) == 2
 }
 
 test "one finger draws the same stick, wherever a second one taps meanwhile" {
@@ -80,7 +80,7 @@ test "a quick drag draws the stick to a dot that it passed between two moves" {
   tab = open_paused("Toothpick")
   tab.click("Clear")
   drag_over(tab, ".pad svg", [(0.0, 0.0), (0.0, -0.65), (0.0, -1.35), (0.0, -2.0), (1.0, -2.0)])
-  expect tab.count(css("line[aria-checked=true]")) == 3
+  expect sticks_on_pad(tab) == 3
 }
 
 test "a straight drag draws the same three sticks in any direction and at any speed" {
@@ -94,7 +94,7 @@ test "a straight drag draws the same three sticks in any direction and at any sp
       tab.click("Clear")
       places = List.filled_by(moves + 1, k => at * (F32(k) / F32(moves)))
       drag_over(tab, ".pad svg", places.map(place => (F64(place.x), F64(place.y))))
-      expect tab.count(css("line[aria-checked=true]")) == 3
+      expect sticks_on_pad(tab) == 3
       expect tab.attribute("Sprout at {tip.x}, {tip.y}", "aria-checked") == "true"
     }
   }
@@ -112,10 +112,10 @@ test "a thirteenth stick is refused, and changes nothing" {
   click_pad(tab, 0.5, -1.0)
   expect tab.is_visible("A piece can have up to 12 sticks.")
   expect figures(tab) == before and tab.is_visible("Play")
-  expect tab.count(css("line[aria-checked=true]")) == 12
+  expect sticks_on_pad(tab) == 12
 
   tab.click("Undo")
-  expect tab.count(css("line[aria-checked=true]")) == 11
+  expect sticks_on_pad(tab) == 11
 }
 
 // A half turn takes every stick to a stick from generation 4 on.

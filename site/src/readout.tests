@@ -1,7 +1,7 @@
 import test_tabs { BoundingBox, BrowserTab, css, open_tab, wait }
 import ./driving {
-  click_bar, figures, grow_to, holds, keep, lay, open_entry, open_paused, open_toothpick, overlaps,
-  plant, warns_of_earlier_figure,
+  click_bar, compare, figures, grow_to, holds, keep, lay, open_entry, open_hurried, open_paused,
+  open_toothpick, overlaps, plant, warns_of_earlier_figure,
 }
 
 with test_tabs
@@ -14,9 +14,7 @@ test "the figures follow the toothpick sequence" {
 
 test "growth stops when the box is short, says why, and goes on when it's refilled" {
   set_time_limit(2m)
-  tab = open_tab("/")
-  tab.set_frame_rate(4)
-  tab.type("Speed", "3")
+  tab = open_hurried()
   wait(10s)
   expect figures(tab) == ["446", "99,755", "245", "2-fold, 2 mirrors"]
   expect tab.texts(css(".notice span"))
@@ -31,10 +29,8 @@ test "growth stops when the box is short, says why, and goes on when it's refill
 
 test "the box can be refilled four times, and no more" {
   set_time_limit(4m)
-  tab = open_tab("/")
-  tab.set_frame_rate(4)
+  tab = open_hurried()
   tab.click("Toothpick")
-  tab.type("Speed", "3")
   wait(10s)
   for stops_in in ["505", "634", "734", "765"] {
     tab.click("Add 50,000")
@@ -97,7 +93,7 @@ test "the numbers are whole and uncovered on a phone that's held sideways" {
   tab.resize(width, height)
   expect_readable(tab, width, height)
 
-  for button in ["Notebook", "Compare {name}"] { tab.click(button) }
+  compare(tab, name)
   expect figures(tab) == ["30", "626", "99,374", "1 mirror"]
   expect tab.is_visible("Broke in generation 21")
   expect_readable(tab, width, height)
@@ -114,7 +110,7 @@ test "the numbers are whole and uncovered in any window, with all else that the 
   lay(tab, 1)
   tab.set_storage_full(true)
   open_entry(tab, "race")
-  for button in ["Notebook", "Compare {name}"] { tab.click(button) }
+  compare(tab, name)
   expect warns_of_earlier_figure(tab) and tab.count(css(".notice p, .toast, .broken")) == 5
 
   // Each side of every size that layouts.css names is here.

@@ -1,6 +1,8 @@
 import test_tabs { BrowserTab, css, wait }
 import ./copying { Copier }
-import ./driving { ShutCopier, counts, figures, keep, open_entry, open_toothpick, plant, put_post }
+import ./driving {
+  ShutCopier, chosen_scene, counts, figures, keep, open_entry, open_toothpick, plant, put_post,
+}
 
 with test_tabs
 
@@ -66,7 +68,8 @@ const speed = css("input[type=range]")
 // The stored table has the whole experiment, and the stage has what a tool may have said.
 fn state_of(tab: BrowserTab) -> List<Text> {
   [tab.stored(:local, "table") else panic("it's a figure of one's own"), tab.value(speed)]
-    + tab.texts(css(".stage, .gallery [aria-pressed=true]"))
+    + [chosen_scene(tab) else "none"]
+    + tab.texts(css(".stage"))
 }
 
 fn open_walled() -> BrowserTab {

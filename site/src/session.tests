@@ -1,6 +1,6 @@
 // Each way to change what's on the table is tried against each way that it could be lost.
 import test_tabs { BrowserTab, css, open_tab, wait }
-import ./driving { click_at, figures }
+import ./driving { chosen_scene, click_at, figures, open_hurried, reload_asks, sticks_on_pad }
 
 with test_tabs
 
@@ -37,10 +37,8 @@ fn make(tab: BrowserTab, change: Change) {
 
 // It's paused, with its box run short and the tour switched on.
 fn open_finished_snowflake() -> BrowserTab {
-  tab = open_tab("/")
-  tab.set_frame_rate(4)
+  tab = open_hurried()
   tab.click("Snowflake")
-  tab.type("Speed", "3")
   wait(7s)
   for target in ["Pause", "Tour them all"] { tab.click(target) }
   expect tab.is_checked("Tour them all")
@@ -89,7 +87,7 @@ test "Undo still reaches a drawn piece after a key has been held for a minute" {
   tab.key_down(key)
   for _ in 0..1800 { tab.key_repeat(key) }
   tab.key_up(key)
-  expect undo_to_own_figure(tab) and tab.count(css("line[aria-checked=true]")) == 3
+  expect undo_to_own_figure(tab) and sticks_on_pad(tab) == 3
 }
 
 test "a reload brings back just what someone has made, and so has no need to ask" {
@@ -97,10 +95,9 @@ test "a reload brings back just what someone has made, and so has no need to ask
   (tab, change) = (open_finished_snowflake(), each(Change.all))
   make(tab, change)
   before = shown(tab)
-  tab.reload()
-  expect tab.browser_messages().is_empty()
+  expect not reload_asks(tab)
   if change is :scene | :start_over | :go_back {
-    expect tab.texts(css(".gallery [aria-pressed=true]")) == ["Toothpick"]
+    expect chosen_scene(tab) == "Toothpick"
     expect tab.is_checked("Tour them all") and tab.is_visible("Pause")
   } else {
     expect shown(tab) == before and not tab.is_checked("Tour them all") and tab.is_visible("Play")
@@ -116,6 +113,5 @@ test "leaving is questioned just when someone has made something, even if only U
   (tab, change) = (open_finished_snowflake(), each(Change.all))
   make(tab, change)
   tab.click("Hook")
-  tab.reload()
-  expect tab.browser_messages().is_empty() == (change is :scene | :start_over | :go_back)
+  expect reload_asks(tab) == (change is not :scene | :start_over | :go_back)
 }

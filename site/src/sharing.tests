@@ -1,8 +1,8 @@
 import test_tabs { css, open_tab, wait }
 import ./copying { Copier }
 import ./driving {
-  ShutCopier, click_at, click_bar, copied_link, counts, figures, grow_to, has_said, open_paused,
-  open_race, open_toothpick, plant, point_at, tags,
+  ShutCopier, click_bar, copied_link, counts, figures, grow_to, has_said, open_paused, open_race,
+  open_toothpick, plant, plant_rival, point_at, tags,
 }
 import ./experiment { Experiment }
 import ./piece { Piece }
@@ -110,7 +110,7 @@ test "copying says so if the figure is beyond a link's limits" {
   tab = open_tab(
     "/#{link.write(Recipe { ..plain, seeds: [scenes.seed(0, 0, 0, family: 1_000_000)] })}"
   )
-  click_at(tab, 30.0, 400.0)
+  plant_rival(tab)
   tab.click("Copy link")
   expect has_said(tab, "can't have more than 1,000,000 as a family's number")
     and tab.copied() is none

@@ -1,7 +1,7 @@
 // What people already have in their browsers and links. Each text here was written by an earlier
 // version of the page, and has to open as the same experiment and be written the same again.
 import test_tabs { css, open_blank_tab, open_tab }
-import ./driving { copied_link, figures, listed, open_entry, pause_at_start }
+import ./driving { chosen_scene, copied_link, figures, listed, open_entry, pause_at_start }
 
 with test_tabs
 
@@ -41,7 +41,7 @@ test "an earlier stored table comes back as a change of Toothpick, and is stored
   tab = open_blank_tab()
   tab.store(:local, "table", stored_table)
   tab.visit("/")
-  expect figures(tab) == shown and tab.texts(css(".gallery [aria-pressed=true]")) == ["Toothpick"]
+  expect figures(tab) == shown and chosen_scene(tab) == "Toothpick"
 
   pause_at_start(tab, "Star")
   expect tab.stored(:local, "table") is none
